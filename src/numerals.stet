@@ -1,0 +1,94 @@
+// Whole numbers as lists of digits, and how they're spelled in each base.
+//
+// Bases up to 36 spell a digit as one character, 0 to 9 and then A to Z. Larger ones spell it as a
+// decimal number, with colons between digits, as a clock does: 2:05:30.
+
+// The largest amount that one column can reach is near the cube of the base, and has to fit an Int.
+pub const max_base = 1_000_000
+const alphabet = "0123456789ABCDEFGHIJKLMNOPQRSTUVWXYZ"
+
+pub type Base = Int where 2 <= it <= max_base, "has to be from 2 to 1000000"
+
+// A digit may be too large for its base, since pupils do write a 9 in base 8.
+pub type Digit = Int where 0 <= it < max_base
+
+// The units come first, so a digit's index is its column.
+pub type Digits = List<Digit>
+
+// Returns the digit in a column, where a blank counts as 0.
+pub fn digit_at(digits: [Digit], column: Size) -> Digit {
+  if column < digits.size { digits[column] } else { 0 }
+}
+
+pub fn is_zero(digits: [Digit]) -> Bool { digits.all(digit => digit == 0) }
+
+// Drops the zeros in front of a number. Zero itself is left with one digit.
+pub fn trimmed(take digits: Digits) -> Digits {
+  while digits.size > 1 and digits[digits.size - 1] == 0 { digits.truncate(digits.size - 1) }
+  if digits.is_empty() { digits.push(0) }
+  digits
+}
+
+// Writes all of an amount to the left of the digits that are there.
+pub fn write_amount(edit digits: Digits, amount: Int, base: Base) {
+  require amount >= 0
+
+  var rest = amount
+  while rest >= base {
+    digits.push(rest % base)
+    rest /= base
+  }
+
+  digits.push(rest)
+}
+
+pub fn uses_colons(base: Base) -> Bool { base > alphabet.size }
+
+// Returns the base that a numeral looks as if it's in, to someone who only knows decimal. That's
+// ten, unless a digit takes several characters: 1:45 looks like one and 45 hundredths.
+pub fn apparent_base(base: Base) -> Base {
+  var apparent: Base = 10
+  while uses_colons(base) and apparent < base { apparent *= 10 }
+  apparent
+}
+
+pub fn digit_text(digit: Digit, base: Base) -> Text {
+  if uses_colons(base) { digit.zero_pad("{base - 1}".size) } else { alphabet[digit..digit + 1] }
+}
+
+pub fn spell(digits: [Digit], base: Base) -> Text {
+  var text = ""
+  for digit in reverse digits {
+    if not uses_colons(base) {
+      text.add(digit_text(digit, base))
+    } else if text.is_empty() {
+      text.add_int(digit)
+    } else {
+      text.add(":{digit_text(digit, base)}")
+    }
+  }
+
+  text
+}
+
+// Reads a number, and drops the zeros in front. It accepts decimal digits that are too large for
+// the base, as a pupil's answer may have them.
+pub fn parse(text: Str, base: Base) -> Digits? {
+  if text.is_empty() { return none }
+  limit = max(base, apparent_base(base))
+  var digits = Digits()
+  if uses_colons(base) {
+    for part in text.split(':') {
+      digits.push(try digit_below(try part.parse_digits(10), limit))
+    }
+  } else {
+    for byte in text.bytes { digits.push(try digit_below(try byte.to_digit(36), limit)) }
+  }
+
+  digits.reverse()
+  trimmed(digits)
+}
+
+fn digit_below(number: Int, limit: Base) -> Digit? {
+  if 0 <= number < limit { number } else { none }
+}

@@ -1,0 +1,48 @@
+test "digits are read with the units first" {
+  expect parse("503", 10) == some([3, 0, 5])
+  expect parse("fF", 16) == some([15, 15])
+  expect parse("2:05:30", 60) == some([30, 5, 2])
+}
+
+test "zeros in front are dropped" {
+  expect parse("0070", 10) == some([0, 7])
+  expect parse("000", 2) == some([0])
+  expect parse("0:45", 60) == some([45])
+}
+
+test "a decimal digit that's too large for the base is kept" {
+  expect parse("29", 8) == some([9, 2])
+  expect parse("1:75", 60) == some([75, 1])
+}
+
+test "anything else isn't a number" {
+  expect parse(each("", "1a", "1.5", "1,000", "-1", "+1", "1:2", " 1", "٣"), 10) is none
+  expect parse("G", 16) is none
+  expect parse(each("", ":", "1:", ":1", "1:100", "A", "1:99999999999999999999"), 60) is none
+}
+
+test spell {
+  [3, 0, 5], 10  => "503"
+  [35, 10], 36   => "AZ"
+  [30, 5, 2], 60 => "2:05:30"
+  [7, 1], 1000   => "1:007"
+  [0], 60        => "0"
+}
+
+test apparent_base {
+  2         => 10
+  36        => 10
+  60        => 100
+  100       => 100
+  256       => 1000
+  1_000_000 => 1_000_000
+}
+
+test "an amount's spelling reads back" (amount: Size, base: Base) {
+  var digits = Digits()
+  write_amount(edit digits, amount, base)
+  expect parse(spell(digits, base), base) == some(digits)
+  if base <= 36 {
+    expect spell(digits, base) == amount.to_radix(base).upper_ascii()
+  }
+}
