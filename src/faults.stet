@@ -1,0 +1,54 @@
+// The faulty steps that can be swapped into the written methods.
+import ./numerals { Base }
+
+// A point in a written method at which a pupil follows one rule: the right one, or a faulty one.
+pub type Step = line_up_sum | sum_base | sum_carry | used_carry | last_carry
+
+pub table Fault     | step: Step   | rule: Str {
+  adds_left_aligned | :line_up_sum | "lines up the numbers to add by their first digits"
+  carries_at_ten    | :sum_base    | "adds as if in decimal, and carries at ten"
+  drops_carry       | :sum_carry   | "writes the units of a column's sum, and forgets the carry"
+  writes_whole_sum  | :sum_carry   | "writes the whole of a column's sum in the answer"
+  swaps_carry       | :sum_carry   | "writes the tens of a column's sum, and carries the units"
+  keeps_carrying    | :used_carry  | "adds a carry again in every later column"
+  drops_last_carry  | :last_carry  | "writes only the units of the last column's sum"
+}
+
+// The name that the user sees and types.
+pub fn Fault.label(self) -> Text { @name.replace("_", "-") }
+
+fn Fault.bit(self) -> u64 { u64(1) << Int(self) }
+
+// A set of faults. As a pupil's method, it has at most one for each step.
+pub type Faults { bits: u64 = 0 }
+
+pub const no_faults = Faults {}
+
+pub fn Faults.of(faults: [Fault]) -> Faults {
+  var set = no_faults
+  for fault in faults { set = set.plus(fault) }
+  set
+}
+
+pub fn Faults.has(self, fault: Fault) -> Bool { (@bits & fault.bit()) != 0 }
+pub fn Faults.plus(self, fault: Fault) -> Faults { Faults { bits: @bits | fault.bit() } }
+pub fn Faults.is_empty(self) -> Bool { @bits == 0 }
+pub fn Faults.list(self) -> List<Fault> { Fault.all.filter(fault => @has(fault)) }
+
+// Follows a method, and remembers which faults had a chance to act. The arithmetic can learn the
+// method only through `does`, so a fault that it never asked about can't have changed the answer.
+pub type Pupil { method: Faults, pub readonly asked: Faults = no_faults }
+
+pub fn Pupil.new(method: Faults) -> Pupil { Pupil { method } }
+
+// Ask this only where the fault would act, since each fault that's asked about widens the search.
+pub fn Pupil.does(edit self, fault: Fault) -> Bool {
+  @asked = @asked.plus(fault)
+  @method.has(fault)
+}
+
+// Returns the base that the pupil regroups in, given the fault that makes them use decimal.
+pub fn Pupil.working_base(edit self, base: Base, decimal_habit: Fault) -> Base {
+  apparent = numerals.apparent_base(base)
+  if apparent != base and @does(decimal_habit) { apparent } else { base }
+}
