@@ -2,16 +2,44 @@
 import ./numerals { Base }
 
 // A point in a written method at which a pupil follows one rule: the right one, or a faulty one.
-pub type Step = line_up_sum | sum_base | sum_carry | used_carry | last_carry
+pub type Step =
+  | line_up_sum
+  | sum_base
+  | sum_carry
+  | used_carry
+  | last_carry
+  | line_up_difference
+  | borrow_base
+  | top_too_small
+  | lender
+  | zero_lender
+  | zero_on_top
+  | zero_below
+  | blank_below
 
-pub table Fault     | step: Step   | rule: Str {
-  adds_left_aligned | :line_up_sum | "lines up the numbers to add by their first digits"
-  carries_at_ten    | :sum_base    | "adds as if in decimal, and carries at ten"
-  drops_carry       | :sum_carry   | "writes the units of a column's sum, and forgets the carry"
-  writes_whole_sum  | :sum_carry   | "writes the whole of a column's sum in the answer"
-  swaps_carry       | :sum_carry   | "writes the tens of a column's sum, and carries the units"
-  keeps_carrying    | :used_carry  | "adds a carry again in every later column"
-  drops_last_carry  | :last_carry  | "writes only the units of the last column's sum"
+pub table Fault              | step: Step          | rule: Str {
+  adds_left_aligned          | :line_up_sum        | "lines up the numbers to add by their first digits"
+  carries_at_ten             | :sum_base           | "adds as if in decimal, and carries at ten"
+  drops_carry                | :sum_carry          | "writes the units of a column's sum, and forgets the carry"
+  writes_whole_sum           | :sum_carry          | "writes the whole of a column's sum in the answer"
+  swaps_carry                | :sum_carry          | "writes the tens of a column's sum, and carries the units"
+  keeps_carrying             | :used_carry         | "adds a carry again in every later column"
+  drops_last_carry           | :last_carry         | "writes only the units of the last column's sum"
+  subtracts_left_aligned     | :line_up_difference | "lines up the numbers to subtract by their first digits"
+  borrows_ten                | :borrow_base        | "borrows as if in decimal, and gets ten"
+  smaller_from_larger        | :top_too_small      | "takes the smaller digit from the larger, and never borrows"
+  zero_instead_of_borrow     | :top_too_small      | "writes 0 where a column needs a borrow"
+  forgets_borrow             | :lender             | "borrows, but takes nothing from the next column"
+  borrows_from_leftmost      | :lender             | "takes every borrow from the leftmost digit"
+  forgets_borrow_across_zero | :zero_lender        | "turns a 0 into the highest digit to borrow, but takes nothing from beyond it"
+  borrow_stops_at_zero       | :zero_lender        | "gives up on a borrow from a 0, and changes no digit"
+  borrow_skips_zero          | :zero_lender        | "borrows from beyond a 0, and leaves the 0 as it is"
+  zero_becomes_ten           | :zero_lender        | "turns a 0 into 10 to borrow, and doesn't take one from it"
+  zero_minus_n_is_n          | :zero_on_top        | "writes the bottom digit where the top one is 0"
+  zero_minus_n_is_zero       | :zero_on_top        | "writes 0 where the top digit is 0"
+  n_minus_zero_is_zero       | :zero_below         | "writes 0 where the bottom digit is 0"
+  stops_at_blank             | :blank_below        | "stops when the bottom number runs out"
+  repeats_bottom_digit       | :blank_below        | "takes the bottom number's first digit from each column left of it"
 }
 
 // The name that the user sees and types.

@@ -1,0 +1,100 @@
+// Column subtraction by borrowing, alone or as a step of a long division.
+import ./faults { Pupil }
+import ./numerals { Base, Digit, Digits, digit_at }
+
+// What a top digit has become, as a pupil marks it. `has_ten` is the small 1 in front of it.
+pub data Regrouped { digit: Digit, has_ten: Bool = false }
+
+// `bottom_shift` is the column that the bottom number's units were written in.
+pub data Subtraction { bottom_shift: Size, tops: List<Regrouped> = [], digits: Digits = [] }
+
+// Sets the numbers out as the pupil would, and subtracts.
+pub fn subtract(top: [Digit], bottom: [Digit], base: Base, edit pupil: Pupil) -> Subtraction {
+  is_shifted = top.size > bottom.size and pupil.does(:subtracts_left_aligned)
+  take_away(top, bottom, if is_shifted { top.size - bottom.size } else { 0 }, base, edit pupil)
+}
+
+// A fault can leave a borrow that no digit pays for. That's dropped, as it would be on paper.
+pub fn take_away(
+  top: [Digit],
+  bottom: [Digit],
+  bottom_shift: Size,
+  base: Base,
+  edit pupil: Pupil,
+) -> Subtraction {
+  bottom_end = bottom_shift + bottom.size
+  width = max(top.size, bottom_end)
+  var working = Subtraction { bottom_shift }, owed: Size = 0
+  for column in 0..width {
+    var below = bottom.get(column - bottom_shift)
+    if column >= bottom_end {
+      if pupil.does(:stops_at_blank) { break }
+      if pupil.does(:repeats_bottom_digit) { below = bottom.last() }
+    }
+
+    var above = lend(digit_at(top, column), edit owed, column == width - 1, base, edit pupil)
+    if above.has_ten and (below else 0) == 0 {
+      working.digits.extend([0, 1])  // Nothing is taken from this 10, so it's written whole.
+    } else {
+      working.digits.push(column_difference(edit above, below, edit owed, base, edit pupil))
+    }
+
+    working.tops.push(above)
+  }
+
+  working
+}
+
+// Pays for the borrows to the right, and returns what becomes of the digit. What it can't pay stays
+// in `owed`, which passes 1 only if a fault has let borrows pile up.
+fn lend(
+  digit: Digit,
+  edit owed: Size,
+  is_leftmost: Bool,
+  base: Base,
+  edit pupil: Pupil,
+) -> Regrouped {
+  if owed == 0 { return Regrouped { digit } }
+  if not is_leftmost and pupil.does(:borrows_from_leftmost) { return Regrouped { digit } }
+
+  paid = min(digit, owed)
+  owed -= paid
+  if owed == 0 { return Regrouped { digit: digit - paid } }
+
+  // The digit is down to 0, so it has to borrow before it can lend.
+  if pupil.does(:borrow_skips_zero) { return Regrouped { digit: 0 } }
+  if pupil.does(:borrow_stops_at_zero) {
+    owed = 0
+    return Regrouped { digit: 0 }
+  }
+
+  owed = if pupil.does(:forgets_borrow_across_zero) { 0 } else { 1 }
+  if pupil.does(:zero_becomes_ten) { return Regrouped { digit: 0, has_ten: true } }
+  Regrouped { digit: pupil.working_base(base, :borrows_ten) - 1 }
+}
+
+// Returns the digit that the pupil writes, after borrowing if they do. `below` is none for a blank.
+fn column_difference(
+  edit above: Regrouped,
+  below: Digit?,
+  edit owed: Size,
+  base: Base,
+  edit pupil: Pupil,
+) -> Digit {
+  (top, bottom) = (above.digit, below else 0)
+  if not above.has_ten {
+    if below == some(0) and top > 0 and pupil.does(:n_minus_zero_is_zero) { return 0 }
+    if top >= bottom { return top - bottom }
+
+    if top == 0 and pupil.does(:zero_minus_n_is_n) { return bottom }
+    if top == 0 and pupil.does(:zero_minus_n_is_zero) { return 0 }
+    if pupil.does(:smaller_from_larger) { return bottom - top }
+    if pupil.does(:zero_instead_of_borrow) { return 0 }
+
+    above.has_ten = true
+    if not pupil.does(:forgets_borrow) { owed += 1 }
+  }
+
+  // Above base ten, a borrowed ten may not be enough. The pupil then takes smaller from larger.
+  (top + pupil.working_base(base, :borrows_ten) - bottom).abs()
+}
