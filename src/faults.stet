@@ -16,6 +16,10 @@ pub type Step =
   | zero_on_top
   | zero_below
   | blank_below
+  | product_carry
+  | zero_factor
+  | rows
+  | row_shift
 
 pub table Fault              | step: Step          | rule: Str {
   adds_left_aligned          | :line_up_sum        | "lines up the numbers to add by their first digits"
@@ -40,6 +44,18 @@ pub table Fault              | step: Step          | rule: Str {
   n_minus_zero_is_zero       | :zero_below         | "writes 0 where the bottom digit is 0"
   stops_at_blank             | :blank_below        | "stops when the bottom number runs out"
   repeats_bottom_digit       | :blank_below        | "takes the bottom number's first digit from each column left of it"
+  times_drops_carry          | :product_carry      | "writes the units of a digit's product, and forgets the carry"
+  times_writes_whole         | :product_carry      | "writes the whole of a digit's product in the row"
+  times_swaps_carry          | :product_carry      | "writes the tens of a digit's product, and carries the units"
+  adds_carry_first           | :product_carry      | "adds the carry to the next digit before multiplying it"
+  times_carries_at_ten       | :product_carry      | "multiplies as if in decimal, and carries at ten"
+  times_zero_is_n            | :zero_factor        | "thinks that a digit times 0 is that digit"
+  zero_swallows_carry        | :zero_factor        | "leaves out the carry where the top digit is 0"
+  multiplies_by_units_only   | :rows               | "stops after the row for the bottom number's units"
+  multiplies_down_columns    | :rows               | "multiplies each top digit only by the nearest digit below it"
+  forgets_shift              | :row_shift          | "doesn't move the rows to the left"
+  shifts_once                | :row_shift          | "moves every later row just one place to the left"
+  zero_row_not_shifted       | :row_shift          | "skips a 0 in the bottom number without moving a place for it"
 }
 
 // The name that the user sees and types.

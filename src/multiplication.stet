@@ -1,0 +1,88 @@
+// Long multiplication: a row for each digit of the bottom number, and then the rows are added.
+import ./addition { Columns }
+import ./carrying { Carried, CarryFaults, put_down }
+import ./faults { Pupil }
+import ./numerals { Base, Digit, Digits, write_amount }
+
+const carry_faults = CarryFaults {
+  drops: :times_drops_carry,
+  writes_whole: :times_writes_whole,
+  swaps: :times_swaps_carry,
+}
+
+// `shift` is the column that the row's units were written in.
+pub data Row { product: Carried, shift: Size }
+
+// A single row isn't added to anything. It stands as the sum, with no carries.
+pub data Multiplication { rows: List<Row>, sum: Carried }
+
+pub fn multiply(top: [Digit], bottom: [Digit], base: Base, edit pupil: Pupil) -> Multiplication {
+  require not bottom.is_empty()
+
+  if bottom.size == 1 or pupil.does(:multiplies_by_units_only) {
+    return single_row(times_row(top, bottom[..1], base, edit pupil))
+  }
+
+  if pupil.does(:multiplies_down_columns) {
+    return single_row(times_row(top, bottom, base, edit pupil))
+  }
+
+  var rows = List<Row>(), columns = Columns(), place: Size = 0
+  for at, digit in bottom {
+    if digit == 0 and pupil.does(:zero_row_not_shifted) { continue }
+    row = Row {
+      product: times_row(top, bottom[at..at + 1], base, edit pupil),
+      shift: shift_for(place, edit pupil),
+    }
+
+    columns.add_row(row.product.digits, row.shift)
+    rows.push(row)
+    place += 1
+  }
+
+  if rows is [only] { return single_row(only.product) }
+  Multiplication { rows, sum: columns.add_up(base, edit pupil) }
+}
+
+fn single_row(take product: Carried) -> Multiplication {
+  Multiplication { sum: Carried { digits: product.digits }, rows: [Row { product, shift: 0 }] }
+}
+
+fn shift_for(place: Size, edit pupil: Pupil) -> Size {
+  if place > 0 and pupil.does(:forgets_shift) { return 0 }
+  if place > 1 and pupil.does(:shifts_once) { return 1 }
+  place
+}
+
+// Multiplies each top digit by the nearest of `factors`, which is just one digit in the right
+// method.
+pub fn times_row(top: [Digit], factors: [Digit], base: Base, edit pupil: Pupil) -> Carried {
+  require not factors.is_empty()
+
+  working_base = pupil.working_base(base, :times_carries_at_ten)
+  var row = Carried {}, carry = 0
+  for column, digit in top {
+    row.carries.push(carry)
+    amount = column_product(digit, factors[min(column, factors.size - 1)], carry, edit pupil)
+    if column < top.size - 1 {
+      carry = put_down(edit row.digits, amount, working_base, carry_faults, edit pupil)
+    } else {
+      write_amount(edit row.digits, amount, working_base)
+    }
+  }
+
+  row
+}
+
+fn column_product(digit: Digit, factor: Digit, carry: Int, edit pupil: Pupil) -> Int {
+  if carry > 0 {
+    if digit == 0 and pupil.does(:zero_swallows_carry) { return 0 }
+    if pupil.does(:adds_carry_first) { return times(digit + carry, factor, edit pupil) }
+  }
+
+  times(digit, factor, edit pupil) + carry
+}
+
+fn times(a: Int, b: Digit, edit pupil: Pupil) -> Int {
+  if (a == 0) != (b == 0) and pupil.does(:times_zero_is_n) { a + b } else { a * b }
+}
