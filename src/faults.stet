@@ -20,6 +20,11 @@ pub type Step =
   | zero_factor
   | rows
   | row_shift
+  | quotient_zero
+  | leftover
+  | small_part
+  | quotient_order
+  | remainder
 
 pub table Fault              | step: Step          | rule: Str {
   adds_left_aligned          | :line_up_sum        | "lines up the numbers to add by their first digits"
@@ -56,6 +61,13 @@ pub table Fault              | step: Step          | rule: Str {
   forgets_shift              | :row_shift          | "doesn't move the rows to the left"
   shifts_once                | :row_shift          | "moves every later row just one place to the left"
   zero_row_not_shifted       | :row_shift          | "skips a 0 in the bottom number without moving a place for it"
+  skips_quotient_zeros       | :quotient_zero      | "writes nothing in the quotient when the divisor doesn't go"
+  drops_last_zero            | :quotient_zero      | "leaves out a 0 at the end of the quotient"
+  forgets_leftover           | :leftover           | "doesn't bring what's left of a subtraction along to the next digit"
+  discards_small_part        | :small_part         | "throws away a part that the divisor doesn't go into"
+  quotient_backwards         | :quotient_order     | "writes the quotient from right to left"
+  drops_remainder            | :remainder          | "leaves out the remainder"
+  remainder_as_digits        | :remainder          | "writes the remainder as more digits of the quotient"
 }
 
 // The name that the user sees and types.

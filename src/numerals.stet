@@ -22,6 +22,16 @@ pub fn digit_at(digits: [Digit], column: Size) -> Digit {
 
 pub fn is_zero(digits: [Digit]) -> Bool { digits.all(digit => digit == 0) }
 
+// Whether `part` is at least `times` times `unit`. It subtracts, and keeps nothing but the borrow.
+pub fn holds(part: [Digit], times: Digit, unit: [Digit], base: Base) -> Bool {
+  var carry = 0
+  for column in 0..max(part.size, unit.size) {
+    carry = (digit_at(part, column) - times * digit_at(unit, column) + carry).floor_div(base)
+  }
+
+  carry >= 0
+}
+
 // Drops the zeros in front of a number. Zero itself is left with one digit.
 pub fn trimmed(take digits: Digits) -> Digits {
   while digits.size > 1 and digits[digits.size - 1] == 0 { digits.truncate(digits.size - 1) }
