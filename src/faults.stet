@@ -91,6 +91,12 @@ pub fn Faults.plus(self, fault: Fault) -> Faults { Faults { bits: @bits | fault.
 pub fn Faults.is_empty(self) -> Bool { @bits == 0 }
 pub fn Faults.list(self) -> List<Fault> { Fault.all.filter(fault => @has(fault)) }
 
+const faults_by_step: List<Faults> =
+  Step.all.map(step => Faults.of(Fault.all.filter(fault => fault.step == step)))
+
+// Returns the faults that can stand in for a step's right rule.
+pub fn Step.faults(self) -> Faults { faults_by_step[Int(self)] }
+
 // Follows a method, and remembers which faults had a chance to act. The arithmetic can learn the
 // method only through `does`, so a fault that it never asked about can't have changed the answer.
 pub type Pupil { method: Faults, pub readonly asked: Faults = no_faults }

@@ -1,4 +1,7 @@
+import random
+import ./faults { Faults, Step, no_faults }
 import ./numerals { Base, Digits }
+import ./problems { Operation, Problem }
 
 pub fn number(text: Str, base: Base = 10) -> Digits {
   numerals.parse(text, base) else panic("a test has a bad number")
@@ -8,4 +11,44 @@ pub fn digits_of(amount: Int, base: Base) -> Digits {
   var digits = Digits()
   numerals.write_amount(edit digits, amount, base)
   digits
+}
+
+// Half of the digits are 0, 1 or the highest, so that long chains of borrows and carries are
+// common.
+fn random_number(edit rng: random.Rng, max_size: Int, base: Base) -> Digits {
+  var digits = Digits()
+  for _ in 0..rng.between(1, max_size) {
+    digits.push(if rng.below(2) == 0 { rng.below(base) } else { [0, 0, 1, base - 1][rng.below(4)] })
+  }
+
+  digits
+}
+
+pub fn random_problem(
+  edit rng: random.Rng,
+  operation: Operation,
+  max_size: Int,
+  base: Base,
+) -> Problem {
+  loop {
+    top = random_number(edit rng, max_size, base)
+    bottom = random_number(edit rng, top.size + 1, base)
+    return Problem(top, operation, bottom, base) catch _ { continue }
+  }
+}
+
+pub fn random_base(edit rng: random.Rng) -> Base {
+  [2, 3, 8, 10, 10, 10, 16, 36, 37, 60, 1_000_000][rng.below(11)]
+}
+
+// Each step is faulty with a chance of one in `odds`.
+pub fn random_method(edit rng: random.Rng, odds: Int) -> Faults {
+  var method = no_faults
+  for step in Step.all {
+    if rng.below(odds) == 0 and rng.choice(step.faults().list()) is some(fault) {
+      method = method.plus(fault)
+    }
+  }
+
+  method
 }
