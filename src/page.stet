@@ -1,0 +1,121 @@
+// Reads a page of a pupil's work, which has a line for each problem and its answer:
+//
+//     503 - 127 = 486   # a comment
+//     base 8
+//     17 / 5 = 2 r 5
+import ./numerals { Base, Digits }
+import ./problems { Answer, Operation, Problem }
+
+pub data Entry { line_number: Int, problem: Problem, written: Answer }
+
+pub type Mistake =
+  | not_a_problem
+  | not_a_number(text: Text, base: Base)
+  | impossible(problems.Impossible)
+  | no_answer
+  | not_an_answer
+  | stray_remainder
+  | bad_base
+
+pub fn Mistake.message(self) -> Text {
+  match self {
+    :not_a_problem => "expected two whole numbers with +, -, x or / between them"
+    :not_a_number(text, base) => "\"{text}\" isn't a whole number in base {base}"
+    :impossible(reason) => reason.message
+    :no_answer => "expected = and the pupil's answer after the problem"
+    :not_an_answer => "expected an answer such as 376, or 3 r 2 for a division"
+    :stray_remainder => "only a division can have a remainder"
+    :bad_base => "expected a base from 2 to {numerals.max_base}, in decimal"
+  }
+}
+
+// Every line that couldn't be read, by its number, so that they can all be mended at once.
+pub data Unreadable { lines: List<(Int, Mistake)> }
+
+// `first_base` holds until a line sets another.
+pub fn parse(text: Str, first_base: Base) -> List<Entry> {
+  var entries = List<Entry>(), mistakes = List<(Int, Mistake)>(), base = first_base
+  for index, raw_line in text.trim_prefix("\u{feff}").lines() {
+    line = raw_line.cut('#').0.replace("\u{a0}", " ")
+    if line.is_blank() { continue }
+
+    if line.words().list() is [word, number] and word.equals_no_case_ascii("base") {
+      // Without their base, the lines below can't be judged.
+      base = parse_base(number) else {
+        mistakes.push((index + 1, :bad_base))
+        break
+      }
+
+      continue
+    }
+
+    (problem, written) = parse_line(line, base) catch mistake {
+      mistakes.push((index + 1, mistake))
+      continue
+    }
+
+    entries.push(Entry { line_number: index + 1, problem, written })
+  }
+
+  if not mistakes.is_empty() { fail Unreadable { lines: mistakes } }
+  entries
+}
+
+fn parse_base(text: Str) -> Base? { Base.of(try text.parse_digits(10)) }
+
+fn parse_line(line: Str, base: Base) -> (Problem, Answer) {
+  (question, rest) = line.cut('=')
+  problem = parse_problem(question, base)
+  answer = rest else fail Mistake.no_answer
+  (problem, parse_answer(answer, problem))
+}
+
+const signs: List<(Text, Operation)> = [
+  ("+", :add),
+  ("-", :subtract),
+  ("−", :subtract),
+  ("–", :subtract),
+  ("*", :multiply),
+  ("×", :multiply),
+  ("/", :divide),
+  ("÷", :divide),
+]
+
+pub fn parse_problem(text: Str, base: Base) -> Problem {
+  var spaced = set_apart(text, "x", base)
+  for (sign, _) in signs { spaced = spaced.replace(sign, " {sign} ") }
+  [top, sign, bottom] = spaced.words().list() else fail Mistake.not_a_problem
+  operation = operation_for(sign) else fail Mistake.not_a_problem
+  (top_digits, bottom_digits) = (parse_number(top, base), parse_number(bottom, base))
+  Problem(top_digits, operation, bottom_digits, base) catch reason {
+    fail Mistake.impossible(reason)
+  }
+}
+
+fn operation_for(word: Str) -> Operation? {
+  if word == "x" { :multiply } else { signs.first_where(((sign, _)) => sign == word)?.1 }
+}
+
+fn parse_answer(text: Str, problem: Problem) -> Answer {
+  base = problem.base
+  match set_apart(text, "r", base).words().list() {
+    [] => fail Mistake.no_answer
+    [whole] => Answer(parse_number(whole, base))
+    [whole, "r", remainder] => {
+      if problem.operation is not :divide { fail Mistake.stray_remainder }
+      Answer(parse_number(whole, base), parse_number(remainder, base))
+    }
+    else => fail Mistake.not_an_answer
+  }
+}
+
+// Lowers the text's case, and puts spaces around a letter that's used as a sign. In a base where
+// that letter is a digit, only the spaces that were typed can set it apart.
+fn set_apart(text: Str, letter: Str, base: Base) -> Text {
+  lowered = text.lower_ascii()
+  if numerals.parse(letter, base) is none { lowered.replace(letter, " {letter} ") } else { lowered }
+}
+
+fn parse_number(text: Str, base: Base) -> Digits {
+  numerals.parse(text, base) else fail Mistake.not_a_number(text, base)
+}

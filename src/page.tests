@@ -1,0 +1,67 @@
+import random
+import ./helpers { random_base, random_method, random_problem }
+
+fn read_back(text: Str, base: Base = 10) -> List<Text> {
+  parse(text, base).map(
+    entry => "{entry.line_number}: {entry.problem.text()} = {entry.written.text(entry.problem.base)}"
+  )
+}
+
+test "a page may have comments, blank lines and changes of base" {
+  expect read_back(
+    "\u{feff}# Ana\r\n503 - 127 = 486  # twice\r\n\r\nBase 16\r\nff+1=100\r\nbase 60\n1:45 + 30 = 1:75"
+  ) == ["2: 503 - 127 = 486", "5: FF + 1 = 100", "7: 1:45 + 30 = 1:75"]
+}
+
+test "each way to type a sign" {
+  expect read_back(each("7-2=5", "7 − 2 = 5", "7\u{a0}–\u{a0}2 = 005")) == ["1: 7 - 2 = 5"]
+  expect read_back(each("7x2=9", "7 X 2 = 9", "7*2=9", "7 × 2 = 9")) == ["1: 7 x 2 = 9"]
+  expect read_back(each("7/2=3r1", "7 ÷ 2 = 3 R 1")) == ["1: 7 / 2 = 3 r 1"]
+  expect read_back("6 / 2 = 3 r 0") == ["1: 6 / 2 = 3"]
+}
+
+test "x and r are digits in a large base, unless they stand between two numbers" {
+  expect read_back("x x x = 1x1\nrr / r = r r r", 36) == ["1: X x X = 1X1", "2: RR / R = R r R"]
+  expect parse("2x3 = 6", 36) fails Unreadable { lines: [(1, :not_a_problem)] }
+}
+
+fn mistake_in(line: Str) -> Mistake? {
+  _ = parse(line, 10) catch e { return e.lines[0].1 }
+  none
+}
+
+test mistake_in {
+  "503 127 = 4"   => :not_a_problem
+  "1 + 2 + 3 = 6" => :not_a_problem
+  "-1 + 2 = 1"    => :not_a_problem
+  "1.5 + 2 = 3"   => :not_a_number("1.5", 10)
+  "1 + 2 = 1,000" => :not_a_number("1,000", 10)
+  "3 - 2 = -1"    => :not_a_number("-1", 10)
+  "3 - 5 = 2"     => :impossible(:below_zero)
+  "3 / 0 = 0"     => :impossible(:zero_divisor)
+  "3 + 5"         => :no_answer
+  "3 + 5 = "      => :no_answer
+  "3 + 5 = 1 000" => :not_an_answer
+  "3 + 5 = 8 = 8" => :not_an_answer
+  "7 / 2 = 3 r"   => :not_an_answer
+  "3 + 5 = 7 r 1" => :stray_remainder
+  "base 1"        => :bad_base
+  "base 1000001"  => :bad_base
+  "base ten"      => :bad_base
+  "base 1000000"  => none
+}
+
+test "every bad line is reported, as far as a bad base" {
+  expect parse("1 + 1\n2 + 2 = 4\nwhat\nbase 0\nwhat", 10) fails Unreadable {
+    lines: [(1, :no_answer), (3, :not_a_problem), (4, :bad_base)],
+  }
+}
+
+test "a problem and an answer read back as they're printed" (seed: u32, operation: Operation) {
+  var rng = random.new(seed)
+  base = random_base(edit rng)
+  problem = random_problem(edit rng, operation, 6, base)
+  written = problem.answer(random_method(edit rng, 3))
+  expect parse("{problem.text()} = {written.text(base)}", base)
+    == [Entry { line_number: 1, problem, written }]
+}
