@@ -1,0 +1,92 @@
+import random
+import ./faults { Fault }
+import ./helpers { random_base, random_method, random_problem }
+import ./page
+import ./problems { Operation }
+
+fn shown(text: Str, method: [Fault], base: Base = 10) -> Text {
+  compare(page.parse_problem(text, base), Faults.of(method), "Pupil").join("\n")
+}
+
+test "an addition shows its carries, and where the numbers were put" {
+  expect shown("958 + 67", [:adds_left_aligned]) == """
+    Correct               Pupil
+      1 1    carried        1      carried
+      9 5 8                 9 5 8
+    +   6 7               + 6 7
+    -------               -------
+    1 0 2 5               1 6 2 8
+    """
+}
+
+test "a subtraction shows what each top digit became" {
+  expect shown("503 - 127", [:forgets_borrow_across_zero]) == """
+    Correct                    Pupil
+        4  9 13  borrowed             9 13  borrowed
+        5  0  3                    5  0  3
+     -  1  2  7                 -  1  2  7
+    -----------                -----------
+        3  7  6                    4  7  6
+    """
+}
+
+test "a multiplication shows each row in its place" {
+  expect shown("48 x 76", [:forgets_shift]) == """
+    Correct                 Pupil
+          4 8                   4 8
+        x 7 6                 x 7 6
+        -----                 -----
+          4    carried          4    carried
+        2 8 8                 2 8 8
+        5      carried          5    carried
+    + 3 3 6                 + 3 3 6
+    ---------               -------
+        1      carried        1 1    carried
+      3 6 4 8                 6 2 4
+    """
+}
+
+test "a division shows each stage, and a difference that the pupil lost" {
+  expect shown("76 / 5", [:forgets_leftover]) == """
+    Correct          Pupil
+        1 5 r 1          1 1 r 1
+      -----            -----
+    5 ) 7 6          5 ) 7 6
+      - 5              - 5
+        -                -
+        2 6              2
+      - 2 5                6
+        ---              - 5
+          1                -
+                           1
+    """
+}
+
+test "workings too wide to stand side by side are stacked" {
+  lines = shown("{"1".repeat(30)} + 1", []).lines()
+  expect lines[0] == "Correct" and lines.has("Pupil")
+}
+
+// Reads a line's cells back as they'd be typed, with colons between digits in a large base.
+fn typed(line: Str, base: Base) -> Text {
+  separator = if numerals.uses_colons(base) { ":" } else { "" }
+  line.split_text(" r ")
+    .map(number => {
+      spell(
+        numerals.parse(number.words().list().join(separator), base) else panic("no number"),
+        base,
+      )
+    })
+    .join(" r ")
+}
+
+test "the answer in the columns is the method's answer" (seed: u32, operation: Operation) {
+  var rng = random.new(seed)
+  for _ in 0..10 {
+    base = random_base(edit rng)
+    (problem, method) = (random_problem(edit rng, operation, 6, base), random_method(edit rng, 3))
+    lines = lay_out(problem, method)
+    answer_line = if operation is :divide { lines[0] } else { lines[lines.size - 1] }
+    expect typed(answer_line, base) == problem.answer(method).text(base)
+  }
+}
