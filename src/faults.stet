@@ -73,6 +73,8 @@ pub table Fault              | step: Step          | rule: Str {
 // The name that the user sees and types.
 pub fn Fault.label(self) -> Text { @name.replace("_", "-") }
 
+pub fn Fault.from_label(label: Str) -> Fault? { Fault.from_name(label.replace("-", "_")) }
+
 fn Fault.bit(self) -> u64 { u64(1) << Int(self) }
 
 // A set of faults. As a pupil's method, it has at most one for each step.
