@@ -90,6 +90,10 @@ pub fn Faults.of(faults: [Fault]) -> Faults {
 
 pub fn Faults.has(self, fault: Fault) -> Bool { (@bits & fault.bit()) != 0 }
 pub fn Faults.plus(self, fault: Fault) -> Faults { Faults { bits: @bits | fault.bit() } }
+pub fn Faults.minus(self, fault: Fault) -> Faults { Faults { bits: @bits & ~fault.bit() } }
+pub fn Faults.union(self, other: Faults) -> Faults { Faults { bits: @bits | other.bits } }
+pub fn Faults.overlaps(self, other: Faults) -> Bool { (@bits & other.bits) != 0 }
+pub fn Faults.count(self) -> Int { @bits.count_ones() }
 pub fn Faults.is_empty(self) -> Bool { @bits == 0 }
 pub fn Faults.list(self) -> List<Fault> { Fault.all.filter(fault => @has(fault)) }
 
@@ -101,13 +105,21 @@ pub fn Step.faults(self) -> Faults { faults_by_step[Int(self)] }
 
 // Follows a method, and remembers which faults had a chance to act. The arithmetic can learn the
 // method only through `does`, so a fault that it never asked about can't have changed the answer.
-pub type Pupil { method: Faults, pub readonly asked: Faults = no_faults }
+pub type Pupil {
+  method: Faults,
+  pub readonly asked: Faults = no_faults,
+  pub readonly asked_in_order: List<Fault> = [],
+}
 
 pub fn Pupil.new(method: Faults) -> Pupil { Pupil { method } }
 
 // Ask this only where the fault would act, since each fault that's asked about widens the search.
 pub fn Pupil.does(edit self, fault: Fault) -> Bool {
-  @asked = @asked.plus(fault)
+  if not @asked.has(fault) {
+    @asked = @asked.plus(fault)
+    @asked_in_order.push(fault)
+  }
+
   @method.has(fault)
 }
 
