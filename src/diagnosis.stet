@@ -1,0 +1,60 @@
+// Diagnoses a page, and judges each of its answers by the diagnosis.
+import parallel
+import ./faults { Fault, Faults, no_faults }
+import ./page { Entry }
+import ./problems { Family }
+import ./search { Clue, Recipe }
+
+// A right answer is explained too, unless the suspected method would have got it wrong.
+pub data Finding {
+  entry: Entry,
+  is_right: Bool,
+  is_explained: Bool,
+  alone: Faults?,  // the fewest faults that would explain this answer if it were the only one
+}
+
+// Each of `rivals` is as good as `method`, and differs from it in one family of operations.
+pub data Diagnosis { method: Faults, rivals: List<Faults>, findings: List<Finding> }
+
+pub fn diagnose(entries: [Entry]) -> Diagnosis {
+  recipes = parallel.map(entries, entry => search.recipes(entry.problem, entry.written))
+  adding = search.best_methods(clues_in(:adding, entries, recipes))
+  subtracting = search.best_methods(clues_in(:subtracting, entries, recipes))
+
+  method = adding[0].union(subtracting[0])
+  rivals = adding[1..].map(rival => rival.union(subtracting[0]))
+    + subtracting[1..].map(rival => rival.union(adding[0]))
+
+  // The search only proposes the method. Each answer is judged by working its problem again.
+  var findings = List<Finding>()
+  for at, entry in entries {
+    findings.push(Finding {
+      entry,
+      is_right: explains(no_faults, entry),
+      is_explained: explains(method, entry),
+      alone: recipes[at].min_by(recipe => recipe.needs.count())?.needs,
+    })
+  }
+
+  Diagnosis { method, rivals, findings }
+}
+
+fn clues_in(family: Family, entries: [Entry], recipes: [List<Recipe>]) -> List<Clue> {
+  var clues = List<Clue>()
+  for answer, entry in entries {
+    if entry.problem.operation.family != family { continue }
+    for recipe in recipes[answer] { clues.push(Clue { answer, recipe }) }
+  }
+
+  clues
+}
+
+fn explains(method: Faults, entry: Entry) -> Bool { entry.problem.answer(method) == entry.written }
+
+// Returns the explained answers that the diagnosis would lose without this fault.
+pub fn Diagnosis.evidence(self, fault: Fault) -> List<Entry> {
+  without = @method.minus(fault)
+  @findings
+    .filter(finding => finding.is_explained and not explains(without, finding.entry))
+    .map(finding => finding.entry)
+}
