@@ -1,0 +1,103 @@
+// Makes up problems that would confirm a diagnosis or overturn it.
+import random
+import ./diagnosis { Diagnosis }
+import ./faults { Faults, no_faults }
+import ./numerals { Base, Digits }
+import ./page { Entry }
+import ./problems { Operation, Problem }
+
+const problems_for_each_fault = 2
+
+// Short problems are tried first. Base 2 needs long ones to give some faults a chance.
+const max_digits = 8
+const tries_for_each_length = 400
+
+// Returns problems that test each fault of the diagnosis, and then tell it apart from `rivals`.
+pub fn propose(found: Diagnosis, rivals: [Faults]) -> List<Problem> {
+  method = found.method
+  var proposals = List<Problem>()
+  var seen = Set.of(found.findings.map(finding => finding.entry.problem))
+  for fault in method.list() {
+    evidence = found.evidence(fault)
+    for _ in 0..problems_for_each_fault {
+      if problem_like(evidence, method, method.minus(fault), edit seen) is some(problem) {
+        proposals.push(problem)
+      }
+    }
+  }
+
+  entries = found.findings.map(finding => finding.entry)
+  for rival in rivals {
+    if proposals.any(problem => tells_apart(problem, method, rival)) { continue }
+    if problem_like(entries, method, rival, edit seen) is some(problem) { proposals.push(problem) }
+  }
+
+  proposals
+}
+
+// Whether the method's answer is neither the correct one nor the other method's.
+fn tells_apart(problem: Problem, method: Faults, other: Faults) -> Bool {
+  suspected = problem.answer(method)
+  suspected != problem.answer(no_faults) and suspected != problem.answer(other)
+}
+
+// Finds a new problem with the operation and base of one of the entries, and adds it to `seen`.
+fn problem_like(
+  entries: [Entry],
+  method: Faults,
+  other: Faults,
+  edit seen: Set<Problem>,
+) -> Problem? {
+  for (operation, base) in Set.of(
+    entries.map(entry => (entry.problem.operation, entry.problem.base))
+  ) {
+    if invent(operation, base, method, other, seen) is some(problem) {
+      seen.add(problem)
+      return problem
+    }
+  }
+
+  none
+}
+
+// Looks for a short problem that tells the methods apart. The same call always finds the same one.
+pub fn invent(
+  operation: Operation,
+  base: Base,
+  method: Faults,
+  other: Faults,
+  seen: Set<Problem>,
+) -> Problem? {
+  var rng = random.new(seen.size)
+  for length in 2..=max_digits {
+    for _ in 0..tries_for_each_length {
+      top = number(length, base, edit rng)
+      bottom = number(
+        rng.between(1, if operation is :divide { length - 1 } else { length }),
+        base,
+        edit rng,
+      )
+      if bottom == [1] { continue }  // Nobody would set that.
+
+      problem = Problem(top, operation, bottom, base) catch _ { continue }  // It went below zero.
+      if not seen.has(problem) and tells_apart(problem, method, other) { return problem }
+    }
+  }
+
+  none
+}
+
+// Zeros and the highest digit are favored, since in a large base they'd hardly ever come up.
+fn number(length: Int, base: Base, edit rng: random.Rng) -> Digits {
+  var digits = Digits()
+  for _ in 1..length {
+    digits.push(if rng.below(4) == 0 { 0 } else { nonzero_digit(base, edit rng) })
+  }
+
+  digits.push(nonzero_digit(base, edit rng))
+  digits
+}
+
+fn nonzero_digit(base: Base, edit rng: random.Rng) -> Int {
+  if rng.below(10) == 0 { base - 1 } else { rng.between(1, base - 1) }
+}
