@@ -16,9 +16,11 @@ data Line { column: Int, cells: List<Text>, is_rule: Bool = false, note: Text = 
 
 type Sheet { base: Base, lines: List<Line> = [] }
 
+pub fn correct(problem: Problem) -> List<Text> { ["Correct"] + lay_out(problem, no_faults) }
+
 // Returns the correct working beside the method's, or above it if they wouldn't fit on a screen.
 pub fn compare(problem: Problem, method: Faults, heading: Str) -> List<Text> {
-  left: List<Text> = ["Correct"] + lay_out(problem, no_faults)
+  left = correct(problem)
   right: List<Text> = [heading] + lay_out(problem, method)
   if widest(left) + gap.size + widest(right) > screen_width { return left + [""] + right }
 

@@ -2,9 +2,10 @@
 import cli
 import io
 import system
+import ./diagnosis
 import ./faults { Fault, Faults, no_faults }
 import ./numerals { Base }
-import ./page
+import ./page { Entry }
 import ./report
 
 // Finds the misunderstanding behind a pupil's wrong answers in column arithmetic.
@@ -14,16 +15,23 @@ data Options {
 }
 
 type Command =
+  // diagnose lines such as 503 - 127 = 476, from a file or typed in
+  | diagnose(file: cli.FileOrDash?, Diagnose)
   | work(problem: Words, Work)  // work one problem, such as 503 - 127, in columns
   | faults                      // list the faults that it knows
 
 type Words = List<Text> where it.size > 0
+
+data Diagnose {
+  all: Bool,  // show the workings of every wrong answer
+}
 
 data Work {
   fault: List<Text>,  // switch a fault on
 }
 
 Options is cli.Cli { base as "-b --base N", command as "COMMAND" }
+Diagnose is cli.Cli { all as "-a --all" }
 Work is cli.Cli { fault as "-f --fault NAME" }
 
 // Each message is a line for the user.
@@ -47,8 +55,30 @@ fn method_named(labels: [Text]) -> Faults {
   method
 }
 
+fn read_page(path: Path?, base: Base) -> List<Entry> {
+  if path is none and Terminal.is_terminal(:input) {
+    Log.line("Type a line for each answer, such as 503 - 127 = 476, and then press Ctrl-D.")
+  }
+
+  bytes = io.reader_or_stdin(path).read_all() catch e { fail refusal("{e}") }
+
+  // A comment may be in any encoding. Elsewhere, a byte that isn't UTF-8 makes its line unreadable.
+  entries = page.parse(bytes.utf8_lossy(), base) catch unreadable {
+    fail Refusal {
+      messages: unreadable.lines.map(((number, mistake)) => "line {number}: {mistake.message()}"),
+    }
+  }
+
+  if entries.is_empty() { fail refusal("there are no answers to diagnose") }
+  entries
+}
+
 fn run(options: Options) -> Text {
   match options.command {
+    :diagnose(file, diagnose) => {
+      entries = read_page(file?.path(), options.base)
+      report.of_diagnosis(diagnosis.diagnose(entries), diagnose.all)
+    }
     :work(words, work) => {
       problem = page.parse_problem(words.join(" "), options.base) catch mistake {
         fail refusal(mistake.message())

@@ -1,10 +1,112 @@
 // These tests run the real main on a simulated machine.
-import server/scenarios { CommandResult, run_command, start_command }
+import server/scenarios { CommandResult, run_command, start_command, write_file }
+
+const sample: [u8] = embed "../samples/ana.txt"
 
 fn with_tool(scene: fn()) { scenarios.run(main, autostart: false, scene) }
 
 fn refused(message: Str) -> CommandResult {
   CommandResult { exit_code: 2, stderr: "misstep: {message}\n" }
+}
+
+test "diagnose names the fault, shows both workings and proposes problems" with scenarios {
+  with_tool(() => {
+    write_file("ana.txt", sample)
+    expect run_command("diagnose ana.txt").stdout == """
+      1 fault explains 3 of 4 wrong answers, and 5 of 6 in all.
+
+        forgets-borrow-across-zero
+          The pupil turns a 0 into the highest digit to borrow, but takes nothing from beyond it.
+          This rests on lines 3, 5, 6.
+
+      Answers
+        line 2  62 - 44 = 18     right
+        line 3  503 - 127 = 476  should be 376: explained
+        line 4  741 - 356 = 385  right
+        line 5  800 - 253 = 647  should be 547: explained
+        line 6  602 - 38 = 664   should be 564: explained
+        line 7  915 - 472 = 453  should be 443: not explained
+
+      Line 3: 503 - 127
+          Correct                    The pupil's way
+              4  9 13  borrowed             9 13  borrowed
+              5  0  3                    5  0  3
+           -  1  2  7                 -  1  2  7
+          -----------                -----------
+              3  7  6                    4  7  6
+
+      To confirm it, set these problems
+        problem   correct  suspected  tests
+        400 - 21  379      479        forgets-borrow-across-zero
+        304 - 45  259      359        forgets-borrow-across-zero
+
+      """
+  })
+}
+
+test "--all shows each wrong answer, but the pupil's way only if it's explained" with scenarios {
+  with_tool(() => {
+    write_file("ana.txt", sample)
+    shown = run_command("diagnose --all ana.txt").stdout
+    expect shown.count("Correct") == 4 and shown.count("The pupil's way") == 3
+    expect shown.contains("Line 7: 915 - 472\n    Correct\n")
+  })
+}
+
+fn diagnosis_of(input: Str, options: Str = "") -> Text {
+  run_command("diagnose {options}", input: input).stdout
+}
+
+test "thin evidence and rivals are pointed out" with scenarios {
+  with_tool(() => {
+    shown = diagnosis_of("904 - 237 = 677")
+    expect shown.contains("This rests on line 1 alone, so it may just be a slip.")
+    expect shown.contains("rival 1: zero-becomes-ten in place of borrow-stops-at-zero")
+    expect shown.contains("borrow-stops-at-zero, rival 1\n")
+  })
+}
+
+test "answers that go against the diagnosis are pointed out" with scenarios {
+  with_tool(() => {
+    shown = diagnosis_of("52 - 17 = 45\n61 - 18 = 57\n72 - 19 = 67\n43 - 19 = 24\n43 - 19 = 30")
+    expect shown.starts_with("1 fault explains 3 of 4 wrong answers, and 3 of 5 in all.")
+    expect shown.contains("43 - 19 = 24  right, but the faults would give 36\n")
+    expect shown.contains("not explained, though by itself it fits zero-instead-of-borrow\n")
+  })
+}
+
+test "a page may need no diagnosis, or have none" with scenarios {
+  with_tool(() => {
+    expect diagnosis_of("2 + 2 = 4")
+      == "Every answer is right.\n\nAnswers\n  line 1  2 + 2 = 4  right\n"
+    expect diagnosis_of("2 + 2 = 5", "-") == """
+      No faults explain more of the answers than the correct method does.
+
+      Answers
+        line 1  2 + 2 = 5  should be 4: not explained
+
+      """
+  })
+}
+
+test "a page in another base" with scenarios {
+  with_tool(() => {
+    shown = diagnosis_of("2:15 - 1:45 = 70\n5:10 - 2:20 = 2:90\nbase 8\n52 - 17 = 35", "--base 60")
+    expect shown.starts_with(
+      "1 fault explains 3 of 3 wrong answers, and 3 of 3 in all.\n\n  borrows-ten\n"
+    )
+    expect shown.contains("52 - 17 = 35 (base 8)")
+  })
+}
+
+test "diagnose refuses a page that it can't read" with scenarios {
+  with_tool(() => {
+    expect run_command("diagnose missing") == refused("\"missing\": no such file or folder")
+    expect run_command("diagnose", input: "# Ana\n") == refused("there are no answers to diagnose")
+    expect run_command("diagnose", input: "1 + 1 = 2\n5o3 - 1 = 2\n1 / 0 = 0") == refused(
+      "line 2: \"5o3\" isn't a whole number in base 10\nmisstep: line 3: nothing can be divided by zero"
+    )
+  })
 }
 
 test "work shows the correct working" with scenarios {

@@ -18,6 +18,13 @@ expect_text() {
   grep -qF -- "$2" "$1" || { echo "expected '$2' in $1, but got: $(cat "$1")"; exit 1; }
 }
 
+printf '503 - 127 = 476\n800 - 253 = 647\n' > page
+expect_exit 0 "$PROGRAM" diagnose page
+expect_text out forgets-borrow-across-zero
+mv out from-file
+expect_exit 0 "$PROGRAM" diagnose < page
+diff from-file out
+
 expect_exit 0 "$PROGRAM" work 503 - 127 --fault forgets-borrow-across-zero
 expect_text out "it's 476"
 
