@@ -1,7 +1,7 @@
 // Makes up problems that would confirm a diagnosis or overturn it.
 import random
 import ./diagnosis { Diagnosis }
-import ./faults { Faults, no_faults }
+import ./faults { Fault, Faults, no_faults }
 import ./numerals { Base, Digits }
 import ./page { Entry }
 import ./problems { Operation, Problem }
@@ -35,6 +35,20 @@ pub fn propose(found: Diagnosis, rivals: [Faults]) -> List<Problem> {
   proposals
 }
 
+// Returns a problem that the fault gets wrong. Those about decimal habits only show in another
+// base.
+pub fn example(fault: Fault) -> Problem {
+  for base in [10, 8] {
+    for operation in Operation.all {
+      if invent(operation, base, Faults.of([fault]), no_faults, Set()) is some(problem) {
+        return problem
+      }
+    }
+  }
+
+  panic("a fault changes no answer")
+}
+
 // Whether the method's answer is neither the correct one nor the other method's.
 fn tells_apart(problem: Problem, method: Faults, other: Faults) -> Bool {
   suspected = problem.answer(method)
@@ -61,7 +75,7 @@ fn problem_like(
 }
 
 // Looks for a short problem that tells the methods apart. The same call always finds the same one.
-pub fn invent(
+fn invent(
   operation: Operation,
   base: Base,
   method: Faults,

@@ -1,4 +1,3 @@
-import ./faults { Fault }
 import ./helpers { random_base, random_method, random_problem }
 
 test "every fault has a problem that shows it, in a small base or a large one" {

@@ -151,10 +151,18 @@ test "work refuses what it can't do" with scenarios {
   })
 }
 
-test "faults lists every fault" with scenarios {
+test "faults lists every fault, with an example that it explains" with scenarios {
   with_tool(() => {
     listed = run_command("faults").stdout
-    for fault in Fault.all { expect listed.contains(fault.label()) }
+    lines = listed.lines()
+    expect lines.size == 3 * Fault.all.size
+    for at, fault in Fault.all {
+      expect lines[3 * at] == fault.label()
+      (example, note) = lines[3 * at + 2].cut(',').0.cut('(')
+      entry = page.parse(example, if note is none { 10 } else { 8 })[0]
+      expect entry.written == entry.problem.answer(Faults.of([fault]))
+      expect entry.written != entry.problem.answer(no_faults)
+    }
   })
 }
 

@@ -178,7 +178,14 @@ pub fn workings(problem: Problem, method: Faults) -> Text {
 
 pub fn catalog() -> Text {
   var text = ""
-  for fault in Fault.all { text.add("{fault.label()}\n    {fault.rule}\n") }
+  for fault in Fault.all {
+    method = Faults.of([fault])
+    problem = confirm.example(fault)
+    text.add("{fault.label()}\n  The pupil {fault.rule}.\n")
+    text.add("  {problem.text()} = {answer_text(problem, method)}{base_note(problem)}")
+    text.add(", which should be {answer_text(problem, no_faults)}\n")
+  }
+
   text
 }
 
