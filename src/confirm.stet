@@ -94,11 +94,19 @@ fn invent(
       if bottom == [1] { continue }  // Nobody would set that.
 
       problem = Problem(top, operation, bottom, base) catch _ { continue }  // It went below zero.
-      if not seen.has(problem) and tells_apart(problem, method, other) { return problem }
+      if seen.has(problem) or borrows_from_nothing(problem, method) { continue }
+      if tells_apart(problem, method, other) { return problem }
     }
   }
 
   none
+}
+
+// A pupil who gets stuck like this will improvise, so their answer would confirm nothing.
+fn borrows_from_nothing(problem: Problem, method: Faults) -> Bool {
+  problem.working(method) is :subtracted(working)
+    and working.tops.size == problem.top.size
+    and working.tops[working.tops.size - 1].has_ten
 }
 
 // Zeros and the highest digit are favored, since in a large base they'd hardly ever come up.

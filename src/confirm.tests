@@ -47,3 +47,10 @@ test "each fault is tested twice, and each rival is told apart" {
     expect proposals.count(problem => problem.answer(without) != problem.answer(found.method)) >= 2
   }
 }
+
+test "no proposal leaves the pupil to borrow from beyond the leftmost digit" {
+  method = Faults.of([:subtracts_left_aligned])
+  expect borrows_from_nothing(page.parse_problem("60 - 7", 10), method)
+  expect not borrows_from_nothing(page.parse_problem("80 - 7", 10), method)
+  expect not borrows_from_nothing(example(:subtracts_left_aligned), method)
+}
