@@ -1,7 +1,7 @@
 // Column addition, of two numbers or of a long multiplication's rows.
 import ./carrying { Carried, CarryFaults, put_down }
 import ./faults { Pupil }
-import ./numerals { Base, Digit, write_amount }
+import ./numerals { Base, Digit, is_in_base, stands_for, value, value_below, write_amount }
 
 const carry_faults = CarryFaults {
   drops: :drops_carry,
@@ -10,20 +10,62 @@ const carry_faults = CarryFaults {
 }
 
 // The total of the digits in each column, before anything is carried.
-pub type Columns { totals: List<Int> = [] }
+pub type Columns { totals: List<Size> = [] }
 
 pub fn Columns.new() -> Columns { Columns {} }
 
+pub spec fn Columns.total(self, base: Int) -> Int { value(@totals, base) }
+
 // Writes a row under the others, with its units in the column `shift`.
 pub fn Columns.add_row(edit self, digits: [Digit], shift: Size) {
+  claim every base: Base {
+    @total(base) == (old self).total(base) + value(digits, base) * base.power(shift)
+  }
+
   @totals.grow_to(shift + digits.size, 0)
-  for column, digit in digits { @totals[shift + column] += digit }
+  prove every base: Base { @total(base) == (old self).total(base) } by {
+    numerals.zeros_in_front(old @totals, @totals, base)
+  }
+
+  for column, digit in digits {
+    invariant every base: Base {
+      @total(base) == (old self).total(base) + value_below(digits, column, base) * base.power(shift)
+    }
+
+    spec before = @totals
+    @totals[shift + column] += digit
+    prove every base: Base {
+      @total(base)
+        == (old self).total(base) + value_below(digits, column + 1, base) * base.power(shift)
+    } by {
+      numerals.one_column_differs(before, @totals, shift + column, base)
+      numerals.next_column(digits, column, base)
+      power_of_sum(base, shift, column)
+    }
+  }
 }
 
 pub fn Columns.add_up(self, base: Base, edit pupil: Pupil) -> Carried {
+  claim pupil.is_faultless() == (old pupil).is_faultless()
+  claim if pupil.is_faultless() { stands_for(result.digits, @total(base), base) }
+
   working_base = pupil.working_base(base, :carries_at_ten)
   var sum = Carried {}, carry = 0
   for column, total in @totals {
+    invariant carry >= 0 and pupil.is_faultless() == (old pupil).is_faultless()
+    invariant if pupil.is_faultless() {
+      carrying.is_on_track(
+        sum.digits,
+        carry,
+        column,
+        @totals.size,
+        value_below(@totals, column, base),
+        base,
+      )
+    }
+
+    proof numerals.next_column(@totals, column, base)
+    proof numerals.pushed(sum.digits, (total + carry) % base, base)
     sum.carries.push(carry)
     amount = total + carry
     if column < @totals.size - 1 {
@@ -44,6 +86,10 @@ pub fn Columns.add_up(self, base: Base, edit pupil: Pupil) -> Carried {
 pub data Addition { top_shift: Size, bottom_shift: Size, sum: Carried }
 
 pub fn add(top: [Digit], bottom: [Digit], base: Base, edit pupil: Pupil) -> Addition {
+  claim if (old pupil).is_faultless() {
+    stands_for(result.sum.digits, value(top, base) + value(bottom, base), base)
+  }
+
   var top_shift = 0, bottom_shift = 0
   if top.size != bottom.size and pupil.does(:adds_left_aligned) {
     width = max(top.size, bottom.size)

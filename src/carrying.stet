@@ -1,12 +1,30 @@
 // Putting down a digit and carrying the rest, which adding and multiplying have in common.
 import ./faults { Fault, Pupil }
-import ./numerals { Base, Digits, write_amount }
+import ./numerals { Base, Digits, is_in_base, value, write_amount }
 
 // A line of digits that was worked from the right, and what was carried into each column.
 pub data Carried { digits: Digits = [], carries: List<Int> = [] }
 
 // The faults that stand for each way to get the step wrong.
 pub data CarryFaults { drops: Fault, writes_whole: Fault, swaps: Fault }
+
+// Whether the digits and the carry make up `due`, after `done` of a line's `width` columns. The
+// last column writes all of its amount, and so leaves nothing to carry.
+pub spec fn is_on_track(
+  digits: [Int],
+  carry: Int,
+  done: Int,
+  width: Int,
+  due: Int,
+  base: Int,
+) -> Bool {
+  is_in_base(digits, base)
+    and if done < width {
+      digits.size == done and value(digits, base) + carry * base.power(done) == due
+    } else {
+      value(digits, base) == due
+    }
+}
 
 // Writes what the pupil puts down for a column's amount, and returns what they carry.
 pub fn put_down(
@@ -17,6 +35,11 @@ pub fn put_down(
   edit pupil: Pupil,
 ) -> Int {
   require amount >= 0
+  claim result >= 0
+  claim pupil.is_faultless() == (old pupil).is_faultless()
+  claim if pupil.is_faultless() {
+    digits == old digits + [amount % base] and result == amount / base
+  }
 
   if amount < base {
     digits.push(amount)

@@ -113,8 +113,13 @@ pub type Pupil {
 
 pub fn Pupil.new(method: Faults) -> Pupil { Pupil { method } }
 
+pub spec fn Pupil.is_faultless(self) -> Bool { @method.is_empty() }
+
 // Ask this only where the fault would act, since each fault that's asked about widens the search.
 pub fn Pupil.does(edit self, fault: Fault) -> Bool {
+  claim @is_faultless() == (old self).is_faultless()
+  claim if @is_faultless() { not result }
+
   if not @asked.has(fault) {
     @asked = @asked.plus(fault)
     @asked_in_order.push(fault)

@@ -3,6 +3,8 @@
 // Bases up to 36 spell a digit as one character, 0 to 9 and then A to Z. Larger ones spell it as a
 // decimal number, with colons between digits, as a clock does: 2:05:30.
 
+part proofs/numerals
+
 // The largest amount that one column can reach is near the cube of the base, and has to fit an Int.
 pub const max_base = 1_000_000
 const alphabet = "0123456789ABCDEFGHIJKLMNOPQRSTUVWXYZ"
@@ -15,6 +17,29 @@ pub type Digit = Int where 0 <= it < max_base
 // The units come first, so a digit's index is its column.
 pub type Digits = List<Digit>
 
+// The number that some digits stand for. They may also be column totals, with nothing carried yet.
+pub spec fn value(digits: [Int], base: Int) -> Int {
+  if digits.size == 0 { 0 } else { digits[0] + base * value(digits[1..], base) }
+}
+
+// The number that the lowest columns stand for, where a blank counts as 0.
+pub spec fn value_below(digits: [Int], column: Int, base: Int) -> Int {
+  value(digits[..max(min(column, digits.size), 0)], base)
+}
+
+pub spec fn is_in_base(digits: [Int], base: Int) -> Bool {
+  every digit in digits { 0 <= digit < base }
+}
+
+// Whether the digits are a true way to write the number, apart from any zeros in front.
+pub spec fn stands_for(digits: [Int], number: Int, base: Int) -> Bool {
+  is_in_base(digits, base) and value(digits, base) == number
+}
+
+pub spec fn is_trimmed(digits: [Int]) -> Bool {
+  digits.size == 1 or (digits.size > 1 and digits[digits.size - 1] != 0)
+}
+
 // Returns the digit in a column, where a blank counts as 0.
 pub fn digit_at(digits: [Digit], column: Size) -> Digit {
   if column < digits.size { digits[column] } else { 0 }
@@ -24,8 +49,16 @@ pub fn is_zero(digits: [Digit]) -> Bool { digits.all(digit => digit == 0) }
 
 // Whether `part` is at least `times` times `unit`. It subtracts, and keeps nothing but the borrow.
 pub fn holds(part: [Digit], times: Digit, unit: [Digit], base: Base) -> Bool {
+  claim result == (value(part, base) >= times * value(unit, base))
+
   var carry = 0
   for column in 0..max(part.size, unit.size) {
+    invariant carry * base.power(column)
+      <= value_below(part, column, base) - times * value_below(unit, column, base)
+      < (carry + 1) * base.power(column)
+
+    proof next_column(part, column, base)
+    proof next_column(unit, column, base)
     carry = (digit_at(part, column) - times * digit_at(unit, column) + carry).floor_div(base)
   }
 
@@ -34,7 +67,23 @@ pub fn holds(part: [Digit], times: Digit, unit: [Digit], base: Base) -> Bool {
 
 // Drops the zeros in front of a number. Zero itself is left with one digit.
 pub fn trimmed(take digits: Digits) -> Digits {
-  while digits.size > 1 and digits[digits.size - 1] == 0 { digits.truncate(digits.size - 1) }
+  claim is_trimmed(result)
+  claim every base: Base { value(result, base) == value(old digits, base) }
+  claim every base: Base { is_in_base(result, base) == is_in_base(old digits, base) }
+
+  while digits.size > 1 and digits[digits.size - 1] == 0 {
+    invariant every base: Base { value(digits, base) == value(old digits, base) }
+    invariant every base: Base { is_in_base(digits, base) == is_in_base(old digits, base) }
+
+    prove every base: Base {
+      value(digits[..digits.size - 1], base) == value(digits, base)
+    } by {
+      next_column(digits, digits.size - 1, base)
+    }
+
+    digits.truncate(digits.size - 1)
+  }
+
   if digits.is_empty() { digits.push(0) }
   digits
 }
@@ -42,13 +91,21 @@ pub fn trimmed(take digits: Digits) -> Digits {
 // Writes all of an amount to the left of the digits that are there.
 pub fn write_amount(edit digits: Digits, amount: Int, base: Base) {
   require amount >= 0
+  claim value(digits, base) == value(old digits, base) + amount * base.power(old digits.size)
+  claim if is_in_base(old digits, base) { is_in_base(digits, base) }
 
   var rest = amount
   while rest >= base {
+    invariant value(digits, base) + rest * base.power(digits.size)
+      == value(old digits, base) + amount * base.power(old digits.size)
+    invariant if is_in_base(old digits, base) { is_in_base(digits, base) }
+
+    proof pushed(digits, rest % base, base)
     digits.push(rest % base)
     rest /= base
   }
 
+  proof pushed(digits, rest, base)
   digits.push(rest)
 }
 

@@ -1,0 +1,47 @@
+// Lemmas about place value.
+part of numerals
+
+pub proof fn pushed(digits: [Int], digit: Int, base: Int) {
+  claim value(digits + [digit], base) == value(digits, base) + digit * base.power(digits.size)
+
+  if digits.size > 0 {
+    pushed(digits[1..], digit, base)
+    prove (digits + [digit])[1..] == digits[1..] + [digit]
+  }
+}
+
+pub proof fn next_column(digits: [Int], column: Int, base: Int) {
+  require column >= 0
+  claim value_below(digits, column + 1, base)
+    == value_below(digits, column, base) + (digits.get(column) else 0) * base.power(column)
+
+  if column < digits.size {
+    pushed(digits[..column], digits[column], base)
+    prove digits[..column + 1] == digits[..column] + [digits[column]]
+  }
+}
+
+pub proof fn zeros_in_front(digits: [Int], padded: [Int], base: Int) {
+  require digits.size <= padded.size, padded[..digits.size] == digits
+  require every column in digits.size..padded.size { padded[column] == 0 }
+  claim value(padded, base) == value(digits, base)
+  decreases padded.size
+
+  if padded.size > digits.size {
+    zeros_in_front(digits, padded[..padded.size - 1], base)
+    next_column(padded, padded.size - 1, base)
+  }
+}
+
+pub proof fn one_column_differs(before: [Int], after: [Int], column: Int, base: Int) {
+  require before.size == after.size, 0 <= column < before.size
+  require every other in 0..before.size { other == column or before[other] == after[other] }
+  claim value(after, base)
+    == value(before, base) + (after[column] - before[column]) * base.power(column)
+
+  if column > 0 {
+    one_column_differs(before[1..], after[1..], column - 1, base)
+  } else {
+    prove before[1..] == after[1..]
+  }
+}
