@@ -130,6 +130,9 @@ pub fn Pupil.does(edit self, fault: Fault) -> Bool {
 
 // Returns the base that the pupil regroups in, given the fault that makes them use decimal.
 pub fn Pupil.working_base(edit self, base: Base, decimal_habit: Fault) -> Base {
+  claim @is_faultless() == (old self).is_faultless()
+  claim if @is_faultless() { result == base }
+
   apparent = numerals.apparent_base(base)
   if apparent != base and @does(decimal_habit) { apparent } else { base }
 }

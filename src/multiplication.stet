@@ -2,7 +2,7 @@
 import ./addition { Columns }
 import ./carrying { Carried, CarryFaults, put_down }
 import ./faults { Pupil }
-import ./numerals { Base, Digit, Digits, write_amount }
+import ./numerals { Base, Digit, Digits, stands_for, value, value_below, write_amount }
 
 const carry_faults = CarryFaults {
   drops: :times_drops_carry,
@@ -18,6 +18,9 @@ pub data Multiplication { rows: List<Row>, sum: Carried }
 
 pub fn multiply(top: [Digit], bottom: [Digit], base: Base, edit pupil: Pupil) -> Multiplication {
   require not bottom.is_empty()
+  claim if (old pupil).is_faultless() {
+    stands_for(result.sum.digits, value(top, base) * value(bottom, base), base)
+  }
 
   if bottom.size == 1 or pupil.does(:multiplies_by_units_only) {
     return single_row(times_row(top, bottom[..1], base, edit pupil))
@@ -29,6 +32,14 @@ pub fn multiply(top: [Digit], bottom: [Digit], base: Base, edit pupil: Pupil) ->
 
   var rows = List<Row>(), columns = Columns(), place: Size = 0
   for at, digit in bottom {
+    invariant pupil.is_faultless() == (old pupil).is_faultless()
+    invariant if pupil.is_faultless() {
+      place == at
+        and rows.size == at
+        and columns.total(base) == value(top, base) * value_below(bottom, at, base)
+    }
+
+    proof numerals.next_column(bottom, at, base)
     if digit == 0 and pupil.does(:zero_row_not_shifted) { continue }
     row = Row {
       product: times_row(top, bottom[at..at + 1], base, edit pupil),
@@ -58,12 +69,36 @@ fn shift_for(place: Size, edit pupil: Pupil) -> Size {
 // method.
 pub fn times_row(top: [Digit], factors: [Digit], base: Base, edit pupil: Pupil) -> Carried {
   require not factors.is_empty()
+  claim pupil.is_faultless() == (old pupil).is_faultless()
+  claim if pupil.is_faultless() and factors.size == 1 {
+    stands_for(result.digits, value(top, base) * factors[0], base)
+  }
 
   working_base = pupil.working_base(base, :times_carries_at_ten)
   var row = Carried {}, carry = 0
   for column, digit in top {
+    invariant carry >= 0 and pupil.is_faultless() == (old pupil).is_faultless()
+    invariant if pupil.is_faultless() and factors.size == 1 {
+      carrying.is_on_track(
+        row.digits,
+        carry,
+        column,
+        top.size,
+        value_below(top, column, base) * factors[0],
+        base,
+      )
+    }
+
     row.carries.push(carry)
     amount = column_product(digit, factors[min(column, factors.size - 1)], carry, edit pupil)
+    prove if pupil.is_faultless() and factors.size == 1 {
+      value(row.digits, base) + amount * base.power(column)
+        == value_below(top, column + 1, base) * factors[0]
+    } by {
+      numerals.next_column(top, column, base)
+    }
+
+    proof numerals.pushed(row.digits, amount % base, base)
     if column < top.size - 1 {
       carry = put_down(edit row.digits, amount, working_base, carry_faults, edit pupil)
     } else {
@@ -75,6 +110,9 @@ pub fn times_row(top: [Digit], factors: [Digit], base: Base, edit pupil: Pupil) 
 }
 
 fn column_product(digit: Digit, factor: Digit, carry: Int, edit pupil: Pupil) -> Int {
+  claim pupil.is_faultless() == (old pupil).is_faultless()
+  claim if pupil.is_faultless() { result == digit * factor + carry }
+
   if carry > 0 {
     if digit == 0 and pupil.does(:zero_swallows_carry) { return 0 }
     if pupil.does(:adds_carry_first) { return times(digit + carry, factor, edit pupil) }

@@ -1,6 +1,6 @@
 // Column subtraction by borrowing, alone or as a step of a long division.
 import ./faults { Pupil }
-import ./numerals { Base, Digit, Digits, digit_at }
+import ./numerals { Base, Digit, Digits, digit_at, is_in_base, stands_for, value, value_below }
 
 // What a top digit has become, as a pupil marks it. `has_ten` is the small 1 in front of it.
 pub data Regrouped { digit: Digit, has_ten: Bool = false }
@@ -8,8 +8,16 @@ pub data Regrouped { digit: Digit, has_ten: Bool = false }
 // `bottom_shift` is the column that the bottom number's units were written in.
 pub data Subtraction { bottom_shift: Size, tops: List<Regrouped> = [], digits: Digits = [] }
 
+pub spec fn can_subtract(top: [Int], bottom: [Int], base: Int) -> Bool {
+  is_in_base(top, base) and is_in_base(bottom, base) and value(top, base) >= value(bottom, base)
+}
+
 // Sets the numbers out as the pupil would, and subtracts.
 pub fn subtract(top: [Digit], bottom: [Digit], base: Base, edit pupil: Pupil) -> Subtraction {
+  claim if (old pupil).is_faultless() and can_subtract(top, bottom, base) {
+    stands_for(result.digits, value(top, base) - value(bottom, base), base)
+  }
+
   is_shifted = top.size > bottom.size and pupil.does(:subtracts_left_aligned)
   take_away(top, bottom, if is_shifted { top.size - bottom.size } else { 0 }, base, edit pupil)
 }
@@ -22,10 +30,28 @@ pub fn take_away(
   base: Base,
   edit pupil: Pupil,
 ) -> Subtraction {
+  claim pupil.is_faultless() == (old pupil).is_faultless()
+  claim if pupil.is_faultless() and bottom_shift == 0 and can_subtract(top, bottom, base) {
+    stands_for(result.digits, value(top, base) - value(bottom, base), base)
+  }
+
+  spec is_correct = pupil.is_faultless() and bottom_shift == 0 and can_subtract(top, bottom, base)
   bottom_end = bottom_shift + bottom.size
   width = max(top.size, bottom_end)
   var working = Subtraction { bottom_shift }, owed: Size = 0
   for column in 0..width {
+    invariant pupil.is_faultless() == (old pupil).is_faultless()
+    invariant if is_correct {
+      owed <= 1 and working.digits.size == column and is_in_base(working.digits, base)
+    }
+
+    invariant if is_correct {
+      value(working.digits, base) - owed * base.power(column)
+        == value_below(top, column, base) - value_below(bottom, column, base)
+    }
+
+    proof numerals.next_column(top, column, base)
+    proof numerals.next_column(bottom, column, base)
     var below = bottom.get(column - bottom_shift)
     if column >= bottom_end {
       if pupil.does(:stops_at_blank) { break }
@@ -36,12 +62,15 @@ pub fn take_away(
     if above.has_ten and (below else 0) == 0 {
       working.digits.extend([0, 1])  // Nothing is taken from this 10, so it's written whole.
     } else {
-      working.digits.push(column_difference(edit above, below, edit owed, base, edit pupil))
+      digit = column_difference(edit above, below, edit owed, base, edit pupil)
+      proof numerals.pushed(working.digits, digit, base)
+      working.digits.push(digit)
     }
 
     working.tops.push(above)
   }
 
+  prove if is_correct { owed == 0 } by { numerals.bounded(working.digits, base) }
   working
 }
 

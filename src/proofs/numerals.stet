@@ -45,3 +45,10 @@ pub proof fn one_column_differs(before: [Int], after: [Int], column: Int, base: 
     prove before[1..] == after[1..]
   }
 }
+
+pub proof fn bounded(digits: [Int], base: Int) {
+  require is_in_base(digits, base)
+  claim 0 <= value(digits, base) < base.power(digits.size)
+
+  if digits.size > 0 { bounded(digits[1..], base) }
+}
