@@ -2,7 +2,7 @@
 // their own way.
 import ./faults { Pupil, no_faults }
 import ./multiplication { times_row }
-import ./numerals { Base, Digit, Digits, holds, is_zero, trimmed }
+import ./numerals { Base, Digit, Digits, holds, is_in_base, is_zero, stands_for, trimmed, value }
 import ./subtraction { Subtraction, take_away }
 
 // One subtraction, made after bringing down the dividend's digit in `column`.
@@ -16,10 +16,54 @@ pub data Division {
   remainder: Digits = [0],
 }
 
+pub spec fn can_divide(dividend: [Int], divisor: [Int], base: Int) -> Bool {
+  is_in_base(dividend, base) and is_in_base(divisor, base) and value(divisor, base) > 0
+}
+
+pub spec fn is_division(
+  quotient: [Int],
+  remainder: [Int],
+  dividend: Int,
+  divisor: Int,
+  base: Int,
+) -> Bool {
+  is_in_base(quotient, base)
+    and is_in_base(remainder, base)
+    and value(quotient, base) * divisor + value(remainder, base) == dividend
+    and 0 <= value(remainder, base) < divisor
+}
+
 pub fn divide(dividend: [Digit], divisor: [Digit], base: Base, edit pupil: Pupil) -> Division {
+  claim if (old pupil).is_faultless() and can_divide(dividend, divisor, base) {
+    is_division(
+      result.quotient,
+      result.remainder,
+      value(dividend, base),
+      value(divisor, base),
+      base,
+    )
+  }
+
+  spec is_correct = pupil.is_faultless() and can_divide(dividend, divisor, base)
   var working = Division {}
   for column, digit in reverse dividend {
+    invariant pupil.is_faultless() == (old pupil).is_faultless() and working.remainder == [0]
+    invariant if is_correct {
+      is_division(
+        working.quotient,
+        working.left,
+        value(dividend[column..], base),
+        value(divisor, base),
+        base,
+      )
+    }
+
+    prove value(dividend[column..], base) == digit + base * value(dividend[column + 1..], base)
     working.bring_down(digit, column, divisor, base, edit pupil)
+  }
+
+  prove if is_correct and is_zero(working.left) { value(working.left, base) == 0 } by {
+    numerals.zero_exactly_if_blank(working.left, base)
   }
 
   if working.quotient.size > 1 and pupil.does(:quotient_backwards) { working.quotient.reverse() }
@@ -43,8 +87,21 @@ fn Division.bring_down(
   base: Base,
   edit pupil: Pupil,
 ) {
+  spec so_far = value(old @quotient, base) * value(divisor, base) + value(old @left, base)
+  spec is_correct = (old pupil).is_faultless()
+    and digit < base
+    and is_in_base(divisor, base)
+    and is_division(old @quotient, old @left, so_far, value(divisor, base), base)
+  claim pupil.is_faultless() == (old pupil).is_faultless() and @remainder == old @remainder
+  claim if is_correct {
+    is_division(@quotient, @left, digit + base * so_far, value(divisor, base), base)
+  }
+
+  proof numerals.brought_down(digit, @left, base)
   @left = trimmed([digit] + @left)
+  prove if is_correct { 0 <= value(@left, base) < base * value(divisor, base) }
   times = times_into(divisor, @left, base)
+  proof numerals.brought_down(times, @quotient, base)
   if times > 0 {
     @quotient.insert(0, times)
     product = exact_product(divisor, times, base)
@@ -63,8 +120,18 @@ fn Division.bring_down(
 // Returns the largest digit whose product with the divisor fits in the part. After a faulty
 // subtraction, the divisor may go more times than any digit says.
 fn times_into(divisor: [Digit], part: [Digit], base: Base) -> Digit {
+  claim result < base
+  claim if 0 <= value(part, base) < base * value(divisor, base) {
+    result * value(divisor, base) <= value(part, base) < (result + 1) * value(divisor, base)
+  }
+
   var fits = 0, too_large: Int = base
   while too_large - fits > 1 {
+    invariant 0 <= fits < too_large <= base
+    invariant if 0 <= value(part, base) < base * value(divisor, base) {
+      fits * value(divisor, base) <= value(part, base) < too_large * value(divisor, base)
+    }
+
     middle = (fits + too_large) / 2
     if holds(part, middle, divisor, base) { fits = middle } else { too_large = middle }
   }
@@ -73,6 +140,8 @@ fn times_into(divisor: [Digit], part: [Digit], base: Base) -> Digit {
 }
 
 fn exact_product(divisor: [Digit], times: Digit, base: Base) -> Digits {
+  claim stands_for(result, value(divisor, base) * times, base)
+
   var expert = Pupil(no_faults)
   times_row(divisor, [times], base, edit expert).digits
 }

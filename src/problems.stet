@@ -3,7 +3,9 @@ import ./addition { Addition }
 import ./division { Division }
 import ./faults { Faults, Pupil }
 import ./multiplication { Multiplication }
-import ./numerals { Base, Digits, holds, is_zero, spell, trimmed }
+import ./numerals {
+  Base, Digits, holds, is_in_base, is_trimmed, is_zero, spell, stands_for, trimmed, value,
+}
 import ./subtraction { Subtraction }
 
 // Multiplying uses adding, and dividing uses subtracting, but no fault acts in both families.
@@ -23,6 +25,15 @@ pub type Problem {
   pub readonly bottom: Digits,
   pub readonly base: Base,
 }
+  claim has_answer(@top, @operation, @bottom, @base)
+
+pub spec fn has_answer(top: [Int], operation: Operation, bottom: [Int], base: Int) -> Bool {
+  is_in_base(top, base) and is_in_base(bottom, base) and match operation {
+    :add | :multiply => true
+    :subtract => value(top, base) >= value(bottom, base)
+    :divide => value(bottom, base) > 0
+  }
+}
 
 pub table Impossible | message: Str {
   digit_too_large    | "a digit of the problem is too large for the base"
@@ -36,10 +47,20 @@ pub fn Problem.new(
   take bottom: Digits,
   base: Base,
 ) -> Problem {
+  claim succeeds == has_answer(old top, operation, old bottom, base)
+  claim if succeeds {
+    value(result.top, base) == value(old top, base)
+      and value(result.bottom, base) == value(old bottom, base)
+      and result.operation == operation
+      and result.base == base
+  }
+
   if top.any(digit => digit >= base) or bottom.any(digit => digit >= base) {
     fail Impossible.digit_too_large
   }
 
+  proof numerals.zero_exactly_if_blank(bottom, base)
+  proof numerals.bounded(bottom, base)
   if operation is :subtract and not holds(top, 1, bottom, base) { fail Impossible.below_zero }
   if operation is :divide and is_zero(bottom) { fail Impossible.zero_divisor }
   Problem { top: trimmed(top), operation, bottom: trimmed(bottom), base }
@@ -51,6 +72,7 @@ pub fn Problem.text(self) -> Text {
 
 // Neither number has zeros in front. The remainder is zero unless a division has one.
 pub type Answer { pub readonly digits: Digits, pub readonly remainder: Digits }
+  claim is_trimmed(@digits) and is_trimmed(@remainder)
 
 pub fn Answer.new(take digits: Digits, take remainder: Digits = [0]) -> Answer {
   Answer { digits: trimmed(digits), remainder: trimmed(remainder) }
@@ -90,4 +112,20 @@ pub fn Problem.working(self, method: Faults) -> Working {
   @work(edit pupil)
 }
 
-pub fn Problem.answer(self, method: Faults) -> Answer { @working(method).answer() }
+pub fn Problem.answer(self, method: Faults) -> Answer {
+  // With no faults switched on, every working gives the exact answer.
+  claim if method.is_empty() { @is_answered_by(result) }
+
+  @working(method).answer()
+}
+
+pub spec fn Problem.is_answered_by(self, answer: Answer) -> Bool {
+  (top, bottom) = (value(@top, @base), value(@bottom, @base))
+  (whole, remainder) = (value(answer.digits, @base), value(answer.remainder, @base))
+  is_in_base(answer.digits, @base) and is_in_base(answer.remainder, @base) and match @operation {
+    :add => whole == top + bottom and remainder == 0
+    :subtract => whole == top - bottom and remainder == 0
+    :multiply => whole == top * bottom and remainder == 0
+    :divide => whole * bottom + remainder == top and 0 <= remainder < bottom
+  }
+}

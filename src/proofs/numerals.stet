@@ -52,3 +52,19 @@ pub proof fn bounded(digits: [Int], base: Int) {
 
   if digits.size > 0 { bounded(digits[1..], base) }
 }
+
+pub proof fn brought_down(digit: Int, digits: [Int], base: Int) {
+  claim value([digit] + digits, base) == digit + base * value(digits, base)
+
+  prove ([digit] + digits)[1..] == digits
+}
+
+pub proof fn zero_exactly_if_blank(digits: [Int], base: Int) {
+  require is_in_base(digits, base)
+  claim (value(digits, base) == 0) == every digit in digits { digit == 0 }
+
+  if digits.size > 0 {
+    zero_exactly_if_blank(digits[1..], base)
+    bounded(digits[1..], base)
+  }
+}
