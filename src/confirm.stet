@@ -14,6 +14,12 @@ const tries_for_each_length = 400
 
 // Returns problems that test each fault of the diagnosis, and then tell it apart from `rivals`.
 pub fn propose(found: Diagnosis, rivals: [Faults]) -> List<Problem> {
+  // Each problem gives different results under the correct and the suspected method.
+  claim every problem in result { problem.answer(found.method) != problem.answer(no_faults) }
+
+  // So a pupil who answers one correctly never seems to confirm a fault.
+  claim every problem in result { not problem.is_answered_by(problem.answer(found.method)) }
+
   method = found.method
   var proposals = List<Problem>()
   var seen = Set.of(found.findings.map(finding => finding.entry.problem))
@@ -49,10 +55,21 @@ pub fn example(fault: Fault) -> Problem {
   panic("a fault changes no answer")
 }
 
+spec fn is_confirming(problem: Problem, method: Faults) -> Bool {
+  problem.answer(method) != problem.answer(no_faults)
+    and not problem.is_answered_by(problem.answer(method))
+}
+
 // Whether the method's answer is neither the correct one nor the other method's.
 fn tells_apart(problem: Problem, method: Faults, other: Faults) -> Bool {
-  suspected = problem.answer(method)
-  suspected != problem.answer(no_faults) and suspected != problem.answer(other)
+  claim if result { is_confirming(problem, method) }
+
+  (suspected, correct) = (problem.answer(method), problem.answer(no_faults))
+  prove if problem.is_answered_by(suspected) { suspected == correct } by {
+    problems.one_exact_answer(problem, suspected, correct)
+  }
+
+  suspected != correct and suspected != problem.answer(other)
 }
 
 // Finds a new problem with the operation and base of one of the entries, and adds it to `seen`.
@@ -62,6 +79,8 @@ fn problem_like(
   other: Faults,
   edit seen: Set<Problem>,
 ) -> Problem? {
+  claim if result is some(problem) { is_confirming(problem, method) }
+
   for (operation, base) in Set.of(
     entries.map(entry => (entry.problem.operation, entry.problem.base))
   ) {
@@ -82,6 +101,8 @@ fn invent(
   other: Faults,
   seen: Set<Problem>,
 ) -> Problem? {
+  claim if result is some(problem) { is_confirming(problem, method) }
+
   var rng = random.new(seen.size)
   for length in 2..=max_digits {
     for _ in 0..tries_for_each_length {

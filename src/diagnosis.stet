@@ -2,7 +2,7 @@
 import parallel
 import ./faults { Fault, Faults, no_faults }
 import ./page { Entry }
-import ./problems { Family }
+import ./problems { Answer, Family }
 import ./search { Clue, Recipe }
 
 // A right answer is explained too, unless the suspected method would have got it wrong.
@@ -17,6 +17,20 @@ pub data Finding {
 pub data Diagnosis { method: Faults, rivals: List<Faults>, findings: List<Finding> }
 
 pub fn diagnose(entries: [Entry]) -> Diagnosis {
+  claim result.findings.size == entries.size
+  claim every at, finding in result.findings { finding.entry == entries[at] }
+
+  // An answer is explained exactly when the diagnosis reproduces every digit of it.
+  claim every finding in result.findings {
+    finding.is_explained
+      == has_same_digits(finding.entry.problem.answer(result.method), finding.entry.written)
+  }
+
+  // No right answer is marked wrong, and no wrong one is marked right.
+  claim every finding in result.findings {
+    finding.is_right == finding.entry.problem.is_answered_by(finding.entry.written)
+  }
+
   recipes = parallel.map(entries, entry => search.recipes(entry.problem, entry.written))
   adding = search.best_methods(clues_in(:adding, entries, recipes))
   subtracting = search.best_methods(clues_in(:subtracting, entries, recipes))
@@ -30,13 +44,17 @@ pub fn diagnose(entries: [Entry]) -> Diagnosis {
   for at, entry in entries {
     findings.push(Finding {
       entry,
-      is_right: explains(no_faults, entry),
+      is_right: is_right(entry),
       is_explained: explains(method, entry),
       alone: recipes[at].min_by(recipe => recipe.needs.count())?.needs,
     })
   }
 
   Diagnosis { method, rivals, findings }
+}
+
+spec fn has_same_digits(a: Answer, b: Answer) -> Bool {
+  a.digits == b.digits and a.remainder == b.remainder
 }
 
 fn clues_in(family: Family, entries: [Entry], recipes: [List<Recipe>]) -> List<Clue> {
@@ -50,6 +68,17 @@ fn clues_in(family: Family, entries: [Entry], recipes: [List<Recipe>]) -> List<C
 }
 
 fn explains(method: Faults, entry: Entry) -> Bool { entry.problem.answer(method) == entry.written }
+
+fn is_right(entry: Entry) -> Bool {
+  claim result == entry.problem.is_answered_by(entry.written)
+
+  correct = entry.problem.answer(no_faults)
+  prove if entry.problem.is_answered_by(entry.written) { correct == entry.written } by {
+    problems.one_exact_answer(entry.problem, correct, entry.written)
+  }
+
+  correct == entry.written
+}
 
 // Returns the explained answers that the diagnosis would lose without this fault.
 pub fn Diagnosis.evidence(self, fault: Fault) -> List<Entry> {

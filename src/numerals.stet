@@ -68,6 +68,7 @@ pub fn holds(part: [Digit], times: Digit, unit: [Digit], base: Base) -> Bool {
 // Drops the zeros in front of a number. Zero itself is left with one digit.
 pub fn trimmed(take digits: Digits) -> Digits {
   claim is_trimmed(result)
+  claim every column: Size { digit_at(result, column) == digit_at(old digits, column) }
   claim every base: Base { value(result, base) == value(old digits, base) }
   claim every base: Base { is_in_base(result, base) == is_in_base(old digits, base) }
 

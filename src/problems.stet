@@ -4,7 +4,7 @@ import ./division { Division }
 import ./faults { Faults, Pupil }
 import ./multiplication { Multiplication }
 import ./numerals {
-  Base, Digits, holds, is_in_base, is_trimmed, is_zero, spell, stands_for, trimmed, value,
+  Base, Digits, digit_at, holds, is_in_base, is_trimmed, is_zero, spell, stands_for, trimmed, value,
 }
 import ./subtraction { Subtraction }
 
@@ -75,6 +75,11 @@ pub type Answer { pub readonly digits: Digits, pub readonly remainder: Digits }
   claim is_trimmed(@digits) and is_trimmed(@remainder)
 
 pub fn Answer.new(take digits: Digits, take remainder: Digits = [0]) -> Answer {
+  claim every column: Size {
+    digit_at(result.digits, column) == digit_at(old digits, column)
+      and digit_at(result.remainder, column) == digit_at(old remainder, column)
+  }
+
   Answer { digits: trimmed(digits), remainder: trimmed(remainder) }
 }
 
@@ -128,4 +133,15 @@ pub spec fn Problem.is_answered_by(self, answer: Answer) -> Bool {
     :multiply => whole == top * bottom and remainder == 0
     :divide => whole * bottom + remainder == top and 0 <= remainder < bottom
   }
+}
+
+// So to compare an answer's digits with the correct working's is to ask whether it's exact.
+pub proof fn one_exact_answer(problem: Problem, a: Answer, b: Answer) {
+  require problem.is_answered_by(a), problem.is_answered_by(b)
+  claim a == b
+
+  prove value(a.digits, problem.base) == value(b.digits, problem.base)
+
+  numerals.one_way_to_write(a.digits, b.digits, problem.base)
+  numerals.one_way_to_write(a.remainder, b.remainder, problem.base)
 }

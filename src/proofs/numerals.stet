@@ -68,3 +68,13 @@ pub proof fn zero_exactly_if_blank(digits: [Int], base: Int) {
     bounded(digits[1..], base)
   }
 }
+
+pub proof fn one_way_to_write(a: [Int], b: [Int], base: Int) {
+  require is_trimmed(a), is_trimmed(b), is_in_base(a, base), stands_for(b, value(a, base), base)
+  claim a == b
+
+  zero_exactly_if_blank(a[1..], base)
+  zero_exactly_if_blank(b[1..], base)
+  prove value(a[1..], base) == value(b[1..], base) and a[0] == b[0]
+  if a.size > 1 and b.size > 1 { one_way_to_write(a[1..], b[1..], base) }
+}
