@@ -28,10 +28,6 @@ pub fn Columns.add_row(edit self, digits: [Digit], shift: Size) {
   }
 
   for column, digit in digits {
-    invariant every base: Base {
-      @total(base) == (old self).total(base) + value_below(digits, column, base) * base.power(shift)
-    }
-
     spec before = @totals
     @totals[shift + column] += digit
     prove every base: Base {

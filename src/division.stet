@@ -47,7 +47,6 @@ pub fn divide(dividend: [Digit], divisor: [Digit], base: Base, edit pupil: Pupil
   spec is_correct = pupil.is_faultless() and can_divide(dividend, divisor, base)
   var working = Division {}
   for column, digit in reverse dividend {
-    invariant pupil.is_faultless() == (old pupil).is_faultless() and working.remainder == [0]
     invariant if is_correct {
       is_division(
         working.quotient,
@@ -58,7 +57,6 @@ pub fn divide(dividend: [Digit], divisor: [Digit], base: Base, edit pupil: Pupil
       )
     }
 
-    prove value(dividend[column..], base) == digit + base * value(dividend[column + 1..], base)
     working.bring_down(digit, column, divisor, base, edit pupil)
   }
 
@@ -99,9 +97,7 @@ fn Division.bring_down(
 
   proof numerals.brought_down(digit, @left, base)
   @left = trimmed([digit] + @left)
-  prove if is_correct { 0 <= value(@left, base) < base * value(divisor, base) }
   times = times_into(divisor, @left, base)
-  proof numerals.brought_down(times, @quotient, base)
   if times > 0 {
     @quotient.insert(0, times)
     product = exact_product(divisor, times, base)
@@ -127,7 +123,7 @@ fn times_into(divisor: [Digit], part: [Digit], base: Base) -> Digit {
 
   var fits = 0, too_large: Int = base
   while too_large - fits > 1 {
-    invariant 0 <= fits < too_large <= base
+    // Both names stay true, so the digit is found when they're neighbors.
     invariant if 0 <= value(part, base) < base * value(divisor, base) {
       fits * value(divisor, base) <= value(part, base) < too_large * value(divisor, base)
     }

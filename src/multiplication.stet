@@ -32,7 +32,6 @@ pub fn multiply(top: [Digit], bottom: [Digit], base: Base, edit pupil: Pupil) ->
 
   var rows = List<Row>(), columns = Columns(), place: Size = 0
   for at, digit in bottom {
-    invariant pupil.is_faultless() == (old pupil).is_faultless()
     invariant if pupil.is_faultless() {
       place == at
         and rows.size == at

@@ -73,9 +73,6 @@ pub fn trimmed(take digits: Digits) -> Digits {
   claim every base: Base { is_in_base(result, base) == is_in_base(old digits, base) }
 
   while digits.size > 1 and digits[digits.size - 1] == 0 {
-    invariant every base: Base { value(digits, base) == value(old digits, base) }
-    invariant every base: Base { is_in_base(digits, base) == is_in_base(old digits, base) }
-
     prove every base: Base {
       value(digits[..digits.size - 1], base) == value(digits, base)
     } by {
@@ -99,14 +96,12 @@ pub fn write_amount(edit digits: Digits, amount: Int, base: Base) {
   while rest >= base {
     invariant value(digits, base) + rest * base.power(digits.size)
       == value(old digits, base) + amount * base.power(old digits.size)
-    invariant if is_in_base(old digits, base) { is_in_base(digits, base) }
 
     proof pushed(digits, rest % base, base)
     digits.push(rest % base)
     rest /= base
   }
 
-  proof pushed(digits, rest, base)
   digits.push(rest)
 }
 

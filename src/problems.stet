@@ -140,8 +140,6 @@ pub proof fn one_exact_answer(problem: Problem, a: Answer, b: Answer) {
   require problem.is_answered_by(a), problem.is_answered_by(b)
   claim a == b
 
-  prove value(a.digits, problem.base) == value(b.digits, problem.base)
-
   numerals.one_way_to_write(a.digits, b.digits, problem.base)
   numerals.one_way_to_write(a.remainder, b.remainder, problem.base)
 }

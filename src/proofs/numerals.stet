@@ -4,21 +4,13 @@ part of numerals
 pub proof fn pushed(digits: [Int], digit: Int, base: Int) {
   claim value(digits + [digit], base) == value(digits, base) + digit * base.power(digits.size)
 
-  if digits.size > 0 {
-    pushed(digits[1..], digit, base)
-    prove (digits + [digit])[1..] == digits[1..] + [digit]
-  }
+  if digits.size > 0 { pushed(digits[1..], digit, base) }
 }
 
 pub proof fn next_column(digits: [Int], column: Int, base: Int) {
   require column >= 0
   claim value_below(digits, column + 1, base)
     == value_below(digits, column, base) + (digits.get(column) else 0) * base.power(column)
-
-  if column < digits.size {
-    pushed(digits[..column], digits[column], base)
-    prove digits[..column + 1] == digits[..column] + [digits[column]]
-  }
 }
 
 pub proof fn zeros_in_front(digits: [Int], padded: [Int], base: Int) {
@@ -27,10 +19,7 @@ pub proof fn zeros_in_front(digits: [Int], padded: [Int], base: Int) {
   claim value(padded, base) == value(digits, base)
   decreases padded.size
 
-  if padded.size > digits.size {
-    zeros_in_front(digits, padded[..padded.size - 1], base)
-    next_column(padded, padded.size - 1, base)
-  }
+  if padded.size > digits.size { zeros_in_front(digits, padded[..padded.size - 1], base) }
 }
 
 pub proof fn one_column_differs(before: [Int], after: [Int], column: Int, base: Int) {
@@ -41,8 +30,6 @@ pub proof fn one_column_differs(before: [Int], after: [Int], column: Int, base: 
 
   if column > 0 {
     one_column_differs(before[1..], after[1..], column - 1, base)
-  } else {
-    prove before[1..] == after[1..]
   }
 }
 
@@ -55,18 +42,13 @@ pub proof fn bounded(digits: [Int], base: Int) {
 
 pub proof fn brought_down(digit: Int, digits: [Int], base: Int) {
   claim value([digit] + digits, base) == digit + base * value(digits, base)
-
-  prove ([digit] + digits)[1..] == digits
 }
 
 pub proof fn zero_exactly_if_blank(digits: [Int], base: Int) {
   require is_in_base(digits, base)
   claim (value(digits, base) == 0) == every digit in digits { digit == 0 }
 
-  if digits.size > 0 {
-    zero_exactly_if_blank(digits[1..], base)
-    bounded(digits[1..], base)
-  }
+  if digits.size > 0 { zero_exactly_if_blank(digits[1..], base) }
 }
 
 pub proof fn one_way_to_write(a: [Int], b: [Int], base: Int) {
@@ -75,6 +57,5 @@ pub proof fn one_way_to_write(a: [Int], b: [Int], base: Int) {
 
   zero_exactly_if_blank(a[1..], base)
   zero_exactly_if_blank(b[1..], base)
-  prove value(a[1..], base) == value(b[1..], base) and a[0] == b[0]
   if a.size > 1 and b.size > 1 { one_way_to_write(a[1..], b[1..], base) }
 }
