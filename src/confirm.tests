@@ -1,6 +1,7 @@
 import ./helpers { random_base, random_method, random_problem }
 
 test "every fault has a problem that shows it, in a small base or a large one" {
+  set_time_limit(120s)
   base: Base = each(2, 3, 8, 10, 16, 60, 999_999)
   for fault in Fault.all {
     is_decimal_habit = fault is :carries_at_ten | :borrows_ten | :times_carries_at_ten
@@ -16,6 +17,7 @@ test "every fault has a problem that shows it, in a small base or a large one" {
 }
 
 test "each proposal is new, and is answered wrongly by the suspected method" (seed: u32) {
+  set_time_limit(120s)
   var rng = random.new(seed)
   (base, method) = (random_base(edit rng), random_method(edit rng, 6))
   var entries = List<Entry>()

@@ -66,6 +66,23 @@ test "thin evidence and rivals are pointed out" with scenarios {
   })
 }
 
+test "a rival that no problem tells apart is owned up to" with scenarios {
+  with_tool(() => {
+    // In base 2, the only column that needs a borrow is 0 - 1.
+    shown = diagnosis_of("base 2\n110 - 11 = 101")
+    expect shown.contains("rival 2: zero-minus-n-is-n in place of smaller-from-larger")
+    expect shown.contains("No short problem was found that tests rival 2.")
+  })
+}
+
+test "a long list of rivals is cut short" with scenarios {
+  with_tool(() => {
+    shown = diagnosis_of("904 - 237 = 677\n23 x 10 = 23\n92 / 3 = 3 r 2")
+    expect shown.contains("rival 4:") and not shown.contains("rival 5")
+    expect shown.contains("and 2 more, which more answers would narrow down")
+  })
+}
+
 test "answers that go against the diagnosis are pointed out" with scenarios {
   with_tool(() => {
     shown = diagnosis_of("52 - 17 = 45\n61 - 18 = 57\n72 - 19 = 67\n43 - 19 = 24\n43 - 19 = 30")
@@ -106,6 +123,22 @@ test "diagnose refuses a page that it can't read" with scenarios {
     expect run_command("diagnose", input: "1 + 1 = 2\n5o3 - 1 = 2\n1 / 0 = 0") == refused(
       "line 2: \"5o3\" isn't a whole number in base 10\nmisstep: line 3: nothing can be divided by zero"
     )
+  })
+}
+
+test "each kind of bad line has its own message" with scenarios {
+  with_tool(() => {
+    expect run_command(
+      "diagnose",
+      input: "1 ? 1 = 2\n1 + 1\n1 + 1 = 2 2\n1 + 1 = 1 r 1\nbase 1",
+    ).stderr == """
+      misstep: line 1: expected two whole numbers with +, -, x or / between them
+      misstep: line 2: expected = and the pupil's answer after the problem
+      misstep: line 3: expected an answer such as 376, or 3 r 2 for a division
+      misstep: line 4: only a division can have a remainder
+      misstep: line 5: expected a base from 2 to 1000000, in decimal
+
+      """
   })
 }
 

@@ -26,6 +26,7 @@ pub type Problem {
   pub readonly base: Base,
 }
   claim has_answer(@top, @operation, @bottom, @base)
+  claim is_trimmed(@top) and is_trimmed(@bottom)
 
 pub spec fn has_answer(top: [Int], operation: Operation, bottom: [Int], base: Int) -> Bool {
   is_in_base(top, base) and is_in_base(bottom, base) and match operation {

@@ -1,0 +1,31 @@
+#!/bin/sh
+# Diagnoses far more than a page of work, by a pupil whom awk plays without the program's help.
+set -eu
+
+# This pupil takes the smaller digit from the larger, and forgets to shift the rows of a product.
+awk 'BEGIN {
+  srand(1)
+  for (line = 0; line < 5000; line++) {
+    a = 5000 + int(rand() * 5000); b = 10 + int(rand() * 4000)
+    difference = 0; product = 0
+    for (place = 1; place <= 1000; place *= 10) {
+      above = int(a / place) % 10; below = int(b / place) % 10
+      difference += place * (above > below ? above - below : below - above)
+      product += a * below
+    }
+    printf "%d - %d = %d\n%d x %d = %d\n", a, b, difference, a, b, product
+  }
+}' > page
+"$PROGRAM" diagnose page > out
+head -n 1 out | grep -q '^2 faults explain .*, and 10000 of 10000 in all\.$'
+grep -qx '  smaller-from-larger' out
+grep -qx '  forgets-shift' out
+
+# A long division is the slowest kind of problem, since most of the faults can act in it.
+awk 'BEGIN {
+  srand(2)
+  for (column = 0; column < 90; column++) printf "%s%d", (column == 60 ? " / " : ""), 1 + int(rand() * 9)
+  print " = 1"
+}' > page
+"$PROGRAM" diagnose --all page > out
+grep -q '^Line 1: ' out
