@@ -13,3 +13,17 @@
 4. Each confirming problem gives different results under the correct and the suspected method.
 5. The columns that I'm shown are the working that gave the answer below them.
 6. A line that I mistyped is pointed out, and is never skipped or guessed at.
+
+## Other rules
+- A pupil follows one rule for each step, all through the page. Two faults that replace the same step can't be on together.
+- A pupil adds a long multiplication's rows, and subtracts within a long division, in their own way. In a division they choose each digit and multiply by it correctly.
+- Subtraction is by borrowing from the top number. A borrow that a fault leaves unpaid is dropped.
+- An answer may have a decimal digit that's too large for its base, such as 29 in base 8 or 1:75 in base 60. A problem may not.
+- Above base 36, the faults that carry or borrow "ten" use the next power of ten, such as 100 in base 60.
+- Of diagnoses that tie, the one whose faults come first in `misstep faults` is shown. Four rivals are named, and the rest are counted.
+- A fault that rests on one answer is still reported, with a warning that it may be a slip.
+- A wrong answer that the diagnosis doesn't explain is shown with the fewest faults that would fit it alone, if any would.
+- Each fault gets two confirming problems of up to 8 digits, which aren't on the page. If none is found for a fault or a named rival, the report says so.
+- The same page always gets the same report.
+- If any line can't be read, nothing is diagnosed. Every such line is listed, as far as a bad `base` line.
+- Where x or r is a digit of the base, it's a sign only if it has spaces around it and stands between two numbers.
