@@ -123,7 +123,7 @@ fn times_into(divisor: [Digit], part: [Digit], base: Base) -> Digit {
 
   var fits = 0, too_large: Int = base
   while too_large - fits > 1 {
-    // Both names stay true, so the digit is found when they're neighbors.
+    // The right digit is always at least `fits` and below `too_large`.
     invariant if 0 <= value(part, base) < base * value(divisor, base) {
       fits * value(divisor, base) <= value(part, base) < too_large * value(divisor, base)
     }
