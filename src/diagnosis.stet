@@ -13,7 +13,7 @@ pub data Finding {
   alone: Faults?,  // the fewest faults that would explain this answer if it were the only one
 }
 
-// Each of `rivals` is as good as `method`, and differs from it in one family of operations.
+// `rivals` are all the other methods that are as good as `method`.
 pub data Diagnosis { method: Faults, rivals: List<Faults>, findings: List<Finding> }
 
 pub fn diagnose(entries: [Entry]) -> Diagnosis {
@@ -36,8 +36,7 @@ pub fn diagnose(entries: [Entry]) -> Diagnosis {
   subtracting = search.best_methods(clues_in(:subtracting, entries, recipes))
 
   method = adding[0].union(subtracting[0])
-  rivals = adding[1..].map(rival => rival.union(subtracting[0]))
-    + subtracting[1..].map(rival => rival.union(adding[0]))
+  rivals = other_pairings(adding, subtracting)
 
   // The search only proposes the method. Each answer is judged by working its problem again.
   var findings = List<Finding>()
@@ -55,6 +54,23 @@ pub fn diagnose(entries: [Entry]) -> Diagnosis {
 
 spec fn has_same_digits(a: Answer, b: Answer) -> Bool {
   a.digits == b.digits and a.remainder == b.remainder
+}
+
+// Joins each method for one family with each for the other, apart from the first with the first.
+// Those that differ from that pair in just one family come first, since they're easier to take in.
+fn other_pairings(adding: [Faults], subtracting: [Faults]) -> List<Faults> {
+  pairings(adding[1..], subtracting[..1])
+    + pairings(adding[..1], subtracting[1..])
+    + pairings(adding[1..], subtracting[1..])
+}
+
+fn pairings(adding: [Faults], subtracting: [Faults]) -> List<Faults> {
+  var methods = List<Faults>()
+  for first in adding {
+    for second in subtracting { methods.push(first.union(second)) }
+  }
+
+  methods
 }
 
 fn clues_in(family: Family, entries: [Entry], recipes: [List<Recipe>]) -> List<Clue> {

@@ -38,6 +38,16 @@ test "a rival keeps the other family's faults" {
   expect found.rivals == [Faults.of([:writes_whole_sum, :zero_minus_n_is_n])]
 }
 
+test "a rival may differ in both families, and those come last" {
+  found = diagnosed("904 - 237 = 677\n23 x 10 = 23")
+  expect found.method.list() == [:borrow_stops_at_zero, :forgets_shift]
+  expect found.rivals.map(rival => rival.list()) == [
+    [:borrow_stops_at_zero, :zero_row_not_shifted],
+    [:zero_becomes_ten, :forgets_shift],
+    [:zero_becomes_ten, :zero_row_not_shifted],
+  ]
+}
+
 // The plain version of the search: work every answer by every method that these steps allow.
 fn best_by_trying_all(entries: [Entry], steps: [Step]) -> List<Faults> {
   var methods: List<List<Fault>> = [[]]

@@ -79,7 +79,9 @@ test "a long list of rivals is cut short" with scenarios {
   with_tool(() => {
     shown = diagnosis_of("904 - 237 = 677\n23 x 10 = 23\n92 / 3 = 3 r 2")
     expect shown.contains("rival 4:") and not shown.contains("rival 5")
-    expect shown.contains("and 2 more, which more answers would narrow down")
+
+    // There are two ways to get the subtraction, two for the product and three for the division.
+    expect shown.contains("and 7 more, which more answers would narrow down")
   })
 }
 
