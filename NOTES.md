@@ -25,5 +25,6 @@
 - A wrong answer that the diagnosis doesn't explain is shown with the fewest faults that would fit it alone, if any would.
 - Each fault gets two confirming problems of up to 8 digits, which aren't on the page. If none is found for a fault or a named rival, the report says so.
 - The same page always gets the same report.
+- A line, and any comment on it, ends at a line feed, a carriage return, the two together, or any other line break in Unicode, such as a form feed.
 - If any line can't be read, nothing is diagnosed. Every such line is listed, as far as a bad `base` line.
 - Where x or r is a digit of the base, it's a sign only if it has spaces around it and stands between two numbers.

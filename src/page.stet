@@ -35,7 +35,7 @@ pub data Unreadable { lines: List<(Int, Mistake)> }
 // `first_base` holds until a line sets another.
 pub fn parse(text: Str, first_base: Base) -> List<Entry> {
   var entries = List<Entry>(), mistakes = List<(Int, Mistake)>(), base = first_base
-  for index, raw_line in text.trim_prefix("\u{feff}").lines() {
+  for index, raw_line in lines_of(text) {
     line = raw_line.cut('#').0.replace("\u{a0}", " ")
     if line.is_blank() { continue }
 
@@ -59,6 +59,16 @@ pub fn parse(text: Str, first_base: Base) -> List<Entry> {
 
   if not mistakes.is_empty() { fail Unreadable { lines: mistakes } }
   entries
+}
+
+// All that Unicode takes to end a line, besides a line feed. If one of these didn't end a comment,
+// the answers after it would be lost.
+const line_ends: List<Text> = ["\r\n", "\u{b}", "\u{c}", "\u{85}", "\u{2028}", "\u{2029}", "\r"]
+
+fn lines_of(text: Str) -> List<Text> {
+  var plain: Text = text.trim_prefix("\u{feff}")
+  for end in line_ends { plain = plain.replace(end, "\n") }
+  plain.lines().map(line => copy line)
 }
 
 fn parse_base(text: Str) -> Base? { Base.of(try text.parse_digits(10)) }

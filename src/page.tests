@@ -13,6 +13,13 @@ test "a page may have comments, blank lines and changes of base" {
   ) == ["2: 503 - 127 = 486", "5: FF + 1 = 100", "7: 1:45 + 30 = 1:75"]
 }
 
+test "each kind of line end also ends a comment" {
+  end = each("\n", "\r\n", "\r", "\u{b}", "\u{c}", "\u{85}", "\u{2028}", "\u{2029}")
+  expect read_back("# Ana{end}1 + 1 = 2  # once{end}{end}2 + 2 = 5{end}")
+    == ["2: 1 + 1 = 2", "4: 2 + 2 = 5"]
+  expect parse("1 + 1 = 2  # once{end}2 + 2{end}", 10) fails Unreadable { lines: [(2, :no_answer)] }
+}
+
 test "each way to type a sign" {
   expect read_back(each("7-2=5", "7 − 2 = 5", "7\u{a0}–\u{a0}2 = 005")) == ["1: 7 - 2 = 5"]
   expect read_back(each("7x2=9", "7 X 2 = 9", "7*2=9", "7 × 2 = 9")) == ["1: 7 x 2 = 9"]
