@@ -33,11 +33,95 @@ pub fn Mistake.message(self) -> Text {
 pub data Unreadable { lines: List<(Int, Mistake)> }
 
 // `first_base` holds until a line sets another.
-pub fn parse(text: Str, first_base: Base) -> List<Entry> {
+pub fn parse(text: Str, first_base: Base) -> List<Entry> { parse_lines(lines_of(text), first_base) }
+
+// All that Unicode takes to end a line, besides a line feed. If one of these didn't end a comment,
+// the answers after it would be lost.
+const line_ends: List<Text> = ["\r\n", "\u{b}", "\u{c}", "\u{85}", "\u{2028}", "\u{2029}", "\r"]
+
+// Returns each line without its comment.
+fn lines_of(text: Str) -> List<Text> {
+  var plain: Text = text.trim_prefix("\u{feff}").replace("\u{a0}", " ")
+  for end in line_ends { plain = plain.replace(end, "\n") }
+  plain.lines().map(line => copy line.cut('#').0)
+}
+
+// What follows the word in a line such as `base 8`.
+spec fn named_base(line: [u8]) -> [u8]? {
+  if line.word_list() is [word, number] and word.equals_no_case_ascii("base") {
+    number
+  } else {
+    none
+  }
+}
+
+spec fn is_bad_base(line: [u8]) -> Bool {
+  named_base(line) is some(number)
+    and not (number.parse_digits(10) is some(base) and 2 <= base <= numerals.max_base)
+}
+
+// Every line that has anything on it is taken for an answer, unless it sets the base.
+spec fn is_for_answer(line: Str) -> Bool { not line.is_blank() and named_base(line) is none }
+
+// The base that holds for the line with this index.
+spec fn base_at(lines: [Text], index: Int, first_base: Base) -> Base {
+  if index <= 0 or index > lines.size { return first_base }
+  if named_base(lines[index - 1]) is some(number)
+      and number.parse_digits(10) is some(base)
+      and 2 <= base <= numerals.max_base {
+    return base
+  }
+
+  base_at(lines, index - 1, first_base)
+}
+
+spec fn is_mistyped(lines: [Text], index: Int, first_base: Base) -> Bool {
+  line = lines.get(index) else return false
+  is_bad_base(line)
+    or (is_for_answer(line) and parse_line(line, base_at(lines, index, first_base)) fails)
+}
+
+fn parse_lines(lines: [Text], first_base: Base) -> List<Entry> {
+  // No line is skipped: there's an entry for each answer, once and in order.
+  claim if succeeds {
+    result.map(entry => entry.line_number - 1)
+      == range_list(0, lines.size).filter(index => is_for_answer(lines[index]))
+  }
+
+  // No line is guessed at: each entry is what its line says, in the base that was last set.
+  claim if succeeds {
+    every entry in result {
+      index = entry.line_number - 1
+      0 <= index < lines.size
+        and parse_line(lines[index], base_at(lines, index, first_base)) returns (problem, written)
+        and entry.problem == problem
+        and entry.written == written
+    }
+  }
+
+  claim if succeeds {
+    every line in lines { not is_bad_base(line) }
+  }
+
+  // A page is refused only for its bad lines.
+  claim if fails Unreadable { lines: listed } {
+    listed.size > 0 and every (number, _) in listed { is_mistyped(lines, number - 1, first_base) }
+  }
+
+  // Each of those is pointed out, as far as a bad base.
+  claim every index in 0..lines.size {
+    if is_mistyped(lines, index, first_base) and not lines[..index].any(line => is_bad_base(line)) {
+      fails Unreadable { lines: listed } and any (number, _) in listed { number == index + 1 }
+    }
+  }
+
   var entries = List<Entry>(), mistakes = List<(Int, Mistake)>(), base = first_base
-  for index, raw_line in lines_of(text) {
-    line = raw_line.cut('#').0.replace("\u{a0}", " ")
-    if line.is_blank() { continue }
+  for index, line in lines {
+    invariant base == base_at(lines, index, first_base)
+    invariant if mistakes.is_empty() {
+      entries.map(entry => entry.line_number - 1)
+        == range_list(0, index).filter(at => is_for_answer(lines[at]))
+    }
 
     if line.words().list() is [word, number] and word.equals_no_case_ascii("base") {
       // Without their base, the lines below can't be judged.
@@ -49,6 +133,7 @@ pub fn parse(text: Str, first_base: Base) -> List<Entry> {
       continue
     }
 
+    if line.is_blank() { continue }
     (problem, written) = parse_line(line, base) catch mistake {
       mistakes.push((index + 1, mistake))
       continue
@@ -59,16 +144,6 @@ pub fn parse(text: Str, first_base: Base) -> List<Entry> {
 
   if not mistakes.is_empty() { fail Unreadable { lines: mistakes } }
   entries
-}
-
-// All that Unicode takes to end a line, besides a line feed. If one of these didn't end a comment,
-// the answers after it would be lost.
-const line_ends: List<Text> = ["\r\n", "\u{b}", "\u{c}", "\u{85}", "\u{2028}", "\u{2029}", "\r"]
-
-fn lines_of(text: Str) -> List<Text> {
-  var plain: Text = text.trim_prefix("\u{feff}")
-  for end in line_ends { plain = plain.replace(end, "\n") }
-  plain.lines().map(line => copy line)
 }
 
 fn parse_base(text: Str) -> Base? { Base.of(try text.parse_digits(10)) }

@@ -72,3 +72,46 @@ test "a problem and an answer read back as they're printed" (seed: u32, operatio
   expect parse("{problem.text()} = {written.text(base)}", base)
     == [Entry { line_number: 1, problem, written }]
 }
+
+type LineKind = blank | sum | octal | decimal | unanswered | bad_base
+type LineEnd = line_feed | both | carriage_return | separator
+data TypedLine { kind: LineKind, has_comment: Bool, end: LineEnd }
+
+// Even a blank line has a space, so that its end can't join the one above it.
+fn TypedLine.text(self) -> Text {
+  body = match @kind {
+    :blank => " "
+    :sum => "7 + 1 = 10"
+    :octal => "base 8"
+    :decimal => "BASE\t10"
+    :unanswered => "7 + 1"
+    :bad_base => "base 0"
+  }
+
+  comment = if @has_comment { "# 1 + 1 = 3 # base 2" } else { "" }
+  body + comment + ["\n", "\r\n", "\r", "\u{2028}"][Int(@end)]
+}
+
+test "every line of a page is accounted for, however it ends" (typed: List<TypedLine>) {
+  var answers = List<(Int, Base)>(), mistakes = List<(Int, Mistake)>(), base: Base = 16
+  for index, line in typed {
+    match line.kind {
+      :blank => {}
+      :sum => answers.push((index + 1, base))
+      :octal => base = 8
+      :decimal => base = 10
+      :unanswered => mistakes.push((index + 1, :no_answer))
+      :bad_base => {
+        mistakes.push((index + 1, :bad_base))
+        break
+      }
+    }
+  }
+
+  text = typed.map(line => line.text()).join("")
+  if mistakes.is_empty() {
+    expect parse(text, 16).map(entry => (entry.line_number, entry.problem.base)) == answers
+  } else {
+    expect parse(text, 16) fails Unreadable { lines: listed } and listed == mistakes
+  }
+}
