@@ -115,13 +115,57 @@ pub fn apparent_base(base: Base) -> Base {
   apparent
 }
 
+// The digits that a person sees in a numeral, from left to right.
+pub spec fn digits_seen(text: [u8], base: Int) -> [Int] {
+  if base <= 36 {
+    text.map(byte => digit_of(byte))
+  } else {
+    text.parts(':').map(part => value_of_digits(part, 10))
+  }
+}
+
+// Whether the text has one digit or more, and nothing else.
+pub spec fn is_numeral(text: [u8], base: Int) -> Bool {
+  if base <= 36 {
+    text.size > 0 and every byte in text { digit_of(byte) < 36 }
+  } else {
+    every part in text.parts(':') { part.parse_digits(10) is not none }
+  }
+}
+
+// Whether the text has just these digits, each in its column, apart from any zeros in front.
+pub spec fn spells(text: [u8], digits: [Int], base: Int) -> Bool {
+  seen = digits_seen(text, base).reversed()
+  is_numeral(text, base) and every column in 0..max(seen.size, digits.size) {
+    (seen.get(column) else 0) == (digits.get(column) else 0)
+  }
+}
+
 pub fn digit_text(digit: Digit, base: Base) -> Text {
+  claim is_numeral(result, base) and digits_seen(result, base) == [digit]
+  claim not result.has(' ')
+
+  proof number_reads_back(digit, "{base - 1}".size)
   if uses_colons(base) { digit.zero_pad("{base - 1}".size) } else { alphabet[digit..digit + 1] }
 }
 
 pub fn spell(digits: [Digit], base: Base) -> Text {
+  // Every digit is printed in its place, and nothing else is.
+  claim if digits.size > 0 {
+    is_numeral(result, base) and digits_seen(result, base) == digits.reversed()
+  }
+
+  claim not result.has(' ')
+
   var text = ""
-  for digit in reverse digits {
+  for column, digit in reverse digits {
+    invariant text.is_empty() == (column == digits.size)
+    invariant if column < digits.size {
+      is_numeral(text, base) and digits_seen(text, base) == digits[column..].reversed()
+    }
+
+    proof number_reads_back(digit, 0)
+    proof parts_join(text, ':', digit_text(digit, base))
     if not uses_colons(base) {
       text.add(digit_text(digit, base))
     } else if text.is_empty() {
@@ -137,17 +181,32 @@ pub fn spell(digits: [Digit], base: Base) -> Text {
 // Reads a number, and drops the zeros in front. It accepts decimal digits that are too large for
 // the base, as a pupil's answer may have them.
 pub fn parse(text: Str, base: Base) -> Digits? {
+  // Every digit that was typed is read, into its own column.
+  claim if result is some(digits) { spells(text, digits, base) and is_trimmed(digits) }
+
+  // Only a stray character is refused, or a digit that's too large even for a decimal habit.
+  claim (result is not none)
+    == (is_numeral(text, base)
+      and is_in_base(digits_seen(text, base), max(base, apparent_base(base))))
+
   if text.is_empty() { return none }
   limit = max(base, apparent_base(base))
   var digits = Digits()
   if uses_colons(base) {
     for part in text.split(':') {
+      invariant digits.size + _rest.remaining().size == text.bytes.parts(':').size
+      invariant _rest.remaining() == text.bytes.parts(':')[digits.size..]
+      invariant every at, digit in digits {
+        digit < limit and text.bytes.parts(':')[at].parse_digits(10) == some(digit)
+      }
+
       digits.push(try digit_below(try part.parse_digits(10), limit))
     }
   } else {
     for byte in text.bytes { digits.push(try digit_below(try byte.to_digit(36), limit)) }
   }
 
+  prove is_numeral(text, base) and digits == digits_seen(text, base)
   digits.reverse()
   trimmed(digits)
 }

@@ -149,6 +149,14 @@ fn parse_lines(lines: [Text], first_base: Base) -> List<Entry> {
 fn parse_base(text: Str) -> Base? { Base.of(try text.parse_digits(10)) }
 
 fn parse_line(line: Str, base: Base) -> (Problem, Answer) {
+  // Each number has just the digits of its word in the line.
+  claim if succeeds {
+    result.0.base == base
+      and result.0.is_spelled_by(with_signs_apart(line.cut('=').0, base).bytes.word_list())
+      and line.cut('=').1 is some(answer)
+      and result.1.is_spelled_by(set_apart(answer, "r", base).bytes.word_list(), base)
+  }
+
   (question, rest) = line.cut('=')
   problem = parse_problem(question, base)
   answer = rest else fail Mistake.no_answer
@@ -166,9 +174,18 @@ const signs: List<(Text, Operation)> = [
   ("÷", :divide),
 ]
 
-pub fn parse_problem(text: Str, base: Base) -> Problem {
+fn with_signs_apart(text: Str, base: Base) -> Text {
   var spaced = set_apart(text, "x", base)
   for (sign, _) in signs { spaced = spaced.replace(sign, " {sign} ") }
+  spaced
+}
+
+pub fn parse_problem(text: Str, base: Base) -> Problem {
+  claim if succeeds {
+    result.base == base and result.is_spelled_by(with_signs_apart(text, base).bytes.word_list())
+  }
+
+  spaced = with_signs_apart(text, base)
   [top, sign, bottom] = spaced.words().list() else fail Mistake.not_a_problem
   operation = operation_for(sign) else fail Mistake.not_a_problem
   (top_digits, bottom_digits) = (parse_number(top, base), parse_number(bottom, base))
@@ -182,6 +199,10 @@ fn operation_for(word: Str) -> Operation? {
 }
 
 fn parse_answer(text: Str, problem: Problem) -> Answer {
+  claim if succeeds {
+    result.is_spelled_by(set_apart(text, "r", problem.base).bytes.word_list(), problem.base)
+  }
+
   base = problem.base
   match set_apart(text, "r", base).words().list() {
     [] => fail Mistake.no_answer

@@ -1,5 +1,5 @@
 import random
-import ./helpers { random_base, random_method, random_problem }
+import ./helpers { digits_of, random_base, random_method, random_problem }
 
 fn read_back(text: Str, base: Base = 10) -> List<Text> {
   parse(text, base).map(
@@ -113,5 +113,38 @@ test "every line of a page is accounted for, however it ends" (typed: List<Typed
     expect parse(text, 16).map(entry => (entry.line_number, entry.problem.base)) == answers
   } else {
     expect parse(text, 16) fails Unreadable { lines: listed } and listed == mistakes
+  }
+}
+
+type Space = tight | one | wide | no_break
+type SmallBase = Int where 2 <= it <= 27  // Neither x nor r is a digit of these.
+
+test "spaces, case and zeros in front don't change what's read" (
+  numbers: [u32; 4],
+  base: SmallBase,
+  spaces: [Space; 4],
+  zeros: [Bool; 4],
+  is_upper: Bool,
+) {
+  amounts = [Int(numbers[0]), Int(numbers[1]) + 1, Int(numbers[2]), Int(numbers[3])]
+  var line = ""
+  for at, sign in ["", "/", "=", "r"] {
+    space = ["", " ", "\t  ", "\u{a0}"][Int(spaces[at])]
+    line.add("{space}{sign}{space}{if zeros[at] { "00" } else { "" }}{amounts[at].to_radix(base)}")
+  }
+
+  [entry] = parse(if is_upper { line.upper_ascii() } else { line }, base) else panic("no entry")
+  expect [entry.problem.top, entry.problem.bottom, entry.written.digits, entry.written.remainder]
+    == amounts.map(amount => digits_of(amount, base))
+}
+
+test "a stray character is pointed out, wherever it is in a line" {
+  line = each("503 - 127 = 476", "17/5=3r2", "base 10")
+  for stray in [".", ",", ":", "?", "_", "o", "=", "-", "x", "\u{0}", "\u{200b}", "\u{fffd}", "٣"] {
+    for at in 0..=line.size {
+      expect parse("1 + 1 = 2\n{line[..at]}{stray}{line[at..]}", 10) fails Unreadable {
+        lines: [(2, _)],
+      }
+    }
   }
 }

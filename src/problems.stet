@@ -4,7 +4,8 @@ import ./division { Division }
 import ./faults { Faults, Pupil }
 import ./multiplication { Multiplication }
 import ./numerals {
-  Base, Digits, digit_at, holds, is_in_base, is_trimmed, is_zero, spell, stands_for, trimmed, value,
+  Base, Digits, digit_at, holds, is_in_base, is_trimmed, is_zero, spell, spells, stands_for,
+  trimmed, value,
 }
 import ./subtraction { Subtraction }
 
@@ -56,6 +57,13 @@ pub fn Problem.new(
       and result.base == base
   }
 
+  claim if succeeds {
+    every column: Size {
+      digit_at(result.top, column) == digit_at(old top, column)
+        and digit_at(result.bottom, column) == digit_at(old bottom, column)
+    }
+  }
+
   if top.any(digit => digit >= base) or bottom.any(digit => digit >= base) {
     fail Impossible.digit_too_large
   }
@@ -67,7 +75,16 @@ pub fn Problem.new(
   Problem { top: trimmed(top), operation, bottom: trimmed(bottom), base }
 }
 
+// Whether the words are the problem's two numbers, digit for digit, with a word between them.
+pub spec fn Problem.is_spelled_by(self, words: [[u8]]) -> Bool {
+  words is [top, _, bottom] and spells(top, @top, @base) and spells(bottom, @bottom, @base)
+}
+
 pub fn Problem.text(self) -> Text {
+  claim @is_spelled_by(result.bytes.parts(' ')) and result.bytes.parts(' ')[1] == @operation.sign
+
+  proof parts_join(spell(@top, @base), ' ', "{@operation.sign} {spell(@bottom, @base)}")
+  proof parts_join(@operation.sign, ' ', spell(@bottom, @base))
   "{spell(@top, @base)} {@operation.sign} {spell(@bottom, @base)}"
 }
 
@@ -84,8 +101,23 @@ pub fn Answer.new(take digits: Digits, take remainder: Digits = [0]) -> Answer {
   Answer { digits: trimmed(digits), remainder: trimmed(remainder) }
 }
 
+// Whether the words are the answer, digit for digit. A remainder of zero may be left out.
+pub spec fn Answer.is_spelled_by(self, words: [[u8]], base: Base) -> Bool {
+  match words {
+    [whole] => spells(whole, @digits, base) and @remainder == [0]
+    [whole, sign, remainder] => {
+      spells(whole, @digits, base) and sign == "r" and spells(remainder, @remainder, base)
+    }
+    else => false
+  }
+}
+
 pub fn Answer.text(self, base: Base) -> Text {
+  claim @is_spelled_by(result.bytes.parts(' '), base)
+
   whole = spell(@digits, base)
+  proof parts_join(whole, ' ', "r {spell(@remainder, base)}")
+  proof parts_join("r", ' ', spell(@remainder, base))
   if is_zero(@remainder) { whole } else { "{whole} r {spell(@remainder, base)}" }
 }
 
