@@ -2,6 +2,7 @@ import random
 import ./faults { Fault }
 import ./helpers { random_base, random_method, random_problem }
 import ./page
+import ./paper
 import ./problems { Operation }
 
 fn shown(text: Str, method: [Fault], base: Base = 10) -> Text {
@@ -89,4 +90,55 @@ test "the answer in the columns is the method's answer" (seed: u32, operation: O
     answer_line = if operation is :divide { lines[0] } else { lines[lines.size - 1] }
     expect typed(answer_line, base) == problem.answer(method).text(base)
   }
+}
+
+test "each mark, row and stage follows from those before it, and leads to the answer" (seed: u32) {
+  set_time_limit(120s)
+  var rng = random.new(seed)
+  for operation in Operation.all {
+    problem = random_problem(edit rng, operation, 7, random_base(edit rng))
+    for method in [no_faults, random_method(edit rng, 8), random_method(edit rng, 2)] {
+      paper.expect_working(lay_out(problem, method), problem, method)
+    }
+  }
+}
+
+test "so it is for each fault alone, in each kind of base" {
+  set_time_limit(120s)
+  base: Base = each(2, 8, 10, 16, 60, 1_000_000)
+  var rng = random.new(base)
+  for operation in Operation.all {
+    for _ in 0..10 {
+      problem = random_problem(edit rng, operation, 6, base)
+      for method in Fault.all.map(fault => Faults.of([fault])) {
+        paper.expect_working(lay_out(problem, method), problem, method)
+      }
+    }
+  }
+}
+
+test "two workings are shown whole, and don't run into each other" (
+  seed: u32,
+  operation: Operation,
+) {
+  var rng = random.new(seed)
+  problem = random_problem(edit rng, operation, 8, random_base(edit rng))
+  method = random_method(edit rng, 3)
+  (left, right) = (correct(problem), ["Pupil"] + lay_out(problem, method))
+  lines = compare(problem, method, "Pupil")
+  if lines[0].bytes.find_bytes("Pupil") is some(middle) {
+    expect lines.size == max(left.size, right.size)
+    for at, line in lines {
+      expect line.first_bytes(middle).trim_end() == (left.get(at) else "")
+      expect line[min(middle, line.size)..] == (right.get(at) else "")
+    }
+  } else {
+    expect lines == left + [""] + right
+  }
+}
+
+test "a 0 that becomes 9 in a larger base may have to borrow again" {
+  (problem, method) = (page.parse_problem("N03 - 1WQ", 36), Faults.of([:borrows_ten]))
+  expect lay_out(problem, method)[0] == "    L 19 13  borrowed"
+  paper.expect_working(lay_out(problem, method), problem, method)
 }
