@@ -1,7 +1,8 @@
 // Column addition, of two numbers or of a long multiplication's rows.
 import ./carrying { Carried, CarryFaults, put_down }
-import ./faults { Pupil }
+import ./faults { Faults, Pupil }
 import ./numerals { Base, Digit, is_in_base, stands_for, value, value_below, write_amount }
+import ./rulebook
 
 const carry_faults = CarryFaults {
   drops: :drops_carry,
@@ -10,7 +11,7 @@ const carry_faults = CarryFaults {
 }
 
 // The total of the digits in each column, before anything is carried.
-pub type Columns { totals: List<Size> = [] }
+pub type Columns { pub readonly totals: List<Size> = [] }
 
 pub fn Columns.new() -> Columns { Columns {} }
 
@@ -22,12 +23,19 @@ pub fn Columns.add_row(edit self, digits: [Digit], shift: Size) {
     @total(base) == (old self).total(base) + value(digits, base) * base.power(shift)
   }
 
+  claim @totals == rulebook.with_row(old @totals, digits, shift)
+
   @totals.grow_to(shift + digits.size, 0)
   prove every base: Base { @total(base) == (old self).total(base) } by {
     numerals.zeros_in_front(old @totals, @totals, base)
   }
 
   for column, digit in digits {
+    invariant @totals.size == max((old @totals).size, shift + digits.size)
+    invariant every at, total in @totals {
+      total == ((old @totals).get(at) else 0) + (digits[..column].get(at - shift) else 0)
+    }
+
     spec before = @totals
     @totals[shift + column] += digit
     prove every base: Base {
@@ -44,6 +52,10 @@ pub fn Columns.add_row(edit self, digits: [Digit], shift: Size) {
 pub fn Columns.add_up(self, base: Base, edit pupil: Pupil) -> Carried {
   claim pupil.is_faultless() == (old pupil).is_faultless()
   claim if pupil.is_faultless() { stands_for(result.digits, @total(base), base) }
+  claim pupil.went_on_from(old pupil, :adding)
+  claim every method: Faults {
+    if pupil.is_like(method) { result.digits == rulebook.total(@totals, base, method) }
+  }
 
   working_base = pupil.working_base(base, :carries_at_ten)
   var sum = Carried {}, carry = 0
@@ -58,6 +70,16 @@ pub fn Columns.add_up(self, base: Base, edit pupil: Pupil) -> Carried {
         value_below(@totals, column, base),
         base,
       )
+    }
+
+    invariant pupil.went_on_from(old pupil, :adding)
+    invariant every method: Faults {
+      so_far = rulebook.added_up(@totals, column, working_base, method)
+      if pupil.is_like(method) {
+        working_base == rulebook.working_base(base, :carries_at_ten, method)
+          and sum.digits == so_far.digits
+          and carry == so_far.carry
+      }
     }
 
     proof numerals.next_column(@totals, column, base)
@@ -84,6 +106,11 @@ pub data Addition { top_shift: Size, bottom_shift: Size, sum: Carried }
 pub fn add(top: [Digit], bottom: [Digit], base: Base, edit pupil: Pupil) -> Addition {
   claim if (old pupil).is_faultless() {
     stands_for(result.sum.digits, value(top, base) + value(bottom, base), base)
+  }
+
+  claim pupil.went_on_from(old pupil, :adding)
+  claim every method: Faults {
+    if pupil.is_like(method) { result.sum.digits == rulebook.sum(top, bottom, base, method) }
   }
 
   var top_shift = 0, bottom_shift = 0

@@ -1,6 +1,7 @@
 // Putting down a digit and carrying the rest, which adding and multiplying have in common.
-import ./faults { Fault, Pupil }
+import ./faults { Fault, Faults, Pupil }
 import ./numerals { Base, Digits, is_in_base, value, write_amount }
+import ./rulebook
 
 // A line of digits that was worked from the right, and what was carried into each column.
 pub data Carried { digits: Digits = [], carries: List<Int> = [] }
@@ -35,10 +36,21 @@ pub fn put_down(
   edit pupil: Pupil,
 ) -> Int {
   require amount >= 0
+  proved require [ways.drops, ways.writes_whole, ways.swaps].all(
+    fault => fault.step.family is :adding
+  )
   claim result >= 0
   claim pupil.is_faultless() == (old pupil).is_faultless()
   claim if pupil.is_faultless() {
     digits == old digits + [amount % base] and result == amount / base
+  }
+
+  claim pupil.went_on_from(old pupil, :adding)
+  claim every method: Faults {
+    column = rulebook.put_down(amount, base, ways, method)
+    if pupil.is_like(method) {
+      digits == old digits + column.digits and result == column.carry
+    }
   }
 
   if amount < base {

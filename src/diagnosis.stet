@@ -1,8 +1,8 @@
 // Diagnoses a page, and judges each of its answers by the diagnosis.
 import parallel
-import ./faults { Fault, Faults, no_faults }
+import ./faults { Family, Fault, Faults, no_faults }
 import ./page { Entry }
-import ./problems { Answer, Family }
+import ./problems { Answer }
 import ./search { Clue, Recipe }
 
 // A right answer is explained too, unless the suspected method would have got it wrong.

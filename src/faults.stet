@@ -1,30 +1,35 @@
 // The faulty steps that can be swapped into the written methods.
 import ./numerals { Base }
+import ./rulebook
+
+// Multiplying uses adding, and dividing uses subtracting, but no fault acts in both families.
+pub type Family = adding | subtracting
 
 // A point in a written method at which a pupil follows one rule: the right one, or a faulty one.
-pub type Step =
-  | line_up_sum
-  | sum_base
-  | sum_carry
-  | used_carry
-  | last_carry
-  | line_up_difference
-  | borrow_base
-  | top_too_small
-  | lender
-  | zero_lender
-  | zero_on_top
-  | zero_below
-  | blank_below
-  | product_carry
-  | zero_factor
-  | rows
-  | row_shift
-  | quotient_zero
-  | leftover
-  | small_part
-  | quotient_order
-  | remainder
+pub table Step       | family: Family {
+  line_up_sum        | :adding
+  sum_base           | :adding
+  sum_carry          | :adding
+  used_carry         | :adding
+  last_carry         | :adding
+  line_up_difference | :subtracting
+  borrow_base        | :subtracting
+  top_too_small      | :subtracting
+  lender             | :subtracting
+  zero_lender        | :subtracting
+  zero_on_top        | :subtracting
+  zero_below         | :subtracting
+  blank_below        | :subtracting
+  product_carry      | :adding
+  zero_factor        | :adding
+  rows               | :adding
+  row_shift          | :adding
+  quotient_zero      | :subtracting
+  leftover           | :subtracting
+  small_part         | :subtracting
+  quotient_order     | :subtracting
+  remainder          | :subtracting
+}
 
 pub table Fault              | step: Step          | rule: Str {
   adds_left_aligned          | :line_up_sum        | "lines up the numbers to add by their first digits"
@@ -89,7 +94,13 @@ pub fn Faults.of(faults: [Fault]) -> Faults {
 }
 
 pub fn Faults.has(self, fault: Fault) -> Bool { (@bits & fault.bit()) != 0 }
-pub fn Faults.plus(self, fault: Fault) -> Faults { Faults { bits: @bits | fault.bit() } }
+
+pub fn Faults.plus(self, fault: Fault) -> Faults {
+  claim every other: Fault { result.has(other) == (@has(other) or other == fault) }
+
+  Faults { bits: @bits | fault.bit() }
+}
+
 pub fn Faults.minus(self, fault: Fault) -> Faults { Faults { bits: @bits & ~fault.bit() } }
 pub fn Faults.union(self, other: Faults) -> Faults { Faults { bits: @bits | other.bits } }
 pub fn Faults.overlaps(self, other: Faults) -> Bool { (@bits & other.bits) != 0 }
@@ -110,15 +121,42 @@ pub type Pupil {
   pub readonly asked: Faults = no_faults,
   pub readonly asked_in_order: List<Fault> = [],
 }
+  claim every fault: Fault { @asked.has(fault) == @asked_in_order.has(fault) }
 
 pub fn Pupil.new(method: Faults) -> Pupil { Pupil { method } }
 
 pub spec fn Pupil.is_faultless(self) -> Bool { @method.is_empty() }
 
+pub spec fn Pupil.follows(self) -> Faults { @method }
+
+// Whether someone with the other method would have done just the same so far.
+pub spec fn Pupil.is_like(self, other: Faults) -> Bool {
+  opaque
+  every fault in @asked_in_order { @method.has(fault) == other.has(fault) }
+}
+
+pub spec fn Pupil.keeps_to(self, family: Family) -> Bool {
+  opaque
+  every fault in @asked_in_order { fault.step.family == family }
+}
+
+// Whether all that has happened since `earlier` is that the pupil was asked about this family.
+pub spec fn Pupil.went_on_from(self, earlier: Pupil, family: Family) -> Bool {
+  @method == earlier.method
+    and @keeps_to(family) == earlier.keeps_to(family)
+    and every other: Faults {
+      if @is_like(other) { earlier.is_like(other) }
+    }
+}
+
 // Ask this only where the fault would act, since each fault that's asked about widens the search.
 pub fn Pupil.does(edit self, fault: Fault) -> Bool {
   claim @is_faultless() == (old self).is_faultless()
   claim if @is_faultless() { not result }
+  claim @went_on_from(old self, fault.step.family)
+  claim every other: Faults {
+    if @is_like(other) { result == other.has(fault) }
+  }
 
   if not @asked.has(fault) {
     @asked = @asked.plus(fault)
@@ -132,6 +170,10 @@ pub fn Pupil.does(edit self, fault: Fault) -> Bool {
 pub fn Pupil.working_base(edit self, base: Base, decimal_habit: Fault) -> Base {
   claim @is_faultless() == (old self).is_faultless()
   claim if @is_faultless() { result == base }
+  claim @went_on_from(old self, decimal_habit.step.family)
+  claim every other: Faults {
+    if @is_like(other) { result == rulebook.working_base(base, decimal_habit, other) }
+  }
 
   apparent = numerals.apparent_base(base)
   if apparent != base and @does(decimal_habit) { apparent } else { base }

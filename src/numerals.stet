@@ -86,14 +86,22 @@ pub fn trimmed(take digits: Digits) -> Digits {
   digits
 }
 
+pub spec fn in_digits(amount: Int, base: Base) -> [Int] {
+  decreases max(amount, 0)
+
+  if amount < base { [amount] } else { [amount % base] + in_digits(amount / base, base) }
+}
+
 // Writes all of an amount to the left of the digits that are there.
 pub fn write_amount(edit digits: Digits, amount: Int, base: Base) {
   require amount >= 0
   claim value(digits, base) == value(old digits, base) + amount * base.power(old digits.size)
   claim if is_in_base(old digits, base) { is_in_base(digits, base) }
+  claim digits == old digits + in_digits(amount, base)
 
   var rest = amount
   while rest >= base {
+    invariant digits + in_digits(rest, base) == old digits + in_digits(amount, base)
     invariant value(digits, base) + rest * base.power(digits.size)
       == value(old digits, base) + amount * base.power(old digits.size)
 

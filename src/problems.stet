@@ -1,16 +1,13 @@
 // A problem in any of the four operations, and how a method works it.
 import ./addition { Addition }
 import ./division { Division }
-import ./faults { Faults, Pupil }
+import ./faults { Family, Faults, Pupil }
 import ./multiplication { Multiplication }
 import ./numerals {
   Base, Digits, digit_at, holds, is_in_base, is_trimmed, is_zero, spell, spells, stands_for,
   trimmed, value,
 }
 import ./subtraction { Subtraction }
-
-// Multiplying uses adding, and dividing uses subtracting, but no fault acts in both families.
-pub type Family = adding | subtracting
 
 pub table Operation | sign: Str | family: Family {
   add               | "+"       | :adding

@@ -1,0 +1,62 @@
+// The digits that each method comes to, as plain definitions that only proofs use.
+//
+// The arithmetic is proved to follow these for every method that agrees with the pupil's on the
+// faults that it asked about. That's why one working can stand for many methods in the search. So
+// a change to what a fault does has to be made here too.
+import ./carrying { CarryFaults }
+import ./faults { Fault, Faults }
+import ./numerals { Base, in_digits }
+
+// The digits that have been written so far, and what's carried to the next column or owed by it.
+pub spec data Progress { digits: List<Int> = [], carry: Int = 0 }
+
+pub spec fn working_base(base: Base, decimal_habit: Fault, method: Faults) -> Base {
+  if method.has(decimal_habit) { numerals.apparent_base(base) } else { base }
+}
+
+pub spec fn put_down(amount: Int, base: Base, ways: CarryFaults, method: Faults) -> Progress {
+  if amount < base or method.has(ways.writes_whole) {
+    Progress { digits: in_digits(amount, base) }
+  } else if method.has(ways.swaps) {
+    Progress { digits: in_digits(amount / base, base), carry: amount % base }
+  } else {
+    Progress {
+      digits: [amount % base],
+      carry: if method.has(ways.drops) { 0 } else { amount / base },
+    }
+  }
+}
+
+// The columns' totals, once a row has been written under them.
+pub spec fn with_row(totals: [Int], row: [Int], shift: Int) -> [Int] {
+  range_list(0, max(totals.size, shift + row.size))
+    .map(column => (totals.get(column) else 0) + (row.get(column - shift) else 0))
+}
+
+// The sum after `done` columns, if the pupil carries at `base`.
+pub spec fn added_up(totals: [Int], done: Int, base: Base, method: Faults) -> Progress {
+  if done <= 0 or done > totals.size { return Progress {} }
+  before = added_up(totals, done - 1, base, method)
+  amount = totals[done - 1] + before.carry
+  if done == totals.size {
+    kept = if amount >= base and method.has(:drops_last_carry) { amount % base } else { amount }
+    return Progress { digits: before.digits + in_digits(kept, base), carry: before.carry }
+  }
+
+  ways = CarryFaults { drops: :drops_carry, writes_whole: :writes_whole_sum, swaps: :swaps_carry }
+  column = put_down(amount, base, ways, method)
+  is_reused = column.carry == 0 and before.carry > 0 and method.has(:keeps_carrying)
+  Progress {
+    digits: before.digits + column.digits,
+    carry: if is_reused { before.carry } else { column.carry },
+  }
+}
+
+pub spec fn total(totals: [Int], base: Base, method: Faults) -> [Int] {
+  added_up(totals, totals.size, working_base(base, :carries_at_ten, method), method).digits
+}
+
+pub spec fn sum(top: [Int], bottom: [Int], base: Base, method: Faults) -> [Int] {
+  gap = if method.has(:adds_left_aligned) { top.size - bottom.size } else { 0 }
+  total(with_row(with_row([], top, max(-gap, 0)), bottom, max(gap, 0)), base, method)
+}
