@@ -1,8 +1,9 @@
 // Long multiplication: a row for each digit of the bottom number, and then the rows are added.
 import ./addition { Columns }
 import ./carrying { Carried, CarryFaults, put_down }
-import ./faults { Pupil }
+import ./faults { Faults, Pupil }
 import ./numerals { Base, Digit, Digits, stands_for, value, value_below, write_amount }
+import ./rulebook
 
 const carry_faults = CarryFaults {
   drops: :times_drops_carry,
@@ -22,6 +23,13 @@ pub fn multiply(top: [Digit], bottom: [Digit], base: Base, edit pupil: Pupil) ->
     stands_for(result.sum.digits, value(top, base) * value(bottom, base), base)
   }
 
+  claim pupil.went_on_from(old pupil, :adding)
+  claim every method: Faults {
+    if pupil.is_like(method) {
+      result.sum.digits == rulebook.product(top, bottom, base, method)
+    }
+  }
+
   if bottom.size == 1 or pupil.does(:multiplies_by_units_only) {
     return single_row(times_row(top, bottom[..1], base, edit pupil))
   }
@@ -36,6 +44,18 @@ pub fn multiply(top: [Digit], bottom: [Digit], base: Base, edit pupil: Pupil) ->
       place == at
         and rows.size == at
         and columns.total(base) == value(top, base) * value_below(bottom, at, base)
+    }
+
+    invariant pupil.went_on_from(old pupil, :adding) and place == rows.size
+    invariant every method: Faults {
+      so_far = rulebook.rows(top, bottom, at, base, method)
+      if pupil.is_like(method) {
+        not method.has(:multiplies_by_units_only)
+          and not method.has(:multiplies_down_columns)
+          and so_far.count == place
+          and so_far.totals == columns.totals
+          and (place == 0 or so_far.latest == rows[place - 1].product.digits)
+      }
     }
 
     proof numerals.next_column(bottom, at, base)
@@ -73,6 +93,11 @@ pub fn times_row(top: [Digit], factors: [Digit], base: Base, edit pupil: Pupil) 
     stands_for(result.digits, value(top, base) * factors[0], base)
   }
 
+  claim pupil.went_on_from(old pupil, :adding)
+  claim every method: Faults {
+    if pupil.is_like(method) { result.digits == rulebook.row(top, factors, base, method) }
+  }
+
   working_base = pupil.working_base(base, :times_carries_at_ten)
   var row = Carried {}, carry = 0
   for column, digit in top {
@@ -86,6 +111,16 @@ pub fn times_row(top: [Digit], factors: [Digit], base: Base, edit pupil: Pupil) 
         value_below(top, column, base) * factors[0],
         base,
       )
+    }
+
+    invariant pupil.went_on_from(old pupil, :adding)
+    invariant every method: Faults {
+      so_far = rulebook.multiplied(top, factors, column, working_base, method)
+      if pupil.is_like(method) {
+        working_base == rulebook.working_base(base, :times_carries_at_ten, method)
+          and row.digits == so_far.digits
+          and carry == so_far.carry
+      }
     }
 
     row.carries.push(carry)
@@ -111,6 +146,12 @@ pub fn times_row(top: [Digit], factors: [Digit], base: Base, edit pupil: Pupil) 
 fn column_product(digit: Digit, factor: Digit, carry: Int, edit pupil: Pupil) -> Int {
   claim pupil.is_faultless() == (old pupil).is_faultless()
   claim if pupil.is_faultless() { result == digit * factor + carry }
+  claim pupil.went_on_from(old pupil, :adding)
+  claim every method: Faults {
+    if pupil.is_like(method) {
+      result == rulebook.column_product(digit, factor, carry, method)
+    }
+  }
 
   if carry > 0 {
     if digit == 0 and pupil.does(:zero_swallows_carry) { return 0 }

@@ -60,3 +60,78 @@ pub spec fn sum(top: [Int], bottom: [Int], base: Base, method: Faults) -> [Int] 
   gap = if method.has(:adds_left_aligned) { top.size - bottom.size } else { 0 }
   total(with_row(with_row([], top, max(-gap, 0)), bottom, max(gap, 0)), base, method)
 }
+
+pub spec fn column_product(digit: Int, factor: Int, carry: Int, method: Faults) -> Int {
+  if carry > 0 and digit == 0 and method.has(:zero_swallows_carry) { return 0 }
+  early = if carry > 0 and method.has(:adds_carry_first) { carry } else { 0 }
+  top = digit + early
+  is_kept = (top == 0 or factor == 0) and method.has(:times_zero_is_n)
+  (if is_kept { top + factor } else { top * factor }) + carry - early
+}
+
+// A row after `done` columns, if the pupil carries at `base`.
+pub spec fn multiplied(
+  top: [Int],
+  factors: [Int],
+  done: Int,
+  base: Base,
+  method: Faults,
+) -> Progress {
+  if done <= 0 or done > top.size or factors.is_empty() { return Progress {} }
+  before = multiplied(top, factors, done - 1, base, method)
+  amount = column_product(top[done - 1], factors[min(done, factors.size) - 1], before.carry, method)
+  if done == top.size {
+    return Progress { digits: before.digits + in_digits(amount, base), carry: before.carry }
+  }
+
+  ways = CarryFaults {
+    drops: :times_drops_carry,
+    writes_whole: :times_writes_whole,
+    swaps: :times_swaps_carry,
+  }
+
+  column = put_down(amount, base, ways, method)
+  Progress { digits: before.digits + column.digits, carry: column.carry }
+}
+
+pub spec fn row(top: [Int], factors: [Int], base: Base, method: Faults) -> [Int] {
+  opaque
+  multiplied(
+    top,
+    factors,
+    top.size,
+    working_base(base, :times_carries_at_ten, method),
+    method,
+  ).digits
+}
+
+// How many rows have been written, the latest of them, and the totals of their columns.
+pub spec data Rows { count: Int = 0, latest: List<Int> = [], totals: List<Int> = [] }
+
+// The rows for the first `done` digits of the bottom number.
+pub spec fn rows(top: [Int], bottom: [Int], done: Int, base: Base, method: Faults) -> Rows {
+  if done <= 0 or done > bottom.size { return Rows {} }
+  before = rows(top, bottom, done - 1, base, method)
+  if bottom[done - 1] == 0 and method.has(:zero_row_not_shifted) { return before }
+
+  latest = row(top, bottom[done - 1..done], base, method)
+  shift = if method.has(:forgets_shift) {
+    0
+  } else if method.has(:shifts_once) {
+    min(before.count, 1)
+  } else {
+    before.count
+  }
+
+  Rows { count: before.count + 1, latest, totals: with_row(before.totals, latest, shift) }
+}
+
+pub spec fn product(top: [Int], bottom: [Int], base: Base, method: Faults) -> [Int] {
+  if bottom.size <= 1 or method.has(:multiplies_by_units_only) {
+    return row(top, bottom[..min(bottom.size, 1)], base, method)
+  }
+
+  if method.has(:multiplies_down_columns) { return row(top, bottom, base, method) }
+  written = rows(top, bottom, bottom.size, base, method)
+  if written.count == 1 { written.latest } else { total(written.totals, base, method) }
+}
