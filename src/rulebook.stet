@@ -135,3 +135,65 @@ pub spec fn product(top: [Int], bottom: [Int], base: Base, method: Faults) -> [I
   written = rows(top, bottom, bottom.size, base, method)
   if written.count == 1 { written.latest } else { total(written.totals, base, method) }
 }
+
+// A column of a subtraction: its top digit or the one that's written, and the borrows still owed.
+pub spec data Column { digit: Int, has_ten: Bool = false, owed: Int }
+
+pub spec fn lend(digit: Int, owed: Int, is_leftmost: Bool, base: Base, method: Faults) -> Column {
+  if not is_leftmost and method.has(:borrows_from_leftmost) { return Column { digit, owed } }
+  if owed <= digit { return Column { digit: digit - owed, owed: 0 } }
+  if method.has(:borrow_skips_zero) { return Column { digit: 0, owed: owed - digit } }
+  if method.has(:borrow_stops_at_zero) { return Column { digit: 0, owed: 0 } }
+
+  passed_on = if method.has(:forgets_borrow_across_zero) { 0 } else { 1 }
+  if method.has(:zero_becomes_ten) { return Column { digit: 0, has_ten: true, owed: passed_on } }
+  Column { digit: working_base(base, :borrows_ten, method) - 1, owed: passed_on }
+}
+
+pub spec fn column_difference(above: Column, below: Int?, base: Base, method: Faults) -> Column {
+  (top, bottom, owed) = (above.digit, below else 0, above.owed)
+  with_ten = (top + working_base(base, :borrows_ten, method) - bottom).abs()
+  if above.has_ten { return Column { digit: with_ten, owed } }
+  if below == some(0) and method.has(:n_minus_zero_is_zero) { return Column { digit: 0, owed } }
+  if top >= bottom { return Column { digit: top - bottom, owed } }
+  if top == 0 and method.has(:zero_minus_n_is_n) { return Column { digit: bottom, owed } }
+  if top == 0 and method.has(:zero_minus_n_is_zero) { return Column { digit: 0, owed } }
+  if method.has(:smaller_from_larger) { return Column { digit: bottom - top, owed } }
+  if method.has(:zero_instead_of_borrow) { return Column { digit: 0, owed } }
+  Column { digit: with_ten, owed: if method.has(:forgets_borrow) { owed } else { owed + 1 } }
+}
+
+// The difference after `done` columns, if the bottom number's units are in the column `shift`.
+pub spec fn taken_away(
+  top: [Int],
+  bottom: [Int],
+  shift: Int,
+  done: Int,
+  base: Base,
+  method: Faults,
+) -> Progress {
+  if done <= 0 { return Progress {} }
+  (before, column) = (taken_away(top, bottom, shift, done - 1, base, method), done - 1)
+  is_repeated = column >= shift + bottom.size and method.has(:repeats_bottom_digit)
+  below = if is_repeated { bottom.last() } else { bottom.get(column - shift) }
+  is_leftmost = done == max(top.size, shift + bottom.size)
+  above = lend(top.get(column) else 0, before.carry, is_leftmost, base, method)
+  if above.has_ten and (below else 0) == 0 {
+    return Progress { digits: before.digits + [0, 1], carry: above.owed }
+  }
+
+  written = column_difference(above, below, base, method)
+  Progress { digits: before.digits + [written.digit], carry: written.owed }
+}
+
+pub spec fn take_away(top: [Int], bottom: [Int], shift: Int, base: Base, method: Faults) -> [Int] {
+  opaque
+  end = shift + bottom.size
+  width = if method.has(:stops_at_blank) { end } else { max(top.size, end) }
+  taken_away(top, bottom, shift, width, base, method).digits
+}
+
+pub spec fn difference(top: [Int], bottom: [Int], base: Base, method: Faults) -> [Int] {
+  shift = if method.has(:subtracts_left_aligned) { max(top.size - bottom.size, 0) } else { 0 }
+  take_away(top, bottom, shift, base, method)
+}

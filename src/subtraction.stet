@@ -1,6 +1,7 @@
 // Column subtraction by borrowing, alone or as a step of a long division.
-import ./faults { Pupil }
+import ./faults { Faults, Pupil }
 import ./numerals { Base, Digit, Digits, digit_at, is_in_base, stands_for, value, value_below }
+import ./rulebook { Column }
 
 // What a top digit has become, as a pupil marks it. `has_ten` is the small 1 in front of it.
 pub data Regrouped { digit: Digit, has_ten: Bool = false }
@@ -16,6 +17,13 @@ pub spec fn can_subtract(top: [Int], bottom: [Int], base: Int) -> Bool {
 pub fn subtract(top: [Digit], bottom: [Digit], base: Base, edit pupil: Pupil) -> Subtraction {
   claim if (old pupil).is_faultless() and can_subtract(top, bottom, base) {
     stands_for(result.digits, value(top, base) - value(bottom, base), base)
+  }
+
+  claim pupil.went_on_from(old pupil, :subtracting)
+  claim every method: Faults {
+    if pupil.is_like(method) {
+      result.digits == rulebook.difference(top, bottom, base, method)
+    }
   }
 
   is_shifted = top.size > bottom.size and pupil.does(:subtracts_left_aligned)
@@ -35,6 +43,13 @@ pub fn take_away(
     stands_for(result.digits, value(top, base) - value(bottom, base), base)
   }
 
+  claim pupil.went_on_from(old pupil, :subtracting)
+  claim every method: Faults {
+    if pupil.is_like(method) {
+      result.digits == rulebook.take_away(top, bottom, bottom_shift, base, method)
+    }
+  }
+
   spec is_correct = pupil.is_faultless() and bottom_shift == 0 and can_subtract(top, bottom, base)
   bottom_end = bottom_shift + bottom.size
   width = max(top.size, bottom_end)
@@ -48,6 +63,16 @@ pub fn take_away(
     invariant if is_correct {
       value(working.digits, base) - owed * base.power(column)
         == value_below(top, column, base) - value_below(bottom, column, base)
+    }
+
+    invariant pupil.went_on_from(old pupil, :subtracting)
+    invariant every method: Faults {
+      so_far = rulebook.taken_away(top, bottom, bottom_shift, column, base, method)
+      if pupil.is_like(method) {
+        working.digits == so_far.digits
+          and owed == so_far.carry
+          and (column <= bottom_end or not method.has(:stops_at_blank))
+      }
     }
 
     proof numerals.next_column(top, column, base)
@@ -83,6 +108,14 @@ fn lend(
   base: Base,
   edit pupil: Pupil,
 ) -> Regrouped {
+  claim pupil.went_on_from(old pupil, :subtracting)
+  claim every method: Faults {
+    if pupil.is_like(method) {
+      rulebook.lend(digit, old owed, is_leftmost, base, method)
+        == Column { digit: result.digit, has_ten: result.has_ten, owed }
+    }
+  }
+
   if owed == 0 { return Regrouped { digit } }
   if not is_leftmost and pupil.does(:borrows_from_leftmost) { return Regrouped { digit } }
 
@@ -110,6 +143,14 @@ fn column_difference(
   base: Base,
   edit pupil: Pupil,
 ) -> Digit {
+  claim pupil.went_on_from(old pupil, :subtracting)
+  claim every method: Faults {
+    before = Column { digit: (old above).digit, has_ten: (old above).has_ten, owed: old owed }
+    if pupil.is_like(method) {
+      rulebook.column_difference(before, below, base, method) == Column { digit: result, owed }
+    }
+  }
+
   (top, bottom) = (above.digit, below else 0)
   if not above.has_ten {
     if below == some(0) and top > 0 and pupil.does(:n_minus_zero_is_zero) { return 0 }
