@@ -1,8 +1,9 @@
 // Long division. The pupil chooses each digit and multiplies by it correctly, but subtracts in
 // their own way.
-import ./faults { Pupil, no_faults }
+import ./faults { Faults, Pupil, no_faults }
 import ./multiplication { times_row }
 import ./numerals { Base, Digit, Digits, holds, is_in_base, is_zero, stands_for, trimmed, value }
+import ./rulebook { Outcome }
 import ./subtraction { Subtraction, take_away }
 
 // One subtraction, made after bringing down the dividend's digit in `column`.
@@ -44,6 +45,14 @@ pub fn divide(dividend: [Digit], divisor: [Digit], base: Base, edit pupil: Pupil
     )
   }
 
+  claim pupil.went_on_from(old pupil, :subtracting)
+  claim every method: Faults {
+    if pupil.is_like(method) and value(divisor, base) > 0 {
+      rulebook.division(dividend, divisor, base, method)
+        == Outcome { digits: result.quotient, left: result.remainder }
+    }
+  }
+
   spec is_correct = pupil.is_faultless() and can_divide(dividend, divisor, base)
   var working = Division {}
   for column, digit in reverse dividend {
@@ -55,6 +64,13 @@ pub fn divide(dividend: [Digit], divisor: [Digit], base: Base, edit pupil: Pupil
         value(divisor, base),
         base,
       )
+    }
+
+    invariant pupil.went_on_from(old pupil, :subtracting) and working.remainder == [0]
+    invariant every method: Faults {
+      if pupil.is_like(method) and value(divisor, base) > 0 {
+        rulebook.divided(dividend, divisor, column, base, method) == working.so_far()
+      }
     }
 
     working.bring_down(digit, column, divisor, base, edit pupil)
@@ -77,6 +93,8 @@ pub fn divide(dividend: [Digit], divisor: [Digit], base: Base, edit pupil: Pupil
   working
 }
 
+spec fn Division.so_far(self) -> Outcome { Outcome { digits: @quotient, left: @left } }
+
 fn Division.bring_down(
   edit self,
   digit: Digit,
@@ -93,6 +111,14 @@ fn Division.bring_down(
   claim pupil.is_faultless() == (old pupil).is_faultless() and @remainder == old @remainder
   claim if is_correct {
     is_division(@quotient, @left, digit + base * so_far, value(divisor, base), base)
+  }
+
+  claim pupil.went_on_from(old pupil, :subtracting)
+  claim every method: Faults {
+    if pupil.is_like(method) and value(divisor, base) > 0 {
+      @so_far()
+        == rulebook.bring_down((old self).so_far(), digit, column == 0, divisor, base, method)
+    }
   }
 
   proof numerals.brought_down(digit, @left, base)
@@ -121,8 +147,14 @@ fn times_into(divisor: [Digit], part: [Digit], base: Base) -> Digit {
     result * value(divisor, base) <= value(part, base) < (result + 1) * value(divisor, base)
   }
 
+  claim if value(divisor, base) > 0 { result == rulebook.times_into(divisor, part, base) }
+
+  proof numerals.never_negative(part, base)
   var fits = 0, too_large: Int = base
   while too_large - fits > 1 {
+    invariant fits * value(divisor, base) <= value(part, base)
+    invariant too_large == base or value(part, base) < too_large * value(divisor, base)
+
     // The right digit is always at least `fits` and below `too_large`.
     invariant if 0 <= value(part, base) < base * value(divisor, base) {
       fits * value(divisor, base) <= value(part, base) < too_large * value(divisor, base)
@@ -137,6 +169,7 @@ fn times_into(divisor: [Digit], part: [Digit], base: Base) -> Digit {
 
 fn exact_product(divisor: [Digit], times: Digit, base: Base) -> Digits {
   claim stands_for(result, value(divisor, base) * times, base)
+  claim result == rulebook.row(divisor, [times], base, no_faults)
 
   var expert = Pupil(no_faults)
   times_row(divisor, [times], base, edit expert).digits

@@ -132,6 +132,9 @@ pub spec fn Pupil.follows(self) -> Faults { @method }
 // Whether someone with the other method would have done just the same so far.
 pub spec fn Pupil.is_like(self, other: Faults) -> Bool {
   opaque
+
+  claim if other == @method { result }
+
   every fault in @asked_in_order { @method.has(fault) == other.has(fault) }
 }
 

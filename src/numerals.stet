@@ -65,14 +65,25 @@ pub fn holds(part: [Digit], times: Digit, unit: [Digit], base: Base) -> Bool {
   carry >= 0
 }
 
+pub spec fn without_front_zeros(digits: [Int]) -> [Int] {
+  claim is_trimmed(result)
+  claim if every digit in result { digit == 0 } { result == [0] }
+
+  last = digits.last() else return [0]
+  if last == 0 { without_front_zeros(digits[..digits.size - 1]) } else { digits }
+}
+
 // Drops the zeros in front of a number. Zero itself is left with one digit.
 pub fn trimmed(take digits: Digits) -> Digits {
   claim is_trimmed(result)
   claim every column: Size { digit_at(result, column) == digit_at(old digits, column) }
   claim every base: Base { value(result, base) == value(old digits, base) }
   claim every base: Base { is_in_base(result, base) == is_in_base(old digits, base) }
+  claim result == without_front_zeros(old digits)
 
   while digits.size > 1 and digits[digits.size - 1] == 0 {
+    invariant without_front_zeros(digits) == without_front_zeros(old digits)
+
     prove every base: Base {
       value(digits[..digits.size - 1], base) == value(digits, base)
     } by {

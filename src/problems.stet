@@ -5,8 +5,9 @@ import ./faults { Family, Faults, Pupil }
 import ./multiplication { Multiplication }
 import ./numerals {
   Base, Digits, digit_at, holds, is_in_base, is_trimmed, is_zero, spell, spells, stands_for,
-  trimmed, value,
+  trimmed, value, without_front_zeros,
 }
+import ./rulebook
 import ./subtraction { Subtraction }
 
 pub table Operation | sign: Str | family: Family {
@@ -95,6 +96,9 @@ pub fn Answer.new(take digits: Digits, take remainder: Digits = [0]) -> Answer {
       and digit_at(result.remainder, column) == digit_at(old remainder, column)
   }
 
+  claim result.digits == without_front_zeros(old digits)
+    and result.remainder == without_front_zeros(old remainder)
+
   Answer { digits: trimmed(digits), remainder: trimmed(remainder) }
 }
 
@@ -125,6 +129,15 @@ pub type Working =
   | divided(Division)
 
 pub fn Problem.work(self, edit pupil: Pupil) -> Working {
+  // Every method that agrees with the pupil's on the faults that came up gives this same answer.
+  claim every method: Faults {
+    if pupil.is_like(method) { rulebook.gives(method, self, result.answer()) }
+  }
+
+  // Only the faults of the operation's own family come up.
+  claim pupil.went_on_from(old pupil, @operation.family)
+  claim if (old pupil).is_faultless() { @is_answered_by(result.answer()) }
+
   match @operation {
     :add => :added(addition.add(@top, @bottom, @base, edit pupil))
     :subtract => :subtracted(subtraction.subtract(@top, @bottom, @base, edit pupil))
@@ -150,6 +163,7 @@ pub fn Problem.working(self, method: Faults) -> Working {
 pub fn Problem.answer(self, method: Faults) -> Answer {
   // With no faults switched on, every working gives the exact answer.
   claim if method.is_empty() { @is_answered_by(result) }
+  claim rulebook.gives(method, self, result)
 
   @working(method).answer()
 }

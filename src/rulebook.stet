@@ -4,8 +4,9 @@
 // faults that it asked about. That's why one working can stand for many methods in the search. So
 // a change to what a fault does has to be made here too.
 import ./carrying { CarryFaults }
-import ./faults { Fault, Faults }
-import ./numerals { Base, in_digits }
+import ./faults { Fault, Faults, no_faults }
+import ./numerals { Base, in_digits, value, without_front_zeros }
+import ./problems { Answer, Problem }
 
 // The digits that have been written so far, and what's carried to the next column or owed by it.
 pub spec data Progress { digits: List<Int> = [], carry: Int = 0 }
@@ -196,4 +197,89 @@ pub spec fn take_away(top: [Int], bottom: [Int], shift: Int, base: Base, method:
 pub spec fn difference(top: [Int], bottom: [Int], base: Base, method: Faults) -> [Int] {
   shift = if method.has(:subtracts_left_aligned) { max(top.size - bottom.size, 0) } else { 0 }
   take_away(top, bottom, shift, base, method)
+}
+
+// A whole number, and what's left over from a division.
+pub spec data Outcome { digits: List<Int> = [], left: List<Int> = [0] }
+
+pub spec fn times_into(divisor: [Int], part: [Int], base: Base) -> Int {
+  opaque
+  min(value(part, base) / max(value(divisor, base), 1), base - 1)
+}
+
+pub spec fn bring_down(
+  before: Outcome,
+  digit: Int,
+  is_last: Bool,
+  divisor: [Int],
+  base: Base,
+  method: Faults,
+) -> Outcome {
+  opaque
+  part = without_front_zeros([digit] + before.left)
+  times = times_into(divisor, part, base)
+  if times > 0 {
+    left =
+      without_front_zeros(take_away(part, row(divisor, [times], base, no_faults), 0, base, method))
+    is_lost = not is_last and method.has(:forgets_leftover)
+    return Outcome { digits: [times] + before.digits, left: if is_lost { [0] } else { left } }
+  }
+
+  if before.digits.is_empty() { return Outcome { left: part } }
+  is_left_out = method.has(:skips_quotient_zeros) or (is_last and method.has(:drops_last_zero))
+  Outcome {
+    digits: if is_left_out { before.digits } else { [0] + before.digits },
+    left: if not is_last and method.has(:discards_small_part) { [0] } else { part },
+  }
+}
+
+// A long division, once the digit in `column` has been brought down.
+pub spec fn divided(
+  dividend: [Int],
+  divisor: [Int],
+  column: Int,
+  base: Base,
+  method: Faults,
+) -> Outcome {
+  decreases max(dividend.size - column, 0)
+
+  digit = dividend.get(column) else return Outcome {}
+  bring_down(
+    divided(dividend, divisor, column + 1, base, method),
+    digit,
+    column == 0,
+    divisor,
+    base,
+    method,
+  )
+}
+
+pub spec fn division(dividend: [Int], divisor: [Int], base: Base, method: Faults) -> Outcome {
+  foot = divided(dividend, divisor, 0, base, method)
+  ordered = if method.has(:quotient_backwards) { foot.digits.reversed() } else { foot.digits }
+  digits = if ordered.is_empty() { [0] } else { ordered }
+  if foot.left.all(digit => digit == 0) or method.has(:drops_remainder) {
+    return Outcome { digits }
+  }
+
+  if method.has(:remainder_as_digits) { return Outcome { digits: foot.left + digits } }
+  Outcome { digits, left: foot.left }
+}
+
+pub spec fn outcome(problem: Problem, method: Faults) -> Outcome {
+  (top, bottom, base) = (problem.top, problem.bottom, problem.base)
+  match problem.operation {
+    :add => Outcome { digits: sum(top, bottom, base, method) }
+    :subtract => Outcome { digits: difference(top, bottom, base, method) }
+    :multiply => Outcome { digits: product(top, bottom, base, method) }
+    :divide => division(top, bottom, base, method)
+  }
+}
+
+// Whether the method comes to just this answer.
+pub spec fn gives(method: Faults, problem: Problem, answer: Answer) -> Bool {
+  opaque
+  worked = outcome(problem, method)
+  answer.digits == without_front_zeros(worked.digits)
+    and answer.remainder == without_front_zeros(worked.left)
 }

@@ -59,3 +59,9 @@ pub proof fn one_way_to_write(a: [Int], b: [Int], base: Int) {
   zero_exactly_if_blank(b[1..], base)
   if a.size > 1 and b.size > 1 { one_way_to_write(a[1..], b[1..], base) }
 }
+
+pub proof fn never_negative(digits: [Digit], base: Base) {
+  claim value(digits, base) >= 0
+
+  if digits.size > 0 { never_negative(digits[1..], base) }
+}
