@@ -84,6 +84,7 @@ fn Fault.bit(self) -> u64 { u64(1) << Int(self) }
 
 // A set of faults. As a pupil's method, it has at most one for each step.
 pub type Faults { bits: u64 = 0 }
+  claim @bits < u64(1) << Fault.all.size
 
 pub const no_faults = Faults {}
 
@@ -101,18 +102,71 @@ pub fn Faults.plus(self, fault: Fault) -> Faults {
   Faults { bits: @bits | fault.bit() }
 }
 
-pub fn Faults.minus(self, fault: Fault) -> Faults { Faults { bits: @bits & ~fault.bit() } }
-pub fn Faults.union(self, other: Faults) -> Faults { Faults { bits: @bits | other.bits } }
-pub fn Faults.overlaps(self, other: Faults) -> Bool { (@bits & other.bits) != 0 }
+pub fn Faults.minus(self, fault: Fault) -> Faults {
+  claim every other: Fault { result.has(other) == (@has(other) and other != fault) }
+
+  Faults { bits: @bits & ~fault.bit() }
+}
+
+pub fn Faults.union(self, other: Faults) -> Faults {
+  claim every fault: Fault { result.has(fault) == (@has(fault) or other.has(fault)) }
+  claim if not @overlaps(other) { result.count() == @count() + other.count() }
+
+  Faults { bits: @bits | other.bits }
+}
+
+pub fn Faults.overlaps(self, other: Faults) -> Bool {
+  claim result == any fault: Fault { @has(fault) and other.has(fault) }
+
+  (@bits & other.bits) != 0
+}
+
 pub fn Faults.count(self) -> Int { @bits.count_ones() }
 pub fn Faults.is_empty(self) -> Bool { @bits == 0 }
-pub fn Faults.list(self) -> List<Fault> { Fault.all.filter(fault => @has(fault)) }
+
+pub fn Faults.list(self) -> List<Fault> {
+  claim every fault: Fault { result.has(fault) == @has(fault) }
+  claim every j in 0..result.size {
+    every i in 0..j { Int(result[i]) < Int(result[j]) }
+  }
+
+  prove every at, fault in Fault.all { Int(fault) == at }
+  Fault.all.filter(fault => @has(fault))
+}
+
+pub spec fn Faults.is_within(self, other: Faults) -> Bool {
+  every fault: Fault {
+    if @has(fault) { other.has(fault) }
+  }
+}
+
+// Whether a pupil could follow all of these, since no two replace the same step.
+pub spec fn Faults.is_method(self) -> Bool {
+  every a: Fault, b: Fault {
+    if @has(a) and @has(b) and a.step == b.step { a == b }
+  }
+}
+
+pub spec fn Faults.common(self, other: Faults) -> Faults {
+  claim every fault: Fault { result.has(fault) == (@has(fault) and other.has(fault)) }
+
+  Faults { bits: @bits & other.bits }
+}
+
+pub proof fn a_part_is_smaller(part: Faults, whole: Faults) {
+  require part.is_within(whole)
+  claim part == whole or part.count() < whole.count()
+}
 
 const faults_by_step: List<Faults> =
   Step.all.map(step => Faults.of(Fault.all.filter(fault => fault.step == step)))
 
 // Returns the faults that can stand in for a step's right rule.
-pub fn Step.faults(self) -> Faults { faults_by_step[Int(self)] }
+pub fn Step.faults(self) -> Faults {
+  claim every fault: Fault { result.has(fault) == (fault.step == self) }
+
+  faults_by_step[Int(self)]
+}
 
 // Follows a method, and remembers which faults had a chance to act. The arithmetic can learn the
 // method only through `does`, so a fault that it never asked about can't have changed the answer.

@@ -3,27 +3,88 @@
 // There are far too many methods to work a page by each. But one problem gives only a few faults a
 // chance to act, so `recipes` works it once for each way that it can really go. `best_methods` then
 // compares methods by those recipes alone, with no more arithmetic.
-import ./faults { Faults, Pupil, Step, no_faults }
+import ./faults { Family, Fault, Faults, Pupil, Step, no_faults }
 import ./problems { Answer, Problem }
+import ./rulebook { gives }
 
 // Stands for all the methods that have every fault of `needs` and none of `forbids`.
 pub data Recipe { needs: Faults = no_faults, forbids: Faults = no_faults }
 
-// A method gives `written` exactly when it fits one of the result's recipes.
+pub spec fn Recipe.admits(self, method: Faults) -> Bool {
+  every fault: Fault {
+    if method.has(fault) { not @forbids.has(fault) } else { not @needs.has(fault) }
+  }
+}
+
+pub spec fn fits_any(method: Faults, options: [Recipe]) -> Bool {
+  any recipe in options { recipe.admits(method) }
+}
+
+// Whether it only speaks of this family, and forbids the others of each step whose fault it needs.
+pub spec fn Recipe.is_for(self, family: Family) -> Bool {
+  (every fault: Fault {
+    if @needs.has(fault) or @forbids.has(fault) { fault.step.family == family }
+  })
+    and every a: Fault, b: Fault {
+      if @needs.has(a) and b != a and b.step == a.step { @forbids.has(b) }
+    }
+}
+
 pub fn recipes(problem: Problem, written: Answer) -> List<Recipe> {
+  // A method gives `written` exactly when it fits one of the recipes.
+  claim every method: Faults {
+    if method.is_method() { gives(method, problem, written) == fits_any(method, result) }
+  }
+
+  claim every recipe in result { recipe.is_for(problem.operation.family) }
+
+  spec family = problem.operation.family
   var found = List<Recipe>(), untried: List<Recipe> = [Recipe {}]
   while untried.pop() is some(recipe) {
+    invariant every each in found { each.is_for(family) }
+    invariant every each in untried { each.is_for(family) }
+    invariant every method: Faults {
+      if fits_any(method, found) { gives(method, problem, written) }
+    }
+
+    invariant every method: Faults {
+      if method.is_method() and gives(method, problem, written) {
+        fits_any(method, found) or fits_any(method, untried)
+      }
+    }
+
     var pupil = Pupil(recipe.needs)
     answer = problem.work(edit pupil).answer()
 
     // The recipe's other methods work in just the same way, up to the first of these that they
     // have.
     var forbids = recipe.forbids
-    for fault in pupil.asked_in_order {
+    prove every fault in pupil.asked_in_order { fault.step.family == family }
+    for at, fault in pupil.asked_in_order {
+      invariant Recipe { needs: recipe.needs, forbids }.is_for(family)
+      invariant every each in untried { each.is_for(family) }
+      invariant every done in pupil.asked_in_order[..at] {
+        recipe.needs.has(done) or forbids.has(done)
+      }
+
+      invariant every method: Faults {
+        if method.is_method() and gives(method, problem, written) {
+          fits_any(method, found)
+            or fits_any(method, untried)
+            or Recipe { needs: recipe.needs, forbids }.admits(method)
+        }
+      }
+
       if recipe.needs.has(fault) or forbids.has(fault) { continue }
       same_step = fault.step.faults().minus(fault)
       untried.push(Recipe { needs: recipe.needs.plus(fault), forbids: forbids.union(same_step) })
       forbids = forbids.plus(fault)
+    }
+
+    prove every method: Faults {
+      if Recipe { needs: recipe.needs, forbids }.admits(method) {
+        pupil.is_like(method) and gives(method, problem, written) == (answer == written)
+      }
     }
 
     if answer == written { found.push(Recipe { needs: recipe.needs, forbids }) }
