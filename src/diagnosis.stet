@@ -1,9 +1,12 @@
 // Diagnoses a page, and judges each of its answers by the diagnosis.
+part proofs/diagnosis
+
 import parallel
-import ./faults { Family, Fault, Faults, no_faults }
+import ./faults { Family, Fault, Faults, are_distinct, no_faults }
 import ./page { Entry }
 import ./problems { Answer }
-import ./search { Clue, Recipe }
+import ./rulebook { gives }
+import ./search { Recipe, are_best, are_for, fits_any, score_of }
 
 // A right answer is explained too, unless the suspected method would have got it wrong.
 pub data Finding {
@@ -15,6 +18,17 @@ pub data Finding {
 
 // `rivals` are all the other methods that are as good as `method`.
 pub data Diagnosis { method: Faults, rivals: List<Faults>, findings: List<Finding> }
+
+pub spec fn explained_by(method: Faults, entries: [Entry]) -> Int {
+  opaque
+  entries.count(entry => gives(method, entry.problem, entry.written))
+}
+
+// Whether `a` explains more answers than `b`, or as many with fewer faults.
+pub spec fn is_better(a: Faults, b: Faults, entries: [Entry]) -> Bool {
+  explained_by(a, entries) > explained_by(b, entries)
+    or (explained_by(a, entries) == explained_by(b, entries) and a.count() < b.count())
+}
 
 pub fn diagnose(entries: [Entry]) -> Diagnosis {
   claim result.findings.size == entries.size
@@ -31,14 +45,28 @@ pub fn diagnose(entries: [Entry]) -> Diagnosis {
     finding.is_right == finding.entry.problem.is_answered_by(finding.entry.written)
   }
 
-  recipes = parallel.map(entries, entry => search.recipes(entry.problem, entry.written))
-  adding = search.best_methods(clues_in(:adding, entries, recipes))
-  subtracting = search.best_methods(clues_in(:subtracting, entries, recipes))
+  // No other method explains more answers, or as many with fewer faults.
+  claim result.method.is_method()
+  claim every other: Faults {
+    if other.is_method() { not is_better(other, result.method, entries) }
+  }
 
-  method = adding[0].union(subtracting[0])
-  rivals = other_pairings(adding, subtracting)
+  claim result.findings.count(finding => finding.is_explained)
+    == explained_by(result.method, entries)
 
-  // The search only proposes the method. Each answer is judged by working its problem again.
+  // The rivals are all the other methods that are just as good, once each.
+  claim are_distinct(result.rivals)
+  claim every other: Faults {
+    result.rivals.has(other)
+      == (other.is_method()
+        and other != result.method
+        and not is_better(result.method, other, entries))
+  }
+
+  recipes = recipes_for(entries)
+  (method, rivals) = best_for(entries, recipes)
+
+  // Each answer is judged by working its problem again, so that this doesn't rest on the search.
   var findings = List<Finding>()
   for at, entry in entries {
     findings.push(Finding {
@@ -56,34 +84,110 @@ spec fn has_same_digits(a: Answer, b: Answer) -> Bool {
   a.digits == b.digits and a.remainder == b.remainder
 }
 
+fn recipes_for(entries: [Entry]) -> List<List<Recipe>> {
+  claim are_recipes_for(result, entries)
+
+  parallel.map(entries, entry => search.recipes(entry.problem, entry.written))
+}
+
+// Returns the first of the best methods, and then the others. Each family is searched by itself.
+fn best_for(entries: [Entry], recipes: [List<Recipe>]) -> (Faults, List<Faults>) {
+  proved require are_recipes_for(recipes, entries)
+  claim result.0.is_method() and are_distinct(result.1)
+  claim every other: Faults {
+    if other.is_method() { not is_better(other, result.0, entries) }
+  }
+
+  claim every other: Faults {
+    result.1.has(other)
+      == (other.is_method() and other != result.0 and not is_better(result.0, other, entries))
+  }
+
+  for_adding = options_in(:adding, entries, recipes)
+  for_subtracting = options_in(:subtracting, entries, recipes)
+  (adding, subtracting) = (search.best_methods(for_adding), search.best_methods(for_subtracting))
+  proof best_keep_to(:adding, adding, for_adding)
+  proof best_keep_to(:subtracting, subtracting, for_subtracting)
+
+  method = adding[0].union(subtracting[0])
+  proof faults.joined(adding[0], subtracting[0])
+  proof scores_add_up(entries, recipes, for_adding, for_subtracting)
+  proof best_together(method, entries, adding, subtracting, for_adding, for_subtracting)
+  (method, other_pairings(adding, subtracting))
+}
+
+// Leaves no recipes for the answers of the other family.
+fn options_in(family: Family, entries: [Entry], recipes: [List<Recipe>]) -> List<List<Recipe>> {
+  proved require are_recipes_for(recipes, entries)
+  claim are_options_in(result, family, entries, recipes) and are_for(result, family)
+
+  List.filled_by(entries.size, at => if entries[at].problem.operation.family == family {
+    copy recipes[at]
+  } else {
+    []
+  })
+}
+
 // Joins each method for one family with each for the other, apart from the first with the first.
 // Those that differ from that pair in just one family come first, since they're easier to take in.
 fn other_pairings(adding: [Faults], subtracting: [Faults]) -> List<Faults> {
+  require not adding.is_empty(), not subtracting.is_empty()
+  proved require are_choices(adding, :adding) and are_choices(subtracting, :subtracting)
+  claim are_distinct(result)
+  claim every method: Faults {
+    result.has(method)
+      == (is_pairing(method, adding, subtracting) and method != adding[0].union(subtracting[0]))
+  }
+
+  proof faults.joined(adding[0], subtracting[0])
+  prove every method: Faults {
+    method == method.in_family(:adding).union(method.in_family(:subtracting))
+  } by {
+    faults.split(method)
+  }
+
   pairings(adding[1..], subtracting[..1])
     + pairings(adding[..1], subtracting[1..])
     + pairings(adding[1..], subtracting[1..])
 }
 
 fn pairings(adding: [Faults], subtracting: [Faults]) -> List<Faults> {
+  proved require are_choices(adding, :adding) and are_choices(subtracting, :subtracting)
+  claim are_distinct(result)
+  claim every method: Faults {
+    result.has(method) == is_pairing(method, adding, subtracting)
+  }
+
   var methods = List<Faults>()
-  for first in adding {
-    for second in subtracting { methods.push(first.union(second)) }
+  for row, first in adding {
+    invariant are_distinct(methods)
+    invariant every method: Faults {
+      methods.has(method) == is_pairing(method, adding[..row], subtracting)
+    }
+
+    for column, second in subtracting {
+      invariant are_distinct(methods)
+      invariant every method: Faults {
+        methods.has(method)
+          == (is_pairing(method, adding[..row], subtracting)
+            or (method.in_family(:adding) == first
+              and subtracting[..column].has(method.in_family(:subtracting))))
+      }
+
+      proof faults.joined(first, second)
+      methods.push(first.union(second))
+    }
   }
 
   methods
 }
 
-fn clues_in(family: Family, entries: [Entry], recipes: [List<Recipe>]) -> List<Clue> {
-  var clues = List<Clue>()
-  for answer, entry in entries {
-    if entry.problem.operation.family != family { continue }
-    for recipe in recipes[answer] { clues.push(Clue { answer, recipe }) }
-  }
+fn explains(method: Faults, entry: Entry) -> Bool {
+  claim result == gives(method, entry.problem, entry.written)
+  claim result == has_same_digits(entry.problem.answer(method), entry.written)
 
-  clues
+  entry.problem.answer(method) == entry.written
 }
-
-fn explains(method: Faults, entry: Entry) -> Bool { entry.problem.answer(method) == entry.written }
 
 fn is_right(entry: Entry) -> Bool {
   claim result == entry.problem.is_answered_by(entry.written)

@@ -153,6 +153,12 @@ pub spec fn Faults.common(self, other: Faults) -> Faults {
   Faults { bits: @bits & other.bits }
 }
 
+pub spec fn are_distinct(sets: [Faults]) -> Bool {
+  every j in 0..sets.size {
+    every i in 0..j { sets[i] != sets[j] }
+  }
+}
+
 pub proof fn a_part_is_smaller(part: Faults, whole: Faults) {
   require part.is_within(whole)
   claim part == whole or part.count() < whole.count()
@@ -166,6 +172,33 @@ pub fn Step.faults(self) -> Faults {
   claim every fault: Fault { result.has(fault) == (fault.step == self) }
 
   faults_by_step[Int(self)]
+}
+
+const faults_by_family: List<Faults> =
+  Family.all.map(family => Faults.of(Fault.all.filter(fault => fault.step.family == family)))
+
+pub spec fn Faults.in_family(self, family: Family) -> Faults {
+  opaque
+
+  claim every fault: Fault {
+    result.has(fault) == (@has(fault) and fault.step.family == family)
+  }
+
+  @common(faults_by_family[Int(family)])
+}
+
+pub proof fn split(whole: Faults) {
+  spec (adding, subtracting) = (whole.in_family(:adding), whole.in_family(:subtracting))
+  claim whole == adding.union(subtracting) and whole.count() == adding.count() + subtracting.count()
+  claim whole.is_method() == (adding.is_method() and subtracting.is_method())
+}
+
+pub proof fn joined(adding: Faults, subtracting: Faults) {
+  require adding.in_family(:adding) == adding, subtracting.in_family(:subtracting) == subtracting
+  claim every whole: Faults {
+    (whole == adding.union(subtracting))
+      == (whole.in_family(:adding) == adding and whole.in_family(:subtracting) == subtracting)
+  }
 }
 
 // Follows a method, and remembers which faults had a chance to act. The arithmetic can learn the

@@ -1,5 +1,4 @@
 import random
-import ./faults { Fault }
 import ./helpers { random_base, random_method, random_problem }
 import ./page
 import ./problems { Operation }
@@ -24,12 +23,8 @@ test "a method fits one recipe if it gives the answer, and otherwise none" (
 }
 
 fn best_for(text: Str) -> List<List<Fault>> {
-  var clues = List<Clue>()
-  for answer, entry in page.parse(text, 10) {
-    for recipe in recipes(entry.problem, entry.written) { clues.push(Clue { answer, recipe }) }
-  }
-
-  best_methods(clues).map(method => method.list())
+  options = page.parse(text, 10).map(entry => recipes(entry.problem, entry.written))
+  best_methods(options).map(method => method.list())
 }
 
 test "right answers, and wrong ones that nothing explains, need no fault" {
