@@ -30,6 +30,18 @@ pub spec fn is_better(a: Faults, b: Faults, entries: [Entry]) -> Bool {
     or (explained_by(a, entries) == explained_by(b, entries) and a.count() < b.count())
 }
 
+// Whether it's a method with the fewest faults that gives the answer, or none if no method does.
+pub spec fn is_simplest_for(alone: Faults?, entry: Entry) -> Bool {
+  (if alone is some(method) {
+    method.is_method() and gives(method, entry.problem, entry.written)
+  })
+    and every other: Faults {
+      if other.is_method() and gives(other, entry.problem, entry.written) {
+        alone is some(method) and method.count() <= other.count()
+      }
+    }
+}
+
 pub fn diagnose(entries: [Entry]) -> Diagnosis {
   claim result.findings.size == entries.size
   claim every at, finding in result.findings { finding.entry == entries[at] }
@@ -63,6 +75,8 @@ pub fn diagnose(entries: [Entry]) -> Diagnosis {
         and not is_better(result.method, other, entries))
   }
 
+  claim every finding in result.findings { is_simplest_for(finding.alone, finding.entry) }
+
   recipes = recipes_for(entries)
   (method, rivals) = best_for(entries, recipes)
 
@@ -73,7 +87,7 @@ pub fn diagnose(entries: [Entry]) -> Diagnosis {
       entry,
       is_right: is_right(entry),
       is_explained: explains(method, entry),
-      alone: recipes[at].min_by(recipe => recipe.needs.count())?.needs,
+      alone: simplest(recipes[at]),
     })
   }
 
@@ -180,6 +194,23 @@ fn pairings(adding: [Faults], subtracting: [Faults]) -> List<Faults> {
   }
 
   methods
+}
+
+fn simplest(options: [Recipe]) -> Faults? {
+  proved require every recipe in options { recipe.is_consistent() }
+  claim if result is some(method) { method.is_method() and fits_any(method, options) }
+  claim every other: Faults {
+    if fits_any(other, options) { result is some(method) and method.count() <= other.count() }
+  }
+
+  prove every recipe in options { recipe.admits(recipe.needs) and recipe.needs.is_method() }
+  prove every recipe in options, other: Faults {
+    if recipe.admits(other) { recipe.needs.count() <= other.count() }
+  } by {
+    faults.a_part_is_smaller(recipe.needs, other)
+  }
+
+  options.min_by(recipe => recipe.needs.count())?.needs
 }
 
 fn explains(method: Faults, entry: Entry) -> Bool {

@@ -22,10 +22,10 @@ pub spec fn fits_any(method: Faults, options: [Recipe]) -> Bool {
   any recipe in options { recipe.admits(method) }
 }
 
-// Whether it forbids the other faults of each step whose fault it needs.
+// Whether it allows each fault that it needs, and forbids the others of the same step.
 pub spec fn Recipe.is_consistent(self) -> Bool {
   every a: Fault, b: Fault {
-    if @needs.has(a) and b != a and b.step == a.step { @forbids.has(b) }
+    if @needs.has(a) and b.step == a.step { @forbids.has(b) == (b != a) }
   }
 }
 
