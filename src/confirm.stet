@@ -5,6 +5,7 @@ import ./faults { Fault, Faults, no_faults }
 import ./numerals { Base, Digits }
 import ./page { Entry }
 import ./problems { Operation, Problem }
+import ./rulebook { answer_by }
 
 const problems_for_each_fault = 2
 
@@ -20,12 +21,26 @@ pub fn propose(found: Diagnosis, rivals: [Faults]) -> List<Problem> {
   // So a pupil who answers one correctly never seems to confirm a fault.
   claim every problem in result { not problem.is_answered_by(problem.answer(found.method)) }
 
+  // None is on the page, and none is proposed twice.
+  claim are_new(result, found)
+
+  // Two test each fault, and one rules out each rival, unless the search for it gave up.
+  claim every fault in found.method.list() { has_tests(result, 2, found, fault) }
+  claim every rival in rivals { rules_out(result, found, rival) }
+
   method = found.method
   var proposals = List<Problem>()
   var seen = Set.of(found.findings.map(finding => finding.entry.problem))
-  for fault in method.list() {
+  for at, fault in method.list() {
+    invariant are_new(proposals, found) and are_in(seen, proposals, found)
+    invariant every done in method.list()[..at] { has_tests(proposals, 2, found, done) }
+
     evidence = found.evidence(fault)
-    for _ in 0..problems_for_each_fault {
+    for round in 0..problems_for_each_fault {
+      invariant are_new(proposals, found) and are_in(seen, proposals, found)
+      invariant every done in method.list()[..at] { has_tests(proposals, 2, found, done) }
+      invariant has_tests(proposals, round, found, fault)
+
       if problem_like(evidence, method, method.minus(fault), edit seen) is some(problem) {
         proposals.push(problem)
       }
@@ -33,12 +48,43 @@ pub fn propose(found: Diagnosis, rivals: [Faults]) -> List<Problem> {
   }
 
   entries = found.findings.map(finding => finding.entry)
-  for rival in rivals {
+  for at, rival in rivals {
+    invariant are_new(proposals, found) and are_in(seen, proposals, found)
+    invariant every fault in method.list() { has_tests(proposals, 2, found, fault) }
+    invariant every done in rivals[..at] { rules_out(proposals, found, done) }
+
     if proposals.any(problem => tells_apart(problem, method, rival)) { continue }
     if problem_like(entries, method, rival, edit seen) is some(problem) { proposals.push(problem) }
   }
 
   proposals
+}
+
+spec fn are_new(proposals: [Problem], found: Diagnosis) -> Bool {
+  every at, problem in proposals {
+    (every earlier in 0..at { proposals[earlier] != problem })
+      and every finding in found.findings { finding.entry.problem != problem }
+  }
+}
+
+spec fn are_in(seen: Set<Problem>, proposals: [Problem], found: Diagnosis) -> Bool {
+  (every problem in proposals { seen.has(problem) })
+    and every finding in found.findings { seen.has(finding.entry.problem) }
+}
+
+spec fn separates(problem: Problem, method: Faults, other: Faults) -> Bool {
+  answer_by(method, problem) != answer_by(other, problem)
+}
+
+spec fn has_tests(proposals: [Problem], count: Int, found: Diagnosis, fault: Fault) -> Bool {
+  without = found.method.minus(fault)
+  proposals.count(problem => separates(problem, found.method, without)) >= count
+    or problem_like(found.evidence(fault), found.method, without) returned none
+}
+
+spec fn rules_out(proposals: [Problem], found: Diagnosis, rival: Faults) -> Bool {
+  proposals.any(problem => separates(problem, found.method, rival))
+    or problem_like(found.findings.map(finding => finding.entry), found.method, rival) returned none
 }
 
 // Returns a problem that the fault gets wrong. Those about decimal habits only show in another
@@ -63,6 +109,7 @@ spec fn is_confirming(problem: Problem, method: Faults) -> Bool {
 // Whether the method's answer is neither the correct one nor the other method's.
 fn tells_apart(problem: Problem, method: Faults, other: Faults) -> Bool {
   claim if result { is_confirming(problem, method) }
+  claim result == (separates(problem, method, no_faults) and separates(problem, method, other))
 
   (suspected, correct) = (problem.answer(method), problem.answer(no_faults))
   prove if problem.is_answered_by(suspected) { suspected == correct } by {
@@ -80,6 +127,20 @@ fn problem_like(
   edit seen: Set<Problem>,
 ) -> Problem? {
   claim if result is some(problem) { is_confirming(problem, method) }
+  claim if result is some(problem) {
+    separates(problem, method, other) and not (old seen).has(problem)
+  }
+
+  claim every problem: Problem {
+    seen.has(problem) == ((old seen).has(problem) or result == some(problem))
+  }
+
+  // It gives up only when it has tried each entry's kind of problem.
+  claim if result is none {
+    every entry in entries {
+      invent(entry.problem.operation, entry.problem.base, method, other, seen) is none
+    }
+  }
 
   for (operation, base) in Set.of(
     entries.map(entry => (entry.problem.operation, entry.problem.base))
@@ -102,25 +163,40 @@ fn invent(
   seen: Set<Problem>,
 ) -> Problem? {
   claim if result is some(problem) { is_confirming(problem, method) }
+  claim if result is some(problem) { separates(problem, method, other) and not seen.has(problem) }
+
+  // It gives up only after 2,800 tries, and only if none of those would do.
+  claim if result is none {
+    draw.calls.size == 2800 and every draw returned drawn {
+      if drawn is some(problem) {
+        seen.has(problem)
+          or borrows_from_nothing(problem, method)
+          or not separates(problem, method, no_faults)
+          or not separates(problem, method, other)
+      }
+    }
+  }
 
   var rng = random.new(seen.size)
   for length in 2..=max_digits {
     for _ in 0..tries_for_each_length {
-      top = number(length, base, edit rng)
-      bottom = number(
-        rng.between(1, if operation is :divide { length - 1 } else { length }),
-        base,
-        edit rng,
-      )
-      if bottom == [1] { continue }  // Nobody would set that.
-
-      problem = Problem(top, operation, bottom, base) catch _ { continue }  // It went below zero.
+      problem = draw(operation, length, base, edit rng) else continue
       if seen.has(problem) or borrows_from_nothing(problem, method) { continue }
       if tells_apart(problem, method, other) { return problem }
     }
   }
 
   none
+}
+
+// Makes up a problem whose top number has this length, or none if it's not fit to set.
+fn draw(operation: Operation, length: Int, base: Base, edit rng: random.Rng) -> Problem? {
+  top = number(length, base, edit rng)
+  longest = if operation is :divide { length - 1 } else { length }
+  bottom = number(rng.between(1, longest), base, edit rng)
+  if bottom == [1] { return none }  // Nobody would set that.
+
+  Problem(top, operation, bottom, base) catch _ { return none }  // It went below zero.
 }
 
 // A pupil who gets stuck like this will improvise, so their answer would confirm nothing.

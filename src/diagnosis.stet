@@ -75,6 +75,13 @@ pub fn diagnose(entries: [Entry]) -> Diagnosis {
         and not is_better(result.method, other, entries))
   }
 
+  // No pupil is blamed for a fault without an answer that needs it.
+  claim every fault: Fault {
+    if result.method.has(fault) {
+      any finding in result.findings { result.rests_on(fault, finding) }
+    }
+  }
+
   claim every finding in result.findings { is_simplest_for(finding.alone, finding.entry) }
 
   recipes = recipes_for(entries)
@@ -91,6 +98,12 @@ pub fn diagnose(entries: [Entry]) -> Diagnosis {
     })
   }
 
+  prove every at, entry in entries {
+    findings[at].entry == entry
+      and findings[at].is_explained == gives(method, entry.problem, entry.written)
+  }
+
+  proof every_fault_is_needed(method, entries)
   Diagnosis { method, rivals, findings }
 }
 
@@ -231,8 +244,21 @@ fn is_right(entry: Entry) -> Bool {
   correct == entry.written
 }
 
+pub spec fn Diagnosis.rests_on(self, fault: Fault, finding: Finding) -> Bool {
+  finding.is_explained
+    and not gives(@method.minus(fault), finding.entry.problem, finding.entry.written)
+}
+
 // Returns the explained answers that the diagnosis would lose without this fault.
 pub fn Diagnosis.evidence(self, fault: Fault) -> List<Entry> {
+  claim every finding in @findings {
+    if @rests_on(fault, finding) { result.has(finding.entry) }
+  }
+
+  claim every entry in result {
+    any finding in @findings { finding.entry == entry and @rests_on(fault, finding) }
+  }
+
   without = @method.minus(fault)
   @findings
     .filter(finding => finding.is_explained and not explains(without, finding.entry))

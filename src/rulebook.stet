@@ -276,10 +276,14 @@ pub spec fn outcome(problem: Problem, method: Faults) -> Outcome {
   }
 }
 
-// Whether the method comes to just this answer.
-pub spec fn gives(method: Faults, problem: Problem, answer: Answer) -> Bool {
+// The answer as it's written, with no zeros in front.
+pub spec fn answer_by(method: Faults, problem: Problem) -> Outcome {
   opaque
   worked = outcome(problem, method)
-  answer.digits == without_front_zeros(worked.digits)
-    and answer.remainder == without_front_zeros(worked.left)
+  Outcome { digits: without_front_zeros(worked.digits), left: without_front_zeros(worked.left) }
+}
+
+pub spec fn gives(method: Faults, problem: Problem, answer: Answer) -> Bool {
+  opaque
+  answer_by(method, problem) == Outcome { digits: answer.digits, left: answer.remainder }
 }

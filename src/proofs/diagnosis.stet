@@ -120,3 +120,23 @@ proof fn best_together(
     faults.split(other)
   }
 }
+
+proof fn every_fault_is_needed(method: Faults, entries: [Entry]) {
+  require method.is_method()
+  require every other: Faults {
+    if other.is_method() { not is_better(other, method, entries) }
+  }
+
+  claim every fault: Fault {
+    if method.has(fault) {
+      any entry in entries {
+        gives(method, entry.problem, entry.written)
+          and not gives(method.minus(fault), entry.problem, entry.written)
+      }
+    }
+  } by {
+    faults.a_part_is_smaller(method.minus(fault), method)
+    prove method.minus(fault).is_method()
+    prove explained_by(method.minus(fault), entries) < explained_by(method, entries)
+  }
+}
