@@ -206,7 +206,7 @@ fn borrows_from_nothing(problem: Problem, method: Faults) -> Bool {
     and working.tops[working.tops.size - 1].has_ten
 }
 
-// Zeros and the highest digit are favored, since in a large base they'd hardly ever come up.
+// 0, 1 and the highest digit are favored, since in a large base they'd hardly ever come up.
 fn number(length: Int, base: Base, edit rng: random.Rng) -> Digits {
   var digits = Digits()
   for _ in 1..length {
@@ -218,5 +218,9 @@ fn number(length: Int, base: Base, edit rng: random.Rng) -> Digits {
 }
 
 fn nonzero_digit(base: Base, edit rng: random.Rng) -> Int {
-  if rng.below(10) == 0 { base - 1 } else { rng.between(1, base - 1) }
+  match rng.below(10) {
+    0 => base - 1
+    1 if base > 10 => 1
+    else => rng.between(1, base - 1)
+  }
 }

@@ -1,4 +1,4 @@
-import ./helpers { random_base, random_method, random_problem }
+import ./helpers { random_base, random_method, random_page, random_problem }
 
 test "every fault has a problem that shows it, in a small base or a large one" {
   set_time_limit(120s)
@@ -55,4 +55,90 @@ test "no proposal leaves the pupil to borrow from beyond the leftmost digit" {
   expect borrows_from_nothing(page.parse_problem("60 - 7", 10), method)
   expect not borrows_from_nothing(page.parse_problem("80 - 7", 10), method)
   expect not borrows_from_nothing(example(:subtracts_left_aligned), method)
+}
+
+// Every problem like the entries' that has up to three digits, each 0, 1, 2 or the highest.
+fn short_problems(entries: [Entry]) -> List<Problem> {
+  base = entries[0].problem.base
+  digits = Set.of([0, 1, min(2, base - 1), base - 1]).keys()
+  var numbers = List<Digits>(), problems = List<Problem>()
+  for units in digits {
+    for tens in digits {
+      for hundreds in digits { numbers.push(numerals.trimmed([units, tens, hundreds])) }
+    }
+  }
+
+  for operation in Set.of(entries.map(entry => entry.problem.operation)) {
+    for top in numbers.filter(top => top.size > 1) {
+      longest = if operation is :divide { top.size - 1 } else { top.size }
+      for bottom in numbers.filter(
+        bottom => bottom.size <= longest and bottom != [0] and bottom != [1]
+      ) {
+        problems.push(Problem(top, operation, bottom, base) catch _ { continue })
+      }
+    }
+  }
+
+  problems
+}
+
+// Expects `count` proposals that tell the diagnosis from `other`, or else every short one that
+// could.
+fn expect_tested(found: Diagnosis, proposals: [Problem], other: Faults, count: Int, like: [Entry]) {
+  differs = proposals.count(problem => problem.answer(other) != problem.answer(found.method))
+  if differs >= count { return }
+
+  for problem in short_problems(like) {
+    suspected = problem.answer(found.method)
+    expect suspected == problem.answer(other)
+      or suspected == problem.answer(no_faults)
+      or borrows_from_nothing(problem, found.method)
+      or proposals.has(problem)
+      or found.findings.any(finding => finding.entry.problem == problem)
+  }
+}
+
+fn expect_enough_proposals(entries: [Entry]) {
+  found = diagnosis.diagnose(entries)
+  rivals = found.rivals.first_items(4)
+  proposals = propose(found, rivals)
+  expect proposals.is_empty() == found.method.is_empty()
+  for fault in found.method.list() {
+    expect_tested(found, proposals, found.method.minus(fault), 2, found.evidence(fault))
+  }
+
+  for rival in rivals { expect_tested(found, proposals, rival, 1, entries) }
+}
+
+test "a fault or a rival goes without a problem only if no short one would do" (seed: u32) {
+  set_time_limit(120s)
+  var rng = random.new(seed)
+  size = rng.between(1, 12)
+  expect_enough_proposals(random_page(edit rng, Operation.all, size))
+}
+
+test "a fault that only shows once the pupil is stuck gets no problem" {
+  entries = page.parse("2000 - 112 = 10221\n2201 - 100 = 2101\n211 - 2 = 112", 3)
+  found = diagnosis.diagnose(entries)
+  expect found.method.list() == [:borrows_from_leftmost, :zero_becomes_ten]
+  expect propose(found, []).size == 2
+  expect_enough_proposals(entries)
+}
+
+test "a page that has all the short problems gets longer ones" {
+  var text = ""
+  for top in 10..100 {
+    for bottom in 1..=top {
+      text.add("{top} - {bottom} = {top / 10 - bottom / 10}{(top % 10 - bottom % 10).abs()}\n")
+    }
+  }
+
+  expect propose(diagnosis.diagnose(page.parse(text, 10)), []).map(problem => problem.top.size)
+    == [3, 3]
+}
+
+test "a fault that only shows under a leading 1 gets its problems in a large base" {
+  method = Faults.of([:borrows_from_leftmost, :borrow_stops_at_zero])
+  expect invent(:subtract, 1_000_000, method, method.minus(:borrow_stops_at_zero), Set())
+    is not none
 }

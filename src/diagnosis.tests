@@ -1,6 +1,6 @@
 import random
 import ./faults { Step }
-import ./helpers { random_base, random_method, random_problem }
+import ./helpers { random_page }
 import ./problems { Operation }
 
 fn diagnosed(text: Str) -> Diagnosis { diagnose(page.parse(text, 10)) }
@@ -48,6 +48,11 @@ test "a rival may differ in both families, and those come last" {
   ]
 }
 
+// The lower, the better.
+fn rank(method: Faults, entries: [Entry]) -> (Int, Int) {
+  (entries.count(entry => entry.problem.answer(method) != entry.written), method.list().size)
+}
+
 // The plain version of the search: work every answer by every method that these steps allow.
 fn best_by_trying_all(entries: [Entry], steps: [Step]) -> List<Faults> {
   var methods: List<List<Fault>> = [[]]
@@ -59,10 +64,7 @@ fn best_by_trying_all(entries: [Entry], steps: [Step]) -> List<Faults> {
     }
   }
 
-  ranks = methods.map(method => {
-    (entries.count(entry => entry.problem.answer(Faults.of(method)) != entry.written), method.size)
-  })
-
+  ranks = methods.map(method => rank(Faults.of(method), entries))
   best_rank = ranks.min() else panic("there's always a method")
   var best = List<Faults>()
   for at, method in methods {
@@ -90,20 +92,16 @@ fn steps_of(operation: Operation) -> List<Step> {
   }
 }
 
-// A page by one pupil, who strays into another method for a quarter of the answers.
-fn expect_best(seed: Int, operations: [Operation]) {
+fn expect_best(seed: Int, operations: [Operation], size: Int = 4) {
   var rng = random.new(seed)
-  (base, usual) = (random_base(edit rng), random_method(edit rng, 3))
-  var entries = List<Entry>()
-  for at in 0..4 {
-    problem = random_problem(edit rng, operations[at % operations.size], 4, base)
-    method = if rng.below(4) == 0 { random_method(edit rng, 4) } else { usual }
-    entries.push(Entry { line_number: at + 1, problem, written: problem.answer(method) })
-  }
-
-  steps = operations.flat_map(operation => steps_of(operation))
+  entries = random_page(edit rng, operations, size)
+  best = best_by_trying_all(entries, operations.flat_map(operation => steps_of(operation)))
   found = diagnose(entries)
-  expect Set.of([found.method] + found.rivals) == Set.of(best_by_trying_all(entries, steps))
+  expect Set.of([found.method] + found.rivals) == Set.of(best)
+  expect found.rivals.size == best.size - 1
+
+  // Of those that tie, the one whose faults come first in the table is shown.
+  expect some(found.method) == best.min_by(method => method.list().map(fault => Int(fault)))
 }
 
 test "the plain search tries every step" {
@@ -127,4 +125,29 @@ test "products and sums get the same diagnoses as by trying every method" {
 test "divisions and subtractions get the same diagnoses as by trying every method" {
   set_time_limit(120s)
   expect_best(each(0..3), [:divide, :subtract])
+}
+
+test "a long page gets the same diagnoses as by trying every method" (seed: u32) {
+  expect_best(seed, [:add], size: 40)
+}
+
+test "a page with both families gets the same diagnoses as by trying every method" {
+  set_time_limit(120s)
+  expect_best(each(0..4), [:add, :subtract])
+}
+
+// There are billions of methods for such a page, so it's only compared with those next to it.
+test "no change to one step betters the diagnosis of a page with all four operations" (seed: u32) {
+  set_time_limit(120s)
+  var rng = random.new(seed)
+  entries = random_page(edit rng, Operation.all, 16)
+  found = diagnose(entries)
+  for fault in Fault.all {
+    kept = Faults.of(found.method.list().filter(other => other.step != fault.step))
+    for other in [kept, kept.plus(fault)] {
+      expect rank(other, entries) >= rank(found.method, entries)
+      is_level = rank(other, entries) == rank(found.method, entries)
+      expect is_level == (other == found.method or found.rivals.has(other))
+    }
+  }
 }

@@ -1,6 +1,7 @@
 import random
 import ./faults { Faults, Step, no_faults }
 import ./numerals { Base, Digits }
+import ./page { Entry }
 import ./problems { Operation, Problem }
 
 pub fn number(text: Str, base: Base = 10) -> Digits {
@@ -51,4 +52,17 @@ pub fn random_method(edit rng: random.Rng, odds: Int) -> Faults {
   }
 
   method
+}
+
+// A page by one pupil, who strays into another method for a quarter of the answers.
+pub fn random_page(edit rng: random.Rng, operations: [Operation], size: Int) -> List<Entry> {
+  (base, usual) = (random_base(edit rng), random_method(edit rng, 3))
+  var entries = List<Entry>()
+  for at in 0..size {
+    problem = random_problem(edit rng, operations[at % operations.size], 4, base)
+    method = if rng.below(4) == 0 { random_method(edit rng, 4) } else { usual }
+    entries.push(Entry { line_number: at + 1, problem, written: problem.answer(method) })
+  }
+
+  entries
 }
