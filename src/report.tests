@@ -1,0 +1,135 @@
+// The proofs end at the diagnosis and at each numeral. These tests read whole reports back.
+import random
+import ./diagnosis { diagnose }
+import ./helpers { random_page }
+import ./page { Entry }
+import ./problems { Operation }
+
+// Returns the cells of each indented line under a heading.
+fn rows_under(heading: Str, report: Str) -> List<List<Text>> {
+  lines = report.lines()
+  start = lines.find_where(line => line.starts_with(heading)) else return []
+  var rows = List<List<Text>>()
+  for line in lines[start + 1..] {
+    if line.is_empty() { break }
+    rows.push(
+      line.split_text("  ").filter(cell => not cell.is_blank()).map(cell => copy cell.trim())
+    )
+  }
+
+  rows
+}
+
+// Reads a problem and an answer as they're printed, in the base that's noted beside them.
+fn read_back(printed: Str, answer: Str = "") -> Entry {
+  (sum, note) = printed.cut('(')
+  base_line = note?.trim_suffix(")") else "base 10"
+  page.parse("{base_line}\n{sum}{answer}", 10)[0]
+}
+
+fn drawn_page(seed: u32) -> List<Entry> {
+  var rng = random.new(seed)
+  size = rng.between(1, 8)
+  random_page(edit rng, Operation.all, size)
+}
+
+test "each answer is printed as it was typed, with the verdict that its digits earn" (seed: u32) {
+  entries = drawn_page(seed)
+  found = diagnose(entries)
+  report = of_diagnosis(found, false)
+  rows = rows_under("Answers", report)
+  expect rows.size == entries.size
+
+  var wrong = 0, wrong_explained = 0, explained = 0
+  for at, entry in entries {
+    [number, printed, said] = rows[at] else panic("a row has three cells")
+    expect number == "line {entry.line_number}"
+    expect read_back(printed) == Entry { ..entry, line_number: 2 }
+
+    (correct, suspected) = (entry.problem.answer(no_faults), entry.problem.answer(found.method))
+    (is_right, is_explained) = (entry.written == correct, entry.written == suspected)
+    base = entry.problem.base
+    expect said.split_text(", though")[0] == match (is_right, is_explained) {
+      (true, true) => "right"
+      (true, false) => "right, but the faults would give {suspected.text(base)}"
+      (false, true) => "should be {correct.text(base)}: explained"
+      (false, false) => "should be {correct.text(base)}: not explained"
+    }
+
+    wrong += Int(not is_right)
+    wrong_explained += Int(is_explained and not is_right)
+    explained += Int(is_explained)
+  }
+
+  if not found.method.is_empty() {
+    expect report.lines()[0].words().filter_map(word => word.to_int())
+      == [found.method.count(), wrong_explained, wrong, explained, entries.size]
+  }
+
+  expect Fault.all.filter(fault => report.contains("\n  {fault.label()}\n")) == found.method.list()
+}
+
+fn faults_in(printed: Str) -> List<Fault> {
+  printed.split_text(" + ").map(label => Fault.from_label(label) else panic("not a fault"))
+}
+
+test "every rival is named or counted" (seed: u32) {
+  found = diagnose(drawn_page(seed))
+  var named = List<Faults>(), counted = 0
+  for row in rows_under("Rivals", of_diagnosis(found, false)) {
+    if row[0].strip_prefix("and ") is some(rest) {
+      counted = rest.cut(' ').0.to_int() else panic("no count")
+    } else {
+      [added, dropped] = row[0].trim_prefix("rival {named.size + 1}: ").split_text(" in place of ")
+        else panic("not a rival")
+      kept = found.method.list().filter(fault => not faults_in(dropped).has(fault))
+      named.push(Faults.of(kept + faults_in(added)))
+    }
+  }
+
+  expect named == found.rivals.first_items(4) and named.size + counted == found.rivals.size
+}
+
+test "each printed problem has two different answers, and tests what it says" (seed: u32) {
+  found = diagnose(drawn_page(seed))
+  var others = Map.of(found.method.list(), fault => (fault.label(), found.method.minus(fault)))
+  for at, rival in found.rivals.first_items(4) { others["rival {at + 1}"] = rival }
+
+  var covered = Set<Text>()
+  for at, row in rows_under("To confirm", of_diagnosis(found, false)) {
+    if at == 0 { continue }  // These are the headings.
+
+    if row is [printed, correct, suspected, tests] {
+      (right, wrong) = (read_back(printed, "= {correct}"), read_back(printed, "= {suspected}"))
+      expect right.written == right.problem.answer(no_faults)
+      expect wrong.written == wrong.problem.answer(found.method) and wrong.written != right.written
+      ruled_out = others.keys().filter(name => wrong.problem.answer(others[name]) != wrong.written)
+      expect tests == ruled_out.join(", ")
+      covered.extend(ruled_out)
+    } else {
+      name = row[0].trim_prefix("No short problem was found that tests ").trim_suffix(".")
+      expect not covered.has(name)
+      covered.add(name)
+    }
+  }
+
+  expect covered == Set.of(others.keys())
+}
+
+test "each wrong answer stands above its own workings" (seed: u32) {
+  entries = drawn_page(seed)
+  found = diagnose(entries)
+  report = of_diagnosis(found, true)
+  for entry in entries {
+    problem = entry.problem
+    below = report.cut_text("\nLine {entry.line_number}: {problem.text()}").1
+    expect (below is none) == (entry.written == problem.answer(no_faults))
+    columns = if entry.written == problem.answer(found.method) {
+      layout.compare(problem, found.method, "The pupil's way")
+    } else {
+      layout.correct(problem)
+    }
+
+    if below?.cut('\n').1 is some(shown) { expect shown.starts_with(indented(columns)) }
+  }
+}
