@@ -60,11 +60,7 @@ pub fn take_away(
       owed <= 1 and working.digits.size == column and is_in_base(working.digits, base)
     }
 
-    invariant if is_correct {
-      value(working.digits, base) - owed * base.power(column)
-        == value_below(top, column, base) - value_below(bottom, column, base)
-    }
-
+    invariant if is_correct { is_on_track(top, bottom, working.digits, owed, base) }
     invariant pupil.went_on_from(old pupil, :subtracting)
     invariant every method: Faults {
       so_far = rulebook.taken_away(top, bottom, bottom_shift, column, base, method)
@@ -75,8 +71,7 @@ pub fn take_away(
       }
     }
 
-    proof numerals.next_column(top, column, base)
-    proof numerals.next_column(bottom, column, base)
+    spec owed_before = owed
     var below = bottom.get(column - bottom_shift)
     if column >= bottom_end {
       if pupil.does(:stops_at_blank) { break }
@@ -88,7 +83,10 @@ pub fn take_away(
       working.digits.extend([0, 1])  // Nothing is taken from this 10, so it's written whole.
     } else {
       digit = column_difference(edit above, below, edit owed, base, edit pupil)
-      proof numerals.pushed(working.digits, digit, base)
+      proof if is_correct {
+        one_more_column(top, bottom, working.digits, digit, owed_before, owed, base)
+      }
+
       working.digits.push(digit)
     }
 
@@ -97,6 +95,32 @@ pub fn take_away(
 
   prove if is_correct { owed == 0 } by { numerals.bounded(working.digits, base) }
   working
+}
+
+// Whether the digits, less what's owed, are the difference of the columns that they stand in.
+spec fn is_on_track(top: [Int], bottom: [Int], digits: [Int], owed: Int, base: Int) -> Bool {
+  opaque
+  value(digits, base) - owed * base.power(digits.size)
+    == value_below(top, digits.size, base) - value_below(bottom, digits.size, base)
+}
+
+proof fn one_more_column(
+  top: [Int],
+  bottom: [Int],
+  digits: [Int],
+  digit: Int,
+  was_owed: Int,
+  owed: Int,
+  base: Int,
+) {
+  require is_on_track(top, bottom, digits, was_owed, base)
+  require digit - owed * base
+    == (top.get(digits.size) else 0) - (bottom.get(digits.size) else 0) - was_owed
+  claim is_on_track(top, bottom, digits + [digit], owed, base)
+
+  numerals.next_column(top, digits.size, base)
+  numerals.next_column(bottom, digits.size, base)
+  numerals.pushed(digits, digit, base)
 }
 
 // Pays for the borrows to the right, and returns what becomes of the digit. What it can't pay stays
@@ -108,6 +132,15 @@ fn lend(
   base: Base,
   edit pupil: Pupil,
 ) -> Regrouped {
+  claim if pupil.is_faultless() and old owed <= 1 {
+    not result.has_ten
+      and if digit < old owed {
+        result.digit == base - 1 and owed == 1
+      } else {
+        result.digit == digit - old owed and owed == 0
+      }
+  }
+
   claim pupil.went_on_from(old pupil, :subtracting)
   claim every method: Faults {
     if pupil.is_like(method) {
@@ -143,6 +176,15 @@ fn column_difference(
   base: Base,
   edit pupil: Pupil,
 ) -> Digit {
+  spec short_by = (below else 0) - (old above).digit
+  claim if pupil.is_faultless() and not (old above).has_ten and short_by <= base {
+    if short_by > 0 {
+      result == base - short_by and owed == old owed + 1
+    } else {
+      result == -short_by and owed == old owed
+    }
+  }
+
   claim pupil.went_on_from(old pupil, :subtracting)
   claim every method: Faults {
     before = Column { digit: (old above).digit, has_ten: (old above).has_ten, owed: old owed }
