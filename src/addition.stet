@@ -31,11 +31,6 @@ pub fn Columns.add_row(edit self, digits: [Digit], shift: Size) {
   }
 
   for column, digit in digits {
-    invariant @totals.size == max((old @totals).size, shift + digits.size)
-    invariant every at, total in @totals {
-      total == ((old @totals).get(at) else 0) + (digits[..column].get(at - shift) else 0)
-    }
-
     spec before = @totals
     @totals[shift + column] += digit
     prove every base: Base {
@@ -72,7 +67,6 @@ pub fn Columns.add_up(self, base: Base, edit pupil: Pupil) -> Carried {
       )
     }
 
-    invariant pupil.went_on_from(old pupil, :adding)
     invariant every method: Faults {
       so_far = rulebook.added_up(@totals, column, working_base, method)
       if pupil.is_like(method) {

@@ -33,7 +33,6 @@ pub fn propose(found: Diagnosis, rivals: [Faults]) -> List<Problem> {
   var seen = Set.of(found.findings.map(finding => finding.entry.problem))
   for at, fault in method.list() {
     invariant are_new(proposals, found) and are_in(seen, proposals, found)
-    invariant every done in method.list()[..at] { has_tests(proposals, 2, found, done) }
 
     evidence = found.evidence(fault)
     for round in 0..problems_for_each_fault {
@@ -48,11 +47,7 @@ pub fn propose(found: Diagnosis, rivals: [Faults]) -> List<Problem> {
   }
 
   entries = found.findings.map(finding => finding.entry)
-  for at, rival in rivals {
-    invariant are_new(proposals, found) and are_in(seen, proposals, found)
-    invariant every fault in method.list() { has_tests(proposals, 2, found, fault) }
-    invariant every done in rivals[..at] { rules_out(proposals, found, done) }
-
+  for rival in rivals {
     if proposals.any(problem => tells_apart(problem, method, rival)) { continue }
     if problem_like(entries, method, rival, edit seen) is some(problem) { proposals.push(problem) }
   }

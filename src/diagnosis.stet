@@ -187,11 +187,6 @@ fn pairings(adding: [Faults], subtracting: [Faults]) -> List<Faults> {
 
   var methods = List<Faults>()
   for row, first in adding {
-    invariant are_distinct(methods)
-    invariant every method: Faults {
-      methods.has(method) == is_pairing(method, adding[..row], subtracting)
-    }
-
     for column, second in subtracting {
       invariant are_distinct(methods)
       invariant every method: Faults {
@@ -216,7 +211,6 @@ fn simplest(options: [Recipe]) -> Faults? {
     if fits_any(other, options) { result is some(method) and method.count() <= other.count() }
   }
 
-  prove every recipe in options { recipe.admits(recipe.needs) and recipe.needs.is_method() }
   prove every recipe in options, other: Faults {
     if recipe.admits(other) { recipe.needs.count() <= other.count() }
   } by {

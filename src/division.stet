@@ -152,7 +152,6 @@ fn times_into(divisor: [Digit], part: [Digit], base: Base) -> Digit {
   proof numerals.never_negative(part, base)
   var fits = 0, too_large: Int = base
   while too_large - fits > 1 {
-    invariant fits * value(divisor, base) <= value(part, base)
     invariant too_large == base or value(part, base) < too_large * value(divisor, base)
 
     // The right digit is always at least `fits` and below `too_large`.

@@ -130,7 +130,6 @@ pub fn Faults.list(self) -> List<Fault> {
     every i in 0..j { Int(result[i]) < Int(result[j]) }
   }
 
-  prove every at, fault in Fault.all { Int(fault) == at }
   Fault.all.filter(fault => @has(fault))
 }
 

@@ -113,7 +113,6 @@ pub fn times_row(top: [Digit], factors: [Digit], base: Base, edit pupil: Pupil) 
       )
     }
 
-    invariant pupil.went_on_from(old pupil, :adding)
     invariant every method: Faults {
       so_far = rulebook.multiplied(top, factors, column, working_base, method)
       if pupil.is_like(method) {

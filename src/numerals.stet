@@ -82,8 +82,6 @@ pub fn trimmed(take digits: Digits) -> Digits {
   claim result == without_front_zeros(old digits)
 
   while digits.size > 1 and digits[digits.size - 1] == 0 {
-    invariant without_front_zeros(digits) == without_front_zeros(old digits)
-
     prove every base: Base {
       value(digits[..digits.size - 1], base) == value(digits, base)
     } by {
@@ -112,7 +110,6 @@ pub fn write_amount(edit digits: Digits, amount: Int, base: Base) {
 
   var rest = amount
   while rest >= base {
-    invariant digits + in_digits(rest, base) == old digits + in_digits(amount, base)
     invariant value(digits, base) + rest * base.power(digits.size)
       == value(old digits, base) + amount * base.power(old digits.size)
 
@@ -184,7 +181,6 @@ pub fn spell(digits: [Digit], base: Base) -> Text {
     }
 
     proof number_reads_back(digit, 0)
-    proof parts_join(text, ':', digit_text(digit, base))
     if not uses_colons(base) {
       text.add(digit_text(digit, base))
     } else if text.is_empty() {
@@ -213,8 +209,6 @@ pub fn parse(text: Str, base: Base) -> Digits? {
   var digits = Digits()
   if uses_colons(base) {
     for part in text.split(':') {
-      invariant digits.size + _rest.remaining().size == text.bytes.parts(':').size
-      invariant _rest.remaining() == text.bytes.parts(':')[digits.size..]
       invariant every at, digit in digits {
         digit < limit and text.bytes.parts(':')[at].parse_digits(10) == some(digit)
       }

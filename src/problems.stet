@@ -81,7 +81,6 @@ pub spec fn Problem.is_spelled_by(self, words: [[u8]]) -> Bool {
 pub fn Problem.text(self) -> Text {
   claim @is_spelled_by(result.bytes.parts(' ')) and result.bytes.parts(' ')[1] == @operation.sign
 
-  proof parts_join(spell(@top, @base), ' ', "{@operation.sign} {spell(@bottom, @base)}")
   proof parts_join(@operation.sign, ' ', spell(@bottom, @base))
   "{spell(@top, @base)} {@operation.sign} {spell(@bottom, @base)}"
 }
@@ -117,8 +116,6 @@ pub fn Answer.text(self, base: Base) -> Text {
   claim @is_spelled_by(result.bytes.parts(' '), base)
 
   whole = spell(@digits, base)
-  proof parts_join(whole, ' ', "r {spell(@remainder, base)}")
-  proof parts_join("r", ' ', spell(@remainder, base))
   if is_zero(@remainder) { whole } else { "{whole} r {spell(@remainder, base)}" }
 }
 

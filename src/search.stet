@@ -46,12 +46,12 @@ pub fn recipes(problem: Problem, written: Answer) -> List<Recipe> {
   spec family = problem.operation.family
   var found = List<Recipe>(), untried: List<Recipe> = [Recipe {}]
   while untried.pop() is some(recipe) {
-    invariant every each in found { each.is_for(family) }
     invariant every each in untried { each.is_for(family) }
     invariant every method: Faults {
       if fits_any(method, found) { gives(method, problem, written) }
     }
 
+    // No method that gives the answer is lost: it's been found, or is still to be tried.
     invariant every method: Faults {
       if method.is_method() and gives(method, problem, written) {
         fits_any(method, found) or fits_any(method, untried)
@@ -211,7 +211,6 @@ fn Leaders.search(edit self, method: Faults, first_open: Size, clues: [Clue]) {
 
   // Later steps can only lose answers and add faults, so this is the best that can come of it.
   (score, fault_count) = (count_answers(clues), method.count())
-  prove score == answers_in(clues, @options.size)
   prove every other: Faults {
     if grows_from(other, method, first_open) {
       score_of(other, @options) <= score and (other == method or other.count() > fault_count)
@@ -288,7 +287,6 @@ fn first_needed(first_open: Size, needed: Faults) -> Step? {
     }
   }
 
-  prove every at, step in Step.all { Int(step) == at }
   for at in first_open..Step.all.size {
     invariant every fault: Fault {
       if needed.has(fault) { not (first_open <= Int(fault.step) < at) }
@@ -308,7 +306,7 @@ fn count_answers(clues: [Clue]) -> Int {
 
   var count = 0, last = -1
   for at, clue in clues {
-    invariant last == if at == 0 { -1 } else { clues[at - 1].answer }
+    // `count` is the number of different answers among the clues so far.
     invariant every size: Size {
       if every each in clues { each.answer < size } { count == answers_in(clues[..at], size) }
     }

@@ -61,7 +61,6 @@ pub fn take_away(
     }
 
     invariant if is_correct { is_on_track(top, bottom, working.digits, owed, base) }
-    invariant pupil.went_on_from(old pupil, :subtracting)
     invariant every method: Faults {
       so_far = rulebook.taken_away(top, bottom, bottom_shift, column, base, method)
       if pupil.is_like(method) {

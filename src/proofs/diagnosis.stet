@@ -84,8 +84,11 @@ proof fn scores_add_up(
   claim every method: Faults {
     if method.is_method() { adds_up(method, entries, for_adding, for_subtracting) }
   } by {
+    // The recipes for sums and products ignore the faults of subtracting, and the other way round.
     other_family_is_idle(method, :adding, for_adding)
     other_family_is_idle(method, :subtracting, for_subtracting)
+
+    // Each answer is in just one of the families.
     prove every at, entry in entries {
       Int(gives(method, entry.problem, entry.written))
         == Int(fits_any(method, for_adding[at])) + Int(fits_any(method, for_subtracting[at]))
