@@ -121,7 +121,12 @@ pub fn Faults.overlaps(self, other: Faults) -> Bool {
   (@bits & other.bits) != 0
 }
 
-pub fn Faults.count(self) -> Int { @bits.count_ones() }
+pub fn Faults.count(self) -> Int {
+  claim result == Fault.all.count(fault => @has(fault))
+
+  @bits.count_ones()
+}
+
 pub fn Faults.is_empty(self) -> Bool { @bits == 0 }
 
 pub fn Faults.list(self) -> List<Fault> {
