@@ -20,10 +20,10 @@
 - Subtraction is by borrowing from the top number. A borrow that a fault leaves unpaid is dropped.
 - An answer may have a decimal digit that's too large for its base, such as 29 in base 8 or 1:75 in base 60. A problem may not.
 - Above base 36, the faults that carry or borrow "ten" use the next power of ten, such as 100 in base 60.
-- Of diagnoses that tie, the one whose faults come first in `misstep faults` is shown. Four rivals are named, and the rest are counted.
+- Of diagnoses that tie, the one whose faults come first in `misstep faults` is shown. Four rivals are named, and the rest are counted. Rivals that differ both in adding or multiplying and in subtracting or dividing come last.
 - A fault that rests on one answer is still reported, with a warning that it may be a slip.
 - A wrong answer that the diagnosis doesn't explain is shown with the fewest faults that would fit it alone, if any would.
-- Each fault gets two confirming problems of up to 8 digits, which aren't on the page. If none is found for a fault or a named rival, the report says so.
+- Each fault gets two confirming problems of up to 8 digits, which aren't on the page. None is a subtraction that leaves the pupil with nothing to borrow from. If none is found for a fault or a named rival, the report says so.
 - The same page always gets the same report.
 - A line, and any comment on it, ends at a line feed, a carriage return, the two together, or any other line break in Unicode, such as a form feed.
 - If any line can't be read, nothing is diagnosed. Every such line is listed, as far as a bad `base` line.

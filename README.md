@@ -54,15 +54,34 @@ It exits with 2 if it can't read the command or a line of the page, and with 3 i
 A page takes about a hundredth of a second, and 10,000 answers a quarter of a second. Very long problems are slow: dividing 300 digits by 150 takes 8 seconds.
 
 ## What's proved
+**The arithmetic**
 - With no faults switched on, all four operations give the exact answer, for numbers of any length in any base that it takes.
 - A problem is refused as impossible only if it has a digit that's too large for its base, goes below zero or divides by zero.
-- An answer is counted as explained exactly when the diagnosed method reproduces every digit of it, and of its remainder. It's counted as right exactly when it's exact.
-- Each confirming problem gives different results under the correct and the suspected method, and the suspected result is never the exact one.
+- With any faults, the answer is the one that src/rulebook.stet defines. That restates the faults, so it doesn't show that they're what pupils really do.
 
-These are about the digits after they've been read and before they're printed, and about runs that finish. That nothing overflows or panics is checked at run time.
+**The diagnosis**
+- An answer is counted as explained exactly when the diagnosed method reproduces every digit of it, and of its remainder. It's counted as right exactly when it's exact.
+- No other method explains more of a page's answers, or as many with fewer faults. A method is any set of the faults in which no two replace the same step.
+- The rivals are all the other methods that are just as good, each once.
+- Each diagnosed fault has an answer that wouldn't be explained without it.
+- The faults that would fit an answer alone do give it, and no fewer would. If there are none, no method gives it.
+
+**The confirming problems**
+- Each gives different results under the correct and the suspected method, and the suspected result is never the exact one. None is on the page, and none is proposed twice.
+- Each fault gets two that test it, and each named rival one that rules it out, unless the search gives up. It does that only after 2,800 tries in a row for each operation and base concerned, of which none would do. That the tries are good ones is only tested.
+
+**Reading and printing**
+- If a page is accepted, every line that isn't blank, a comment or a `base` line becomes one answer, in order, in the base that was last set. Otherwise every line that can't be read is listed, as far as a bad `base` line, and no other is. Where a line or a comment ends is only tested.
+- Each number in a line is read with just the digits that were typed, in their columns, apart from zeros in front. Splitting the line into numbers and signs is only tested.
+- A problem or an answer is spelled with just its own digits, in order. Putting it in the right place in the report is only tested.
+
+The proofs are about runs that finish. That nothing overflows or panics is checked at run time.
 
 ## What's only tested
-- That no other faults explain more answers, or as many with fewer. The search is compared with trying every method.
-- That each fault does what its description says, on examples worked by hand.
-- That confirming problems are found, are new, and tell rivals apart.
-- Reading the page, laying out the columns and wording the report.
+- That the columns are the working that gave the answer. A separate reader follows every printed carry, borrow mark, row and stage, for drawn problems and methods in small and large bases.
+- That each fault does what its description says, by that reader and on examples worked by hand.
+- That the report says what was found. Drawn reports are read back, with their counts, verdicts, rivals and problems.
+- That confirming problems are found. On drawn pages, one is missing only if no problem in a list of short ones would do. That happens to some rivals in base 2.
+- Which of the methods that tie is shown, and which rivals are named.
+- Line ends, comments, spaces and signs, and that a stray character makes a line unreadable.
+- The command line, the wording and the exit codes.
