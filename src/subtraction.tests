@@ -43,6 +43,15 @@ test "borrowing ten in another base" {
   expect difference("2:15", "1:45", [:borrows_ten], 60) == "0:70"
 }
 
+test "a digit that has to borrow before it can lend still pays every borrow" {
+  // The tens become 9, which is less than A, so the hundreds lend twice.
+  expect difference("1000", "A4", [:borrows_ten], 16) == "0896"
+
+  // The leftmost 1 lends four times, and so becomes 0, 9, 8 and 7.
+  expect difference("11111", "9999", [:borrows_from_leftmost, :forgets_borrow_across_zero])
+    == "72222"
+}
+
 test "faults in different steps combine" {
   expect difference("5020", "1347", [:zero_minus_n_is_n, :forgets_borrow]) == "4387"
 }
