@@ -283,10 +283,32 @@ fn Paper.without_borrowing(self, above: Int, below: Int?) -> Int {
   0
 }
 
+// Takes the borrows from a top digit, one at a time. Returns the digits of what it becomes, and how
+// many borrows go on to the next column.
+fn Paper.after_lending(self, digit: Int, borrows: Int, is_leftmost: Bool) -> (List<Int>, Int) {
+  if @method.has(:borrows_from_leftmost) and not is_leftmost { return ([digit], borrows) }
+
+  var kept = digit, passed_on = 0
+  for _ in 0..borrows {
+    if kept > 0 {
+      kept -= 1
+    } else if @method.has(:zero_becomes_ten) {
+      return ([0, 1], 1)
+    } else if @method.has(:borrow_skips_zero) {
+      passed_on += 1
+    } else if not @method.has(:borrow_stops_at_zero) {
+      kept = @regroups_at(:borrows_ten) - 1
+      passed_on += Int(not @method.has(:forgets_borrow_across_zero))
+    }
+  }
+
+  ([kept], passed_on)
+}
+
 // Returns the difference that the two numbers and the borrow marks give.
 fn Paper.subtract(self, top: Number, bottom: Number, marks: Line) -> List<Int> {
-  ten = @regroups_at(:borrows_ten)
-  end = if @method.has(:stops_at_blank) { bottom.end() } else { max(top.end(), bottom.end()) }
+  (ten, width) = (@regroups_at(:borrows_ten), max(top.end(), bottom.end()))
+  end = if @method.has(:stops_at_blank) { bottom.end() } else { width }
   expect marks.cells.all((column, _) => top.column <= column < end)
 
   var difference = List<Int>(), owed = 0
@@ -307,13 +329,10 @@ fn Paper.subtract(self, top: Number, bottom: Number, marks: Line) -> List<Int> {
       difference.push((ten + mark[0] - (below else 0)).abs())
     }
 
-    // Unless a fault is about lending, a digit is one less for each borrow by the column before it.
-    // That may be two, if a 0 became 9 in a base where 9 is still too small.
-    if not @method.list().any(fault => fault.step is :lender | :zero_lender) {
-      is_passed_on = top.at(column) < owed
-      expect mark[0] == if is_passed_on { ten - 1 } else { top.at(column) - owed }
-      owed = Int(is_passed_on) + Int(mark.size == 2)
-    }
+    (kept, passed_on) = @after_lending(top.at(column), owed, column == width - 1)
+    has_borrowed = mark.size > kept.size
+    expect mark == if has_borrowed { kept + [1] } else { kept }
+    owed = passed_on + Int(has_borrowed and not @method.has(:forgets_borrow))
   }
 
   trimmed(difference)

@@ -1,5 +1,5 @@
 // Column subtraction by borrowing, alone or as a step of a long division.
-import ./faults { Faults, Pupil }
+import ./faults { Fault, Faults, Pupil }
 import ./numerals { Base, Digit, Digits, digit_at, is_in_base, stands_for, value, value_below }
 import ./rulebook { Column }
 
@@ -138,6 +138,15 @@ fn lend(
       } else {
         result.digit == digit - old owed and owed == 0
       }
+  }
+
+  // Unless a fault is about lending, no borrow is lost: the digit gives one for each, and gets a
+  // ten for each that it passes on.
+  claim if every fault: Fault {
+    if pupil.follows().has(fault) { fault.step is not :lender | :zero_lender }
+  } {
+    ten = rulebook.working_base(base, :borrows_ten, pupil.follows())
+    result.digit == digit - old owed + owed * ten
   }
 
   claim pupil.went_on_from(old pupil, :subtracting)
