@@ -145,10 +145,11 @@ pub spec fn lend(digit: Int, owed: Int, is_leftmost: Bool, base: Base, method: F
   if owed <= digit { return Column { digit: digit - owed, owed: 0 } }
   if method.has(:borrow_skips_zero) { return Column { digit: 0, owed: owed - digit } }
   if method.has(:borrow_stops_at_zero) { return Column { digit: 0, owed: 0 } }
+  if method.has(:zero_becomes_ten) { return Column { digit: 0, has_ten: true, owed: 1 } }
 
-  passed_on = if method.has(:forgets_borrow_across_zero) { 0 } else { 1 }
-  if method.has(:zero_becomes_ten) { return Column { digit: 0, has_ten: true, owed: passed_on } }
-  Column { digit: working_base(base, :borrows_ten, method) - 1, owed: passed_on }
+  ten = working_base(base, :borrows_ten, method)
+  passed_on = if method.has(:forgets_borrow_across_zero) { 0 } else { (owed - digit).ceil_div(ten) }
+  Column { digit: (digit - owed).floor_mod(ten), owed: passed_on }
 }
 
 pub spec fn column_difference(above: Column, below: Int?, base: Base, method: Faults) -> Column {

@@ -171,9 +171,15 @@ fn lend(
     return Regrouped { digit: 0 }
   }
 
-  owed = if pupil.does(:forgets_borrow_across_zero) { 0 } else { 1 }
-  if pupil.does(:zero_becomes_ten) { return Regrouped { digit: 0, has_ten: true } }
-  Regrouped { digit: pupil.working_base(base, :borrows_ten) - 1 }
+  if pupil.does(:zero_becomes_ten) {
+    owed = 1
+    return Regrouped { digit: 0, has_ten: true }
+  }
+
+  ten = pupil.working_base(base, :borrows_ten)
+  (borrowed, kept) = (owed.ceil_div(ten), (-owed).floor_mod(ten))
+  owed = if pupil.does(:forgets_borrow_across_zero) { 0 } else { borrowed }
+  Regrouped { digit: kept }
 }
 
 // Returns the digit that the pupil writes, after borrowing if they do. `below` is none for a blank.
