@@ -54,6 +54,7 @@ test "a digit that has to borrow before it can lend still pays every borrow" {
 
 test "faults in different steps combine" {
   expect difference("5020", "1347", [:zero_minus_n_is_n, :forgets_borrow]) == "4387"
+  expect difference("904", "209", [:zero_becomes_ten, :n_minus_zero_is_zero]) == "605"
 }
 
 test "what became of each top digit is kept for the working" {
