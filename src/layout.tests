@@ -117,6 +117,22 @@ test "so it is for each fault alone, in each kind of base" {
   }
 }
 
+test "so it is for each two faults of a subtraction, so that neither hides the other" {
+  set_time_limit(120s)
+  base: Base = each(3, 10, 16)
+  var rng = random.new(base)
+  subtracting = Fault.all.filter(fault => fault.step.family is :subtracting)
+  for _ in 0..40 {
+    problem = random_problem(edit rng, :subtract, 6, base)
+    for first in subtracting {
+      for second in subtracting.filter(second => Int(second.step) > Int(first.step)) {
+        method = Faults.of([first, second])
+        paper.expect_working(lay_out(problem, method), problem, method)
+      }
+    }
+  }
+}
+
 test "two workings are shown whole, and don't run into each other" (
   seed: u32,
   operation: Operation,

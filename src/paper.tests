@@ -273,7 +273,6 @@ fn Paper.follow_multiplication(edit self) -> List<Int> {
 
 // What's written for a column that has no ten in front of its top digit.
 fn Paper.without_borrowing(self, above: Int, below: Int?) -> Int {
-  if below == some(0) and @method.has(:n_minus_zero_is_zero) { return 0 }
   taken = below else 0
   if above >= taken { return above - taken }
   if above == 0 and @method.has(:zero_minus_n_is_n) { return taken }
@@ -319,7 +318,9 @@ fn Paper.subtract(self, top: Number, bottom: Number, marks: Line) -> List<Int> {
     }
 
     mark = marks.cells.get(column).map(cell => @digits_in(cell)) else [top.at(column)]
-    if mark is [above] {
+    if below == some(0) and @method.has(:n_minus_zero_is_zero) {
+      difference.push(0)
+    } else if mark is [above] {
       difference.push(@without_borrowing(above, below))
     } else if (below else 0) == 0 {
       expect mark == [0, 1] and @method.has(:zero_becomes_ten)
