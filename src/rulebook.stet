@@ -181,7 +181,9 @@ pub spec fn taken_away(
   is_leftmost = done == max(top.size, shift + bottom.size)
   above = lend(top.get(column) else 0, before.carry, is_leftmost, base, method)
   if above.has_ten and (below else 0) == 0 {
-    return Progress { digits: before.digits + [0, 1], carry: above.owed }
+    is_whole = below is none or not method.has(:n_minus_zero_is_zero)
+    ten: List<Int> = if is_whole { [0, 1] } else { [0] }
+    return Progress { digits: before.digits + ten, carry: above.owed }
   }
 
   written = column_difference(above, below, base, method)

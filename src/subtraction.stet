@@ -79,7 +79,9 @@ pub fn take_away(
 
     var above = lend(digit_at(top, column), edit owed, column == width - 1, base, edit pupil)
     if above.has_ten and (below else 0) == 0 {
-      working.digits.extend([0, 1])  // Nothing is taken from this 10, so it's written whole.
+      // Nothing is taken from this 10, so it's written whole, unless taking 0 leaves 0.
+      working.digits.push(0)
+      if below is none or not pupil.does(:n_minus_zero_is_zero) { working.digits.push(1) }
     } else {
       digit = column_difference(edit above, below, edit owed, base, edit pupil)
       proof if is_correct {
