@@ -57,6 +57,19 @@ test "no proposal leaves the pupil to borrow from beyond the leftmost digit" {
   expect not borrows_from_nothing(example(:subtracts_left_aligned), method)
 }
 
+test "no proposal needs more borrows than the leftmost digit can pay" {
+  entries = page.parse("904 - 7 = 807\n805 - 7 = 708\n4503 - 7 = 4406\n20 - 10 = 10", 10)
+  found = diagnosis.diagnose(entries)
+  expect found.method.list() == [:borrow_skips_zero]
+
+  // The units would take the only hundred, and leave none for the tens.
+  expect not propose(found, []).has(page.parse_problem("100 - 78", 10))
+
+  method = Faults.of([:borrows_from_leftmost])
+  expect borrows_from_nothing(page.parse_problem(each("123 - 45", "123 / 48"), 10), method)
+  expect not borrows_from_nothing(page.parse_problem(each("223 - 45", "223 / 48"), 10), method)
+}
+
 // Every problem like the entries' that has up to three digits, each 0, 1, 2 or the highest.
 fn short_problems(entries: [Entry]) -> List<Problem> {
   base = entries[0].problem.base
