@@ -1,4 +1,11 @@
 import ./helpers { random_base, random_method, random_page, random_problem }
+import ./layout
+import ./paper
+
+// This is read from the printed working, and doesn't ask the code that chooses the problems.
+fn gets_stuck(problem: Problem, method: Faults) -> Bool {
+  paper.runs_out(layout.lay_out(problem, method), problem, method)
+}
 
 test "every fault has a problem that shows it, in a small base or a large one" {
   set_time_limit(120s)
@@ -70,6 +77,18 @@ test "no proposal needs more borrows than the leftmost digit can pay" {
   expect not borrows_from_nothing(page.parse_problem(each("223 - 45", "223 / 48"), 10), method)
 }
 
+test "a problem is passed over exactly when its working runs out of digits to borrow" (seed: u32) {
+  set_time_limit(120s)
+  var rng = random.new(seed)
+  for operation in Operation.all {
+    for _ in 0..10 {
+      problem = random_problem(edit rng, operation, 5, random_base(edit rng))
+      method = random_method(edit rng, 3)
+      expect borrows_from_nothing(problem, method) == gets_stuck(problem, method)
+    }
+  }
+}
+
 // Every problem like the entries' that has up to three digits, each 0, 1, 2 or the highest.
 fn short_problems(entries: [Entry]) -> List<Problem> {
   base = entries[0].problem.base
@@ -105,7 +124,7 @@ fn expect_tested(found: Diagnosis, proposals: [Problem], other: Faults, count: I
     suspected = problem.answer(found.method)
     expect suspected == problem.answer(other)
       or suspected == problem.answer(no_faults)
-      or borrows_from_nothing(problem, found.method)
+      or gets_stuck(problem, found.method)
       or proposals.has(problem)
       or found.findings.any(finding => finding.entry.problem == problem)
   }
@@ -116,6 +135,7 @@ fn expect_enough_proposals(entries: [Entry]) {
   rivals = found.rivals.first_items(4)
   proposals = propose(found, rivals)
   expect proposals.is_empty() == found.method.is_empty()
+  expect not proposals.any(problem => gets_stuck(problem, found.method))
   for fault in found.method.list() {
     expect_tested(found, proposals, found.method.minus(fault), 2, found.evidence(fault))
   }

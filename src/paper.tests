@@ -17,9 +17,18 @@ data Number { digits: List<Int>, column: Int }
 fn Number.end(self) -> Int { @column + @digits.size }
 fn Number.at(self, column: Int) -> Int { @digits.get(column - @column) else 0 }
 
-type Paper { problem: Problem, method: Faults, lines: List<Line> }
+type Paper { problem: Problem, method: Faults, lines: List<Line>, has_run_out: Bool = false }
 
 pub fn expect_working(printed: [Text], problem: Problem, method: Faults) {
+  _ = followed(printed, problem, method)
+}
+
+// Whether any subtraction in the working borrows from a column to the left of its top number.
+pub fn runs_out(printed: [Text], problem: Problem, method: Faults) -> Bool {
+  followed(printed, problem, method).has_run_out
+}
+
+fn followed(printed: [Text], problem: Problem, method: Faults) -> Paper {
   var paper = Paper { problem, method, lines: read_lines(printed) }
   answer = problem.answer(method)
   match problem.operation {
@@ -33,6 +42,7 @@ pub fn expect_working(printed: [Text], problem: Problem, method: Faults) {
   }
 
   expect paper.lines.is_empty()
+  paper
 }
 
 fn is_rule(text: Str) -> Bool { text.trim().bytes.all(byte => byte == '-') }
@@ -305,7 +315,7 @@ fn Paper.after_lending(self, digit: Int, borrows: Int, is_leftmost: Bool) -> (Li
 }
 
 // Returns the difference that the two numbers and the borrow marks give.
-fn Paper.subtract(self, top: Number, bottom: Number, marks: Line) -> List<Int> {
+fn Paper.subtract(edit self, top: Number, bottom: Number, marks: Line) -> List<Int> {
   (ten, width) = (@regroups_at(:borrows_ten), max(top.end(), bottom.end()))
   end = if @method.has(:stops_at_blank) { bottom.end() } else { width }
   expect marks.cells.all((column, _) => top.column <= column < end)
@@ -334,6 +344,7 @@ fn Paper.subtract(self, top: Number, bottom: Number, marks: Line) -> List<Int> {
     has_borrowed = mark.size > kept.size
     expect mark == if has_borrowed { kept + [1] } else { kept }
     owed = passed_on + Int(has_borrowed and not @method.has(:forgets_borrow))
+    if column == width - 1 and (has_borrowed or passed_on > 0) { @has_run_out = true }
   }
 
   trimmed(difference)
@@ -404,8 +415,8 @@ fn Paper.follow_division(edit self) -> (List<Int>, List<Int>) {
     expect times > 0 and product.column == part.column and not chosen.has(part.column)
     expect @value(product.digits) == @value(@problem.bottom).mul(Nat.from_u64(u64(times)))
     chosen[part.column] = times
-    (part, marks) =
-      @next_part(Number { digits: @subtract(part, product, marks), column: part.column })
+    difference = Number { digits: @subtract(part, product, marks), column: part.column }
+    (part, marks) = @next_part(difference)
   }
 
   expect part.column == 0 and marks.cells.is_empty()
