@@ -196,9 +196,11 @@ fn draw(operation: Operation, length: Int, base: Base, edit rng: random.Rng) -> 
 
 // A pupil who gets stuck like this will improvise, so their answer would confirm nothing.
 fn borrows_from_nothing(problem: Problem, method: Faults) -> Bool {
-  problem.working(method) is :subtracted(working)
-    and working.tops.size == problem.top.size
-    and working.tops[working.tops.size - 1].has_ten
+  match problem.working(method) {
+    :subtracted(working) => working.has_run_out
+    :divided(working) => working.stages.any(stage => stage.difference.has_run_out)
+    :added(_) | :multiplied(_) => false
+  }
 }
 
 // 0, 1 and the highest digit are favored, since in a large base they'd hardly ever come up.

@@ -6,8 +6,12 @@ import ./rulebook { Column }
 // What a top digit has become, as a pupil marks it. `has_ten` is the small 1 in front of it.
 pub data Regrouped { digit: Digit, has_ten: Bool = false }
 
-// `bottom_shift` is the column that the bottom number's units were written in.
-pub data Subtraction { bottom_shift: Size, tops: List<Regrouped> = [], digits: Digits = [] }
+pub data Subtraction {
+  bottom_shift: Size,  // the column that the bottom number's units were written in
+  tops: List<Regrouped> = [],
+  digits: Digits = [],
+  has_run_out: Bool = false,  // whether the pupil borrowed from beyond the leftmost column
+}
 
 pub spec fn can_subtract(top: [Int], bottom: [Int], base: Int) -> Bool {
   is_in_base(top, base) and is_in_base(bottom, base) and value(top, base) >= value(bottom, base)
@@ -92,6 +96,7 @@ pub fn take_away(
     }
 
     working.tops.push(above)
+    if column == width - 1 { working.has_run_out = above.has_ten or owed > 0 }
   }
 
   prove if is_correct { owed == 0 } by { numerals.bounded(working.digits, base) }
