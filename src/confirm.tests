@@ -158,6 +158,19 @@ test "a fault that only shows once the pupil is stuck gets no problem" {
   expect_enough_proposals(entries)
 }
 
+test "what no division can test is tested by a subtraction" {
+  // In a division, a repeated digit is always too large for the one above it.
+  found = diagnosis.diagnose(page.parse("100 / 60 = 1 r 220", 8))
+  expect found.method.list() == [:repeats_bottom_digit]
+  expect propose(found, []).map(problem => problem.operation) == [:subtract, :subtract]
+
+  // So it leaves 0 for a pupil who never borrows, just as if they had stopped at the blank.
+  tied = diagnosis.diagnose(page.parse("11940 / 4 = 2235", 10))
+  expect tied.rivals == [Faults.of([:zero_instead_of_borrow, :repeats_bottom_digit])]
+  expect propose(tied, tied.rivals)
+    .any(problem => tells_apart(problem, tied.method, tied.rivals[0]))
+}
+
 test "a page that has all the short problems gets longer ones" {
   var text = ""
   for top in 10..100 {
