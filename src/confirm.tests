@@ -89,7 +89,8 @@ test "a problem is passed over exactly when its working runs out of digits to bo
   }
 }
 
-// Every problem like the entries' that has up to three digits, each 0, 1, 2 or the highest.
+// Every problem of a kind that the pupil has had to work, alone or within a division, that has up
+// to three digits, each 0, 1, 2 or the highest.
 fn short_problems(entries: [Entry]) -> List<Problem> {
   base = entries[0].problem.base
   digits = Set.of([0, 1, min(2, base - 1), base - 1]).keys()
@@ -100,7 +101,9 @@ fn short_problems(entries: [Entry]) -> List<Problem> {
     }
   }
 
-  for operation in Set.of(entries.map(entry => entry.problem.operation)) {
+  var operations = Set.of(entries.map(entry => entry.problem.operation))
+  if operations.has(:divide) { operations.add(:subtract) }
+  for operation in operations {
     for top in numbers.filter(top => top.size > 1) {
       longest = if operation is :divide { top.size - 1 } else { top.size }
       for bottom in numbers.filter(
@@ -148,6 +151,20 @@ test "a fault or a rival goes without a problem only if no short one would do" (
   var rng = random.new(seed)
   size = rng.between(1, 12)
   expect_enough_proposals(random_page(edit rng, Operation.all, size))
+}
+
+test "so it is on a page of divisions, with any one fault" {
+  set_time_limit(120s)
+  base: Base = each(8, 10)
+  var rng = random.new(base)
+  problems = List.filled_by(30, _ => random_problem(edit rng, :divide, 5, base))
+  for method in Fault.all.map(fault => Faults.of([fault])) {
+    expect_enough_proposals(problems.map(problem => Entry {
+      line_number: 1,
+      problem,
+      written: problem.answer(method),
+    }))
+  }
 }
 
 test "a fault that only shows once the pupil is stuck gets no problem" {
