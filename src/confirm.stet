@@ -115,6 +115,7 @@ fn tells_apart(problem: Problem, method: Faults, other: Faults) -> Bool {
 }
 
 // Finds a new problem with the operation and base of one of the entries, and adds it to `seen`.
+// Some faults can't be tested within a division, so as a last resort a subtraction stands for one.
 fn problem_like(
   entries: [Entry],
   method: Faults,
@@ -137,9 +138,12 @@ fn problem_like(
     }
   }
 
-  for (operation, base) in Set.of(
-    entries.map(entry => (entry.problem.operation, entry.problem.base))
-  ) {
+  var kinds = Set.of(entries.map(entry => (entry.problem.operation, entry.problem.base)))
+  for entry in entries {
+    if entry.problem.operation is :divide { kinds.add((:subtract, entry.problem.base)) }
+  }
+
+  for (operation, base) in kinds {
     if invent(operation, base, method, other, seen) is some(problem) {
       seen.add(problem)
       return problem
