@@ -47,6 +47,18 @@ test "a multiplication shows each row in its place" {
     """
 }
 
+test "a pupil who carries at ten marks the carry in decimal too" {
+  // 15 x 15 is 225, so they write 5 and carry 22.
+  expect shown("FF x F", [:times_carries_at_ten], 16) == """
+    Correct             Pupil
+      F F                      F  F
+    x   F                   x     F
+    -----                  --------
+      E    carried            22     carried
+    E F 1                2  4  7  5
+    """
+}
+
 test "a division shows each stage, and a difference that the pupil lost" {
   expect shown("76 / 5", [:forgets_leftover]) == """
     Correct          Pupil
