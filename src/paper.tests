@@ -126,10 +126,13 @@ fn Paper.total(edit self) -> List<Int> {
   total.digits
 }
 
-fn Paper.carry(self, marks: Line, column: Int) -> Int {
+// A carry is the front of the column's amount, so it's written in the same base as the rest of
+// that.
+fn Paper.carry(self, marks: Line, column: Int, ten: Int) -> Int {
   var carry = 0
   for digit in reverse @digits_in(marks.cells.get(column) else return 0) {
-    carry = carry * @problem.base + digit
+    expect digit < ten
+    carry = carry * ten + digit
   }
 
   carry
@@ -169,7 +172,7 @@ fn Paper.add_up(self, rows: [Number], marks: Line) -> List<Int> {
 
   var sum = List<Int>()
   for column in 0..width {
-    carry = @carry(marks, column)
+    carry = @carry(marks, column, ten)
     amount = rows.sum(row => row.at(column)) + carry
     if column == width - 1 {
       sum.append(written(if @method.has(:drops_last_carry) { amount % ten } else { amount }, ten))
@@ -177,7 +180,7 @@ fn Paper.add_up(self, rows: [Number], marks: Line) -> List<Int> {
       (digits, next) = @put_down(amount, ten, :writes_whole_sum, :swaps_carry, :drops_carry)
       sum.append(digits)
       is_kept = next == 0 and @method.has(:keeps_carrying)
-      expect @carry(marks, column + 1) == if is_kept { carry } else { next }
+      expect @carry(marks, column + 1, ten) == if is_kept { carry } else { next }
     }
   }
 
@@ -210,7 +213,7 @@ fn Paper.multiply(self, factors: [Int], marks: Line, shift: Int) -> List<Int> {
 
   var row = List<Int>()
   for at, digit in top {
-    (factor, carry) = (factors[min(at, factors.size - 1)], @carry(marks, shift + at))
+    (factor, carry) = (factors[min(at, factors.size - 1)], @carry(marks, shift + at, ten))
     (a, added) = if @method.has(:adds_carry_first) {
       (digit + carry, 0)
     } else {
@@ -231,7 +234,7 @@ fn Paper.multiply(self, factors: [Int], marks: Line, shift: Int) -> List<Int> {
       (digits, next) =
         @put_down(amount, ten, :times_writes_whole, :times_swaps_carry, :times_drops_carry)
       row.append(digits)
-      expect @carry(marks, shift + at + 1) == next
+      expect @carry(marks, shift + at + 1, ten) == next
     }
   }
 
