@@ -53,7 +53,7 @@ pub fn Columns.add_up(self, base: Base, edit pupil: Pupil) -> Carried {
   }
 
   working_base = pupil.working_base(base, :carries_at_ten)
-  var sum = Carried {}, carry = 0
+  var sum = Carried { base: working_base }, carry = 0
   for column, total in @totals {
     invariant carry >= 0 and pupil.is_faultless() == (old pupil).is_faultless()
     invariant if pupil.is_faultless() {

@@ -4,7 +4,8 @@ import ./numerals { Base, Digits, is_in_base, value, write_amount }
 import ./rulebook
 
 // A line of digits that was worked from the right, and what was carried into each column.
-pub data Carried { digits: Digits = [], carries: List<Int> = [] }
+// `base` is the one that the pupil carried at, which a decimal habit makes differ from the page's.
+pub data Carried { base: Base, digits: Digits = [], carries: List<Int> = [] }
 
 // The faults that stand for each way to get the step wrong.
 pub data CarryFaults { drops: Fault, writes_whole: Fault, swaps: Fault }

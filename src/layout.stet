@@ -142,7 +142,7 @@ fn Sheet.mark(edit self, take marks: Line?) {
 fn carry_marks(worked: Carried, column: Int, base: Base) -> Line? {
   cells = worked.carries.map(carry => {
     var digits = Digits()
-    if carry > 0 { numerals.write_amount(edit digits, carry, base) }
+    if carry > 0 { numerals.write_amount(edit digits, carry, worked.base) }
     spell(digits, base)
   })
 

@@ -75,7 +75,7 @@ pub fn multiply(top: [Digit], bottom: [Digit], base: Base, edit pupil: Pupil) ->
 }
 
 fn single_row(take product: Carried) -> Multiplication {
-  Multiplication { sum: Carried { digits: product.digits }, rows: [Row { product, shift: 0 }] }
+  Multiplication { sum: Carried { ..product, carries: [] }, rows: [Row { product, shift: 0 }] }
 }
 
 fn shift_for(place: Size, edit pupil: Pupil) -> Size {
@@ -99,7 +99,7 @@ pub fn times_row(top: [Digit], factors: [Digit], base: Base, edit pupil: Pupil) 
   }
 
   working_base = pupil.working_base(base, :times_carries_at_ten)
-  var row = Carried {}, carry = 0
+  var row = Carried { base: working_base }, carry = 0
   for column, digit in top {
     invariant carry >= 0 and pupil.is_faultless() == (old pupil).is_faultless()
     invariant if pupil.is_faultless() and factors.size == 1 {
