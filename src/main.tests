@@ -94,6 +94,15 @@ test "answers that go against the diagnosis are pointed out" with scenarios {
   })
 }
 
+test "a fault that rests only on a right answer is laid out too" with scenarios {
+  with_tool(() => {
+    // Taking the 1 from the tens as well makes up for the forgotten borrow.
+    shown = diagnosis_of("52 - 17 = 45\n61 - 18 = 53\n50 - 1 = 49")
+    expect shown.contains("\n  repeats-bottom-digit\n")
+    expect shown.contains("\nLine 3: 50 - 1\n") and shown.count("The pupil's way") == 2
+  })
+}
+
 test "a page may need no diagnosis, or have none" with scenarios {
   with_tool(() => {
     expect diagnosis_of("2 + 2 = 4")
