@@ -1,7 +1,7 @@
 // The proofs end at the diagnosis and at each numeral. These tests read whole reports back.
 import random
 import ./diagnosis { diagnose }
-import ./helpers { random_page }
+import ./helpers { random_page, random_problem }
 import ./page { Entry }
 import ./problems { Operation }
 
@@ -131,5 +131,27 @@ test "each wrong answer stands above its own workings" (seed: u32) {
     }
 
     if below?.cut('\n').1 is some(shown) { expect shown.starts_with(indented(columns)) }
+  }
+}
+
+// Some faults undo others, and are then needed only for answers that are right.
+test "each fault is laid out in an answer that needs it, whichever other it's paired with" {
+  set_time_limit(120s)
+  var rng = random.new(each(0..3))
+  problems = List.filled_by(6, _ => random_problem(edit rng, :subtract, 3, 10))
+  subtracting = Fault.all.filter(fault => fault.step.family is :subtracting)
+  for first in subtracting {
+    for second in subtracting.filter(second => Int(second.step) > Int(first.step)) {
+      found = diagnose(List.filled_by(problems.size, at => Entry {
+        line_number: at + 1,
+        problem: problems[at],
+        written: problems[at].answer(Faults.of([first, second])),
+      }))
+
+      shown = workings_section(found, false)
+      for fault in found.method.list() {
+        expect found.evidence(fault).any(entry => shown.contains("Line {entry.line_number}:"))
+      }
+    }
   }
 }
