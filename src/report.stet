@@ -101,17 +101,17 @@ fn verdict(finding: Finding, method: Faults) -> Text {
 fn workings_section(found: Diagnosis, shows_all: Bool) -> Text {
   var examples = Set<Int>()
   for fault in found.method.list() {
+    // A fault that undoes another may have only right answers to show for it.
     evidence = found.evidence(fault)
-    if evidence.first_where(entry => entry.written != entry.problem.answer(no_faults))
-        is some(entry) {
-      examples.add(entry.line_number)
-    }
+    wrong = evidence.first_where(entry => entry.written != entry.problem.answer(no_faults))
+    examples.add((wrong else evidence[0]).line_number)
   }
 
   var blocks = List<Text>()
   for finding in found.findings {
     entry = finding.entry
-    if finding.is_right or not (shows_all or examples.has(entry.line_number)) { continue }
+    is_shown = examples.has(entry.line_number) or (shows_all and not finding.is_right)
+    if not is_shown { continue }
 
     // No working is put down to the pupil unless it ends in what they wrote.
     columns = if finding.is_explained {

@@ -123,7 +123,12 @@ test "each wrong answer stands above its own workings" (seed: u32) {
   for entry in entries {
     problem = entry.problem
     below = report.cut_text("\nLine {entry.line_number}: {problem.text()}").1
-    expect (below is none) == (entry.written == problem.answer(no_faults))
+    is_needed = found.method.list().any(fault => {
+      evidence = found.evidence(fault)
+      evidence[0] == entry and evidence.all(each => each.written == each.problem.answer(no_faults))
+    })
+
+    expect (below is none) == (entry.written == problem.answer(no_faults) and not is_needed)
     columns = if entry.written == problem.answer(found.method) {
       layout.compare(problem, found.method, "The pupil's way")
     } else {
