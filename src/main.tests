@@ -184,6 +184,13 @@ test "work shows a faulty working beside it" with scenarios {
   })
 }
 
+test "workings side by side fit a screen of 80 columns" with scenarios {
+  with_tool(() => {
+    shown = run_command("work 52345671 - 17891234 --fault forgets-borrow").stdout
+    expect shown.lines().all(line => line.size <= 80)
+  })
+}
+
 test "work refuses what it can't do" with scenarios {
   with_tool(() => {
     expect run_command("work 1 - 2") == refused("the subtraction goes below zero")
