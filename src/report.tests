@@ -1,7 +1,8 @@
 // The proofs end at the diagnosis and at each numeral. These tests read whole reports back.
 import random
 import ./diagnosis { diagnose }
-import ./helpers { random_page, random_problem }
+import ./helpers { random_method, random_page, random_problem }
+import ./numerals { Base }
 import ./page { Entry }
 import ./problems { Operation }
 
@@ -160,3 +161,20 @@ test "each fault is laid out in an answer that needs it, whichever other it's pa
     }
   }
 }
+
+test "two workings stand side by side exactly when they fit in 80 columns as printed" {
+  operation = each(Operation.all)
+  base: Base = each(10, 60)
+  var rng = random.new(base)
+  for _ in 0..60 {
+    (problem, method) = (random_problem(edit rng, operation, 18, base), random_method(edit rng, 2))
+    left = layout.correct(problem)
+    right: List<Text> = ["With faults"] + layout.lay_out(problem, method)
+    lines = workings(problem, method).lines().map(line => copy line)
+    is_beside = lines[2].ends_with("With faults")
+    expect is_beside == (4 + widest(left) + 6 + widest(right) <= 80)
+    if is_beside { expect widest(lines[2..]) <= 80 }
+  }
+}
+
+fn widest(lines: [Text]) -> Int { lines.map(line => line.size).max() else 0 }
