@@ -10,6 +10,7 @@ import ./subtraction { Regrouped, Subtraction }
 
 const screen_width = 80
 const gap = "      "
+pub const margin = "    "  // Every line of a working is printed after this.
 
 // `cells` run from right to left, starting at `column`. The units are in column 0.
 data Line { column: Int, cells: List<Text>, is_rule: Bool = false, note: Text = "" }
@@ -22,9 +23,9 @@ pub fn correct(problem: Problem) -> List<Text> { ["Correct"] + lay_out(problem, 
 pub fn compare(problem: Problem, method: Faults, heading: Str) -> List<Text> {
   left = correct(problem)
   right: List<Text> = [heading] + lay_out(problem, method)
-  if widest(left) + gap.size + widest(right) > screen_width { return left + [""] + right }
-
   width = widest(left)
+  if margin.size + width + gap.size + widest(right) > screen_width { return left + [""] + right }
+
   List.filled_by(max(left.size, right.size), at => {
     "{(left.get(at) else "").pad_end(width)}{gap}{right.get(at) else ""}".trim_end()
   })

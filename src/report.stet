@@ -202,7 +202,7 @@ fn labels(faults: [Fault]) -> Text { faults.map(fault => fault.label()).join(" +
 fn indented(lines: [Text]) -> Text {
   var text = ""
   for line in lines {
-    text.add(if line.is_empty() { "\n" } else { "    {line}\n" })
+    text.add(if line.is_empty() { "\n" } else { "{layout.margin}{line}\n" })
   }
 
   text
