@@ -70,6 +70,12 @@ test "each answer is printed as it was typed, with the verdict that its digits e
   expect Fault.all.filter(fault => report.contains("\n  {fault.label()}\n")) == found.method.list()
 }
 
+test "the counts of a long page are all written in one way" {
+  found = diagnose(page.parse("52 - 17 = 45\n".repeat(1000), 10))
+  expect summary(found).lines()[0]
+    == "1 fault explains 1,000 of 1,000 wrong answers, and 1,000 of 1,000 in all."
+}
+
 fn faults_in(printed: Str) -> List<Fault> {
   printed.split_text(" + ").map(label => Fault.from_label(label) else panic("not a fault"))
 }
