@@ -31,9 +31,9 @@ fn summary(found: Diagnosis) -> Text {
 
   faults = found.method.count().with_noun("fault explains", "faults explain")
   explained = found.findings.count(finding => finding.is_explained)
-  var text = "{faults} {wrong.count(finding => finding.is_explained)}"
+  var text = "{faults} {wrong.count(finding => finding.is_explained).with_commas()}"
   text.add(" of {wrong.size.with_noun("wrong answer", "wrong answers")}")
-  text.add(", and {explained} of {found.findings.size} in all.\n")
+  text.add(", and {explained.with_commas()} of {found.findings.size.with_commas()} in all.\n")
   for fault in found.method.list() {
     lines = found.evidence(fault).map(entry => "{entry.line_number}")
     evidence = if lines is [only] {

@@ -17,7 +17,7 @@ awk 'BEGIN {
   }
 }' > page
 "$PROGRAM" diagnose page > out
-head -n 1 out | grep -q '^2 faults explain .*, and 10000 of 10000 in all\.$'
+head -n 1 out | grep -q '^2 faults explain .*, and 10,000 of 10,000 in all\.$'
 grep -qx '  smaller-from-larger' out
 grep -qx '  forgets-shift' out
 
