@@ -185,6 +185,15 @@ pub fn parse_problem(text: Str, base: Base) -> Problem {
     result.base == base and result.is_spelled_by(with_signs_apart(text, base).bytes.word_list())
   }
 
+  // A sign that's typed as it would be printed is never taken for another operation's.
+  claim if succeeds {
+    every operation: Operation {
+      if with_signs_apart(text, base).bytes.word_list()[1] == operation.sign {
+        result.operation == operation
+      }
+    }
+  }
+
   spaced = with_signs_apart(text, base)
   [top, sign, bottom] = spaced.words().list() else fail Mistake.not_a_problem
   operation = operation_for(sign) else fail Mistake.not_a_problem
