@@ -1,8 +1,9 @@
 # Notes
 
 ## Open questions
-- **Do right answers count as evidence?** I took "the most answers" to mean all that were entered. So a fault loses a point for each right answer that it would have spoiled.
-- **Is a zero in front of an answer one of its digits?** I took it not to be: 076 is the answer 76. Likewise `3 r 0` is the answer 3. Every other digit has to match, in its place.
+- **Do right answers count as evidence?** I took "the most answers" to mean all that were entered. So a fault loses a point for each right answer that it would have spoiled. And it gains one for undoing another: `52 - 17 = 45`, `61 - 18 = 53` and a right `50 - 1 = 49` add repeats-bottom-digit to forgets-borrow. The alternative is that each fault has to explain a wrong answer.
+- **Is a zero in front of an answer one of its digits?** I took it not to be: 076 is the answer 76. Likewise `3 r 0` is the answer 3. Every other digit has to match, in its place. That can lose evidence: `120 / 4 = 03` is put down to skips-quotient-zeros, which writes no 0, and quotient-backwards is only a rival. And `17 / 5 = 3 r 0` is put down to drops-remainder. The alternative is to match those zeros too, which needs a rule for when a pupil writes them.
+- **Can a column of a clock-style answer overflow?** `1:50 + 2:55 = 3:105` in base 60 is refused, and so is its page, since a digit there has at most two figures. Typed as `3:1:05` it's explained, by two faults. The alternative is to read 105 as one column, and have writes-whole-sum give it.
 - **How far does "any base" go?** I took it as 2 to 1,000,000, where the work of any one column still fits in 64 bits.
 - **Which problems are meant?** I took two whole numbers, of any length. A subtraction that goes below zero is refused, and so is a division by zero.
 
@@ -17,13 +18,16 @@
 ## Other rules
 - A pupil follows one rule for each step, all through the page. Two faults that replace the same step can't be on together.
 - A pupil adds a long multiplication's rows, and subtracts within a long division, in their own way. In a division they choose each digit and multiply by it correctly.
-- Subtraction is by borrowing from the top number. A borrow that a fault leaves unpaid is dropped.
+- Subtraction is by borrowing from the top number. A digit pays every borrow that's asked of it, unless a fault says otherwise. A borrow that a fault leaves unpaid is dropped.
+- The last column of a sum or a row is written whole, unless drops-last-carry cuts a sum's. And discards-small-part spares the parts before the quotient's first digit, and the remainder.
 - An answer may have a decimal digit that's too large for its base, such as 29 in base 8 or 1:75 in base 60. A problem may not.
 - Above base 36, the faults that carry or borrow "ten" use the next power of ten, such as 100 in base 60.
+- A pupil who carries at ten marks the carry in decimal too.
 - Of diagnoses that tie, the one whose faults come first in `misstep faults` is shown. Four rivals are named, and the rest are counted. Rivals that differ both in adding or multiplying and in subtracting or dividing come last.
 - A fault that rests on one answer is still reported, with a warning that it may be a slip.
+- A fault's example is the first wrong answer that needs it, or a right one if no wrong one does.
 - A wrong answer that the diagnosis doesn't explain is shown with the fewest faults that would fit it alone, if any would.
-- Each fault gets two confirming problems of up to 8 digits, which aren't on the page. None is a subtraction that leaves the pupil with nothing to borrow from. If none is found for a fault or a named rival, the report says so.
+- Each fault gets two confirming problems of up to 8 digits, which aren't on the page. None has a subtraction, even within a division, in which the pupil would borrow from beyond the leftmost digit. Each has the operation and base of an answer on the page, except that a subtraction stands in where no division will do. If none is found for a fault or a named rival, the report says so.
 - The same page always gets the same report.
 - A line, and any comment on it, ends at a line feed, a carriage return, the two together, or any other line break in Unicode, such as a form feed.
 - If any line can't be read, nothing is diagnosed. Every such line is listed, as far as a bad `base` line.

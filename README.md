@@ -51,13 +51,14 @@ To see the faults with an example of each, or to work one problem with some swit
 
 It exits with 2 if it can't read the command or a line of the page, and with 3 if its output was lost.
 
-A page takes about a hundredth of a second, and 10,000 answers a quarter of a second. Very long problems are slow: dividing 300 digits by 150 takes 8 seconds.
+A page takes about a hundredth of a second, and 10,000 answers a quarter of a second, or 2 seconds if they're long divisions. Very long divisions are slow: 1,000 digits by one takes half a minute.
 
 ## What's proved
 **The arithmetic**
 - With no faults switched on, all four operations give the exact answer, for numbers of any length in any base that it takes.
 - A problem is refused as impossible only if it has a digit that's too large for its base, goes below zero or divides by zero.
 - With any faults, the answer is the one that src/rulebook.stet defines. That restates the faults, so it doesn't show that they're what pupils really do.
+- Unless a fault is about lending, a digit that lends gives one for each borrow, and gets a ten for each that it passes on.
 
 **The diagnosis**
 - An answer is counted as explained exactly when the diagnosed method reproduces every digit of it, and of its remainder. It's counted as right exactly when it's exact.
@@ -68,20 +69,20 @@ A page takes about a hundredth of a second, and 10,000 answers a quarter of a se
 
 **The confirming problems**
 - Each gives different results under the correct and the suspected method, and the suspected result is never the exact one. None is on the page, and none is proposed twice.
-- Each fault gets two that test it, and each named rival one that rules it out, unless the search gives up. It does that only after 2,800 tries in a row for each operation and base concerned, of which none would do. That the tries are good ones is only tested.
+- Each fault gets two that test it, and each named rival one that rules it out, unless the search gives up. It does that only after 2,800 tries in a row for each operation and base concerned, of which none would do. That the tries are good ones is only tested, and so is passing over those in which the pupil would run out of digits to borrow from.
 
 **Reading and printing**
-- If a page is accepted, every line that isn't blank, a comment or a `base` line becomes one answer, in order, in the base that was last set. Otherwise every line that can't be read is listed, as far as a bad `base` line, and no other is. Where a line or a comment ends is only tested.
-- Each number in a line is read with just the digits that were typed, in their columns, apart from zeros in front. Splitting the line into numbers and signs is only tested.
+- If a page is accepted, every line that isn't blank, a comment or a `base` line becomes one answer, in order, in the base that was last set. Otherwise every line that can't be read is listed, as far as a bad `base` line, and no other is. Where a line or a comment ends is only tested, and so is that a well-typed line can be read.
+- Each number in a line is read with just the digits that were typed, in their columns, apart from zeros in front, and each of +, -, x and / as its own operation. Splitting the line into numbers and signs is only tested, and so are the other ways to type a sign.
 - A problem or an answer is spelled with just its own digits, in order. Putting it in the right place in the report is only tested.
 
-The proofs are about runs that finish. That nothing overflows or panics is checked at run time.
+The proofs take on trust what counts as "ten" in a base above 36, which is tested. They're about runs that finish. That nothing overflows or panics is checked at run time.
 
 ## What's only tested
 - That the columns are the working that gave the answer. A separate reader follows every printed carry, borrow mark, row and stage, for drawn problems and methods in small and large bases.
 - That each fault does what its description says, by that reader and on examples worked by hand.
-- That the report says what was found. Drawn reports are read back, with their counts, verdicts, rivals and problems.
-- That confirming problems are found. On drawn pages, one is missing only if no problem in a list of short ones would do. That happens to some rivals in base 2.
+- That the report says what was found. Drawn reports are read back, with their counts, verdicts, rivals and problems, and each fault has its example.
+- That confirming problems are found. On drawn pages, one is missing only if no problem in a list of short ones would do. That happens to some rivals in base 2, and in any base to a fault that only shows once the pupil has run out of digits to borrow from.
 - Which of the methods that tie is shown, and which rivals are named.
 - Line ends, comments, spaces and signs, and that a stray character makes a line unreadable.
 - The command line, the wording and the exit codes.
