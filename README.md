@@ -51,7 +51,7 @@ To see the faults with an example of each, or to work one problem with some swit
 
 It exits with 2 if it can't read the command or a line of the page, and with 3 if its output was lost.
 
-A page takes about a hundredth of a second, and 10,000 answers a quarter of a second, or 2 seconds if they're long divisions. Very long divisions are slow: 1,000 digits by one takes half a minute.
+A page takes about a hundredth of a second, and 10,000 answers a quarter of a second, or 2 seconds if they're long divisions. Very long divisions are slow: dividing 1,000 digits by 7 takes half a minute.
 
 ## What's proved
 **The arithmetic**
@@ -76,7 +76,7 @@ A page takes about a hundredth of a second, and 10,000 answers a quarter of a se
 - Each number in a line is read with just the digits that were typed, in their columns, apart from zeros in front, and each of +, -, x and / as its own operation. Splitting the line into numbers and signs is only tested, and so are the other ways to type a sign.
 - A problem or an answer is spelled with just its own digits, in order. Putting it in the right place in the report is only tested.
 
-The proofs take on trust what counts as "ten" in a base above 36, which is tested. They're about runs that finish. That nothing overflows or panics is checked at run time.
+The proofs take on trust what counts as "ten" in each base, which is only tested. They're about runs that finish. That nothing overflows or panics is checked at run time.
 
 ## What's only tested
 - That the columns are the working that gave the answer. A separate reader follows every printed carry, borrow mark, row and stage, for drawn problems and methods in small and large bases.
