@@ -127,6 +127,25 @@ test "a page in another base" with scenarios {
   })
 }
 
+test "above base 36, a column of an answer may be far larger than the base" with scenarios {
+  with_tool(() => {
+    shown = diagnosis_of("base 60\n1:50 + 2:55 = 3:105\n7:00 / 2:00 = 3 r 999999:100")
+    expect shown.contains("line 2  1:50 + 2:55 = 3:105 (base 60) ")
+    expect shown.contains("line 3  7:00 / 2:00 = 3 r 999999:100 (base 60) ")
+  })
+}
+
+test "a column of a million is refused, and so is a problem's that reaches the base"
+    with scenarios {
+  with_tool(() => {
+    start = "base 60\n1:50 + 2:55 = 3:105\n"
+    expect run_command("diagnose", input: "{start}1:55 + 1:55 = 2:1000000\n")
+      == refused("line 3: \"2:1000000\" isn't a whole number in base 60")
+    expect run_command("diagnose", input: "{start}1:105 + 2:55 = 5:40\n")
+      == refused("line 3: a digit of the problem is too large for the base")
+  })
+}
+
 test "diagnose refuses a page that it can't read" with scenarios {
   with_tool(() => {
     expect run_command("diagnose missing") == refused("\"missing\": no such file or folder")
