@@ -157,6 +157,12 @@ pub spec fn spells(text: [u8], digits: [Int], base: Int) -> Bool {
   }
 }
 
+// Whether a pupil could have written these. Between colons there's room for any number to 999,999.
+// Without them, a column has one character, which is a digit of the base or a decimal one.
+pub spec fn fits_columns(digits: [Int], base: Int) -> Bool {
+  is_in_base(digits, if base <= 36 { max(base, 10) } else { 1_000_000 })
+}
+
 pub fn digit_text(digit: Digit, base: Base) -> Text {
   claim is_numeral(result, base) and digits_seen(result, base) == [digit]
   claim not result.has(' ')
@@ -199,10 +205,9 @@ pub fn parse(text: Str, base: Base) -> Digits? {
   // Every digit that was typed is read, into its own column.
   claim if result is some(digits) { spells(text, digits, base) and is_trimmed(digits) }
 
-  // Only a stray character is refused, or a digit that's too large even for a decimal habit.
+  // Only a stray character is refused, or a column that holds more than a pupil's could.
   claim (result is not none)
-    == (is_numeral(text, base)
-      and is_in_base(digits_seen(text, base), max(base, apparent_base(base))))
+    == (is_numeral(text, base) and fits_columns(digits_seen(text, base), base))
 
   if text.is_empty() { return none }
   limit = max(base, apparent_base(base))

@@ -73,6 +73,38 @@ test "a problem and an answer read back as they're printed" (seed: u32, operatio
     == [Entry { line_number: 1, problem, written }]
 }
 
+type ColonBase = Int where 37 <= it <= 1_000_000
+type Amount = Int where 1 <= it <= 1_100_000
+
+test "above base 36, an answer's columns hold up to 999,999, and a problem's only digits" (
+  base: ColonBase,
+  drawn: Amount,
+) {
+  for amount in [drawn, base - 1, base, 999_999, 1_000_000] {
+    for at in 0..3 {
+      var columns: List<Int> = [1, 2, 3]
+      columns[at] = amount
+      typed = columns.reversed().map(column => "{column}").join(":")
+      if amount <= 999_999 {
+        written = parse("7 / 2 = {typed} r {typed}", base)[0].written
+        expect written.digits.map(digit => Int(digit)) == columns
+          and written.remainder == written.digits
+        expect parse("7 / 2 = {written.text(base)}", base)[0].written == written
+      } else {
+        expect parse("7 / 2 = {typed}\n7 / 2 = 3 r {typed}", base) fails Unreadable {
+          lines: [(1, _), (2, _)],
+        }
+      }
+
+      if amount >= base {
+        expect parse("{typed} + 1 = 2\n1 + {typed} = 2", base) fails Unreadable {
+          lines: [(1, _), (2, _)],
+        }
+      }
+    }
+  }
+}
+
 type LineKind = blank | sum | octal | decimal | unanswered | bad_base
 type LineEnd = line_feed | both | carriage_return | separator
 data TypedLine { kind: LineKind, has_comment: Bool, end: LineEnd }

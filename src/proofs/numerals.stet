@@ -1,4 +1,4 @@
-// Lemmas about place value.
+// Lemmas about place value and spelling.
 part of numerals
 
 pub proof fn pushed(digits: [Int], digit: Int, base: Int) {
@@ -64,4 +64,10 @@ pub proof fn never_negative(digits: [Digit], base: Base) {
   claim value(digits, base) >= 0
 
   if digits.size > 0 { never_negative(digits[1..], base) }
+}
+
+// What's printed can be typed back in, and is read as the same columns.
+pub proof fn reads_back(digits: Digits, base: Base) {
+  require is_trimmed(digits), fits_columns(digits, base)
+  claim parse(spell(digits, base), base) == some(digits)
 }
