@@ -3,7 +3,6 @@
 ## Open questions
 - **Do right answers count as evidence?** I took "the most answers" to mean all that were entered. So a fault loses a point for each right answer that it would have spoiled. And it gains one for undoing another: `52 - 17 = 45`, `61 - 18 = 53` and a right `50 - 1 = 49` add repeats-bottom-digit to forgets-borrow. The alternative is that each fault has to explain a wrong answer.
 - **Is a zero in front of an answer one of its digits?** I took it not to be: 076 is the answer 76. Likewise `3 r 0` is the answer 3. Every other digit has to match, in its place. That can lose evidence: `120 / 4 = 03` is put down to skips-quotient-zeros, which writes no 0, and quotient-backwards is only a rival. And `17 / 5 = 3 r 0` is put down to drops-remainder. The alternative is to match those zeros too, which needs a rule for when a pupil writes them.
-- **Can a column of a clock-style answer overflow?** `1:50 + 2:55 = 3:105` in base 60 is refused, and so is its page, since a digit there has at most two figures. Typed as `3:1:05` it's explained, by two faults. The alternative is to read 105 as one column, and have writes-whole-sum give it.
 - **How far does "any base" go?** I took it as 2 to 1,000,000, where the work of any one column still fits in 64 bits.
 - **Which problems are meant?** I took two whole numbers, of any length. A subtraction that goes below zero is refused, and so is a division by zero.
 
@@ -14,13 +13,14 @@
 4. Each confirming problem gives different results under the correct and the suspected method.
 5. The columns that I'm shown are the working that gave the answer below them.
 6. A line that I mistyped is pointed out, and is never skipped or guessed at.
+7. Any answer that the program prints for a faulty method can be typed back in, and is read as that same answer.
 
 ## Other rules
 - A pupil follows one rule for each step, all through the page. Two faults that replace the same step can't be on together.
 - A pupil adds a long multiplication's rows, and subtracts within a long division, in their own way. In a division they choose each digit and multiply by it correctly.
 - Subtraction is by borrowing from the top number. A digit pays every borrow that's asked of it, unless a fault says otherwise. A borrow that a fault leaves unpaid is dropped.
 - The last column of a sum or a row is written whole, unless drops-last-carry cuts a sum's. And discards-small-part spares the parts before the quotient's first digit, and the remainder.
-- An answer may have a decimal digit that's too large for its base, such as 29 in base 8 or 1:75 in base 60. A problem may not.
+- An answer may have a decimal digit that's too large for its base, such as 29 in base 8. Above base 36, any column of an answer or its remainder may hold a number up to 999,999, and a line with a larger one is refused. A problem's digits have to be below the base.
 - Above base 36, the faults that carry or borrow "ten" use the next power of ten, such as 100 in base 60.
 - A pupil who carries at ten marks the carry in decimal too.
 - Of diagnoses that tie, the one whose faults come first in `misstep faults` is shown. Four rivals are named, and the rest are counted. Rivals that differ both in adding or multiplying and in subtracting or dividing come last.

@@ -11,7 +11,7 @@ const alphabet = "0123456789ABCDEFGHIJKLMNOPQRSTUVWXYZ"
 
 pub type Base = Int where 2 <= it <= max_base, "has to be from 2 to 1000000"
 
-// A digit may be too large for its base, since pupils do write a 9 in base 8.
+// A digit may be too large for its base, since pupils do write a 9 in base 8, or 3:105 in base 60.
 pub type Digit = Int where 0 <= it < max_base
 
 // The units come first, so a digit's index is its column.
@@ -199,8 +199,8 @@ pub fn spell(digits: [Digit], base: Base) -> Text {
   text
 }
 
-// Reads a number, and drops the zeros in front. It accepts decimal digits that are too large for
-// the base, as a pupil's answer may have them.
+// Reads a number, and drops the zeros in front. It accepts digits that are too large for the base,
+// as a pupil's answer may have them.
 pub fn parse(text: Str, base: Base) -> Digits? {
   // Every digit that was typed is read, into its own column.
   claim if result is some(digits) { spells(text, digits, base) and is_trimmed(digits) }
@@ -210,7 +210,7 @@ pub fn parse(text: Str, base: Base) -> Digits? {
     == (is_numeral(text, base) and fits_columns(digits_seen(text, base), base))
 
   if text.is_empty() { return none }
-  limit = max(base, apparent_base(base))
+  limit: Base = if uses_colons(base) { max_base } else { max(base, 10) }
   var digits = Digits()
   if uses_colons(base) {
     for part in text.split(':') {

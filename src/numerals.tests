@@ -13,12 +13,13 @@ test "zeros in front are dropped" {
 test "a decimal digit that's too large for the base is kept" {
   expect parse("29", 8) == some([9, 2])
   expect parse("1:75", 60) == some([75, 1])
+  expect parse("1:100", 60) == some([100, 1])
 }
 
 test "anything else isn't a number" {
   expect parse(each("", "1a", "1.5", "1,000", "-1", "+1", "1:2", " 1", "٣"), 10) is none
   expect parse("G", 16) is none
-  expect parse(each("", ":", "1:", ":1", "1:100", "A", "1:99999999999999999999"), 60) is none
+  expect parse(each("", ":", "1:", ":1", "1:1000000", "A", "1:99999999999999999999"), 60) is none
 }
 
 test spell {

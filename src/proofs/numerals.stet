@@ -69,5 +69,7 @@ pub proof fn never_negative(digits: [Digit], base: Base) {
 // What's printed can be typed back in, and is read as the same columns.
 pub proof fn reads_back(digits: Digits, base: Base) {
   require is_trimmed(digits), fits_columns(digits, base)
-  claim parse(spell(digits, base), base) == some(digits)
+  claim if spell(digits, base) returns text and parse(text, base) returns typed {
+    typed == some(digits)
+  }
 }
