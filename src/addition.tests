@@ -25,6 +25,17 @@ test "each fault gives the answer that a pupil would" {
   expect sum("1:45", "30", [:carries_at_ten], 60) == "1:75"
 }
 
+test "a whole sum stays in its column only above base 36, and below a million" {
+  expect sum("ZZ", "ZZ", [:writes_whole_sum], 36) == "1Y1Y"
+  expect sum("36:36", "36:36", [:writes_whole_sum], 37) == "72:72"
+  expect sum("50", "55", [:writes_whole_sum], 60) == "105"
+  expect sum("55:50", "55:55", [:writes_whole_sum, :carries_at_ten], 60) == "110:105"
+  expect sum("1:500000", "1:499999", [:writes_whole_sum], 600_000) == "2:999999"
+  expect sum("1:500000", "1:500000", [:writes_whole_sum], 600_000) == "2:000001:400000"
+  expect sum("500000", "499999", [:writes_whole_sum], 600_000) == "999999"
+  expect sum("500000", "500000", [:writes_whole_sum], 600_000) == "1:400000"
+}
+
 test "faults in different steps combine" {
   expect sum("85", "47", [:drops_carry]) == "122"
   expect sum("85", "47", [:drops_carry, :drops_last_carry]) == "22"

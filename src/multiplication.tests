@@ -40,6 +40,22 @@ test "the rows are added in the pupil's own way" {
   expect product("27", "5", [:drops_carry, :drops_last_carry]) == "135"
 }
 
+test "a whole product stays in its column only above base 36, and below a million" {
+  expect product("ZZ", "2", [:times_writes_whole], 36) == "1Y1Y"
+  expect product("1:25", "5", [:times_writes_whole], 60) == "5:125"
+  expect product("1001:1001", "999", [:times_writes_whole], 2000) == "999999:999999"
+  expect product("1000:1000", "1000", [:times_writes_whole], 2000) == "500:0000:0500:0000"
+}
+
+test "each fault keeps only its own amounts whole" {
+  // The rows are 60:125 and 72:150, or else 1:02:05 and 1:14:30.
+  expect product("12:25", "6:05", [:times_writes_whole, :writes_whole_sum], 60) == "72:210:125"
+  expect product("12:25", "6:05", [:times_writes_whole, :drops_carry], 60) == "1:12:30:05"
+  expect product("12:25", "6:05", [:times_writes_whole], 60) == "1:15:32:05"
+  expect product("12:25", "5", [:writes_whole_sum], 60) == "1:02:05"
+  expect product("59", "59:59", [:writes_whole_sum, :forgets_shift], 60) == "116:02"
+}
+
 // This is the largest amount that any fault makes in one column, and it sets `max_base`.
 test "a carry that's multiplied again and again fits in the largest base" {
   var pupil = Pupil(Faults.of([:adds_carry_first]))
