@@ -52,6 +52,13 @@ pub fn Columns.add_up(self, base: Base, edit pupil: Pupil) -> Carried {
     if pupil.is_like(method) { result.digits == rulebook.total(@totals, base, method) }
   }
 
+  // Above base 36, no whole sum is split up, or pushed out of its column by another.
+  spec is_kept_whole = base > 36
+    and (old pupil).follows().has(:writes_whole_sum)
+    and not (old pupil).follows().has(:drops_last_carry)
+    and every total in @totals { total <= 999_999 }
+  claim if is_kept_whole { result.digits == @totals }
+
   working_base = pupil.working_base(base, :carries_at_ten)
   var sum = Carried { base: working_base }, carry = 0
   for column, total in @totals {

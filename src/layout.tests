@@ -145,6 +145,29 @@ test "so it is for each two faults of a subtraction, so that neither hides the o
   }
 }
 
+// In the two largest of these bases, some amounts reach a million and others don't.
+test "so it is for whole sums and products with any other fault, and the answers read back" {
+  set_time_limit(120s)
+  base: Base = each(36, 37, 60, 2000, 600_000)
+  var rng = random.new(base)
+  wholes: List<List<Fault>> = [
+    [:writes_whole_sum],
+    [:times_writes_whole],
+    [:writes_whole_sum, :times_writes_whole],
+  ]
+  for at in 0..20 {
+    problem = random_problem(edit rng, if at % 2 == 0 { :add } else { :multiply }, 4, base)
+    for whole in wholes {
+      for other in Fault.all.filter(fault => fault.step.family is :adding) {
+        method = Faults.of(whole.filter(fault => fault.step != other.step)).plus(other)
+        paper.expect_working(lay_out(problem, method), problem, method)
+        answer = problem.answer(method)
+        expect page.parse("{problem.text()} = {answer.text(base)}", base)[0].written == answer
+      }
+    }
+  }
+}
+
 test "two workings are shown whole, and don't run into each other" (
   seed: u32,
   operation: Operation,

@@ -98,6 +98,17 @@ pub fn times_row(top: [Digit], factors: [Digit], base: Base, edit pupil: Pupil) 
     if pupil.is_like(method) { result.digits == rulebook.row(top, factors, base, method) }
   }
 
+  // Above base 36, no whole product is split up, or pushed out of its column by another.
+  spec is_kept_whole = base > 36
+    and (old pupil).follows().has(:times_writes_whole)
+    and not (old pupil).follows().has(:times_zero_is_n)
+    and factors.size == 1
+    and every digit in top { digit * factors[0] <= 999_999 }
+  claim if is_kept_whole {
+    result.digits.size == top.size
+      and every column, digit in top { result.digits[column] == digit * factors[0] }
+  }
+
   working_base = pupil.working_base(base, :times_carries_at_ten)
   var row = Carried { base: working_base }, carry = 0
   for column, digit in top {

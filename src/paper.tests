@@ -151,6 +151,12 @@ fn trimmed(digits: [Int]) -> List<Int> {
   copy digits[..(digits.find_last_where(digit => digit != 0) else 0) + 1]
 }
 
+// Returns what's put down for an amount of which nothing is carried.
+fn Paper.in_full(self, amount: Int, ten: Int, whole: Fault) -> List<Int> {
+  is_one_column = @problem.base > 36 and @method.has(whole) and amount < 1_000_000
+  if is_one_column { [amount] } else { written(amount, ten) }
+}
+
 // Returns what's put down for any column but the last, and what's carried.
 fn Paper.put_down(
   self,
@@ -160,7 +166,7 @@ fn Paper.put_down(
   swaps: Fault,
   drops: Fault,
 ) -> (List<Int>, Int) {
-  if amount < ten or @method.has(whole) { return (written(amount, ten), 0) }
+  if amount < ten or @method.has(whole) { return (@in_full(amount, ten, whole), 0) }
   if @method.has(swaps) { return (written(amount / ten, ten), amount % ten) }
   ([amount % ten], if @method.has(drops) { 0 } else { amount / ten })
 }
@@ -175,7 +181,8 @@ fn Paper.add_up(self, rows: [Number], marks: Line) -> List<Int> {
     carry = @carry(marks, column, ten)
     amount = rows.sum(row => row.at(column)) + carry
     if column == width - 1 {
-      sum.append(written(if @method.has(:drops_last_carry) { amount % ten } else { amount }, ten))
+      kept = if @method.has(:drops_last_carry) { amount % ten } else { amount }
+      sum.append(@in_full(kept, ten, :writes_whole_sum))
     } else {
       (digits, next) = @put_down(amount, ten, :writes_whole_sum, :swaps_carry, :drops_carry)
       sum.append(digits)
@@ -229,7 +236,7 @@ fn Paper.multiply(self, factors: [Int], marks: Line, shift: Int) -> List<Int> {
     is_swallowed = digit == 0 and carry > 0 and @method.has(:zero_swallows_carry)
     amount = if is_swallowed { 0 } else { product + added }
     if at == top.size - 1 {
-      row.append(written(amount, ten))
+      row.append(@in_full(amount, ten, :times_writes_whole))
     } else {
       (digits, next) =
         @put_down(amount, ten, :times_writes_whole, :times_swaps_carry, :times_drops_carry)
