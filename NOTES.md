@@ -8,7 +8,7 @@
 
 ## Rules that must always hold
 1. With no faults switched on, every working gives the exact answer.
-2. An answer counts as explained only if the diagnosis reproduces every digit of it.
+2. An answer counts as explained only if the diagnosis reproduces every column of it.
 3. No other set of faults explains more answers than the diagnosis, and none explains as many with fewer faults.
 4. Each confirming problem gives different results under the correct and the suspected method.
 5. The columns that I'm shown are the working that gave the answer below them.
@@ -19,8 +19,9 @@
 - A pupil follows one rule for each step, all through the page. Two faults that replace the same step can't be on together.
 - A pupil adds a long multiplication's rows, and subtracts within a long division, in their own way. In a division they choose each digit and multiply by it correctly.
 - Subtraction is by borrowing from the top number. A digit pays every borrow that's asked of it, unless a fault says otherwise. A borrow that a fault leaves unpaid is dropped.
-- The last column of a sum or a row is written whole, unless drops-last-carry cuts a sum's. And discards-small-part spares the parts before the quotient's first digit, and the remainder.
+- All of the last amount of a sum or a row is written, unless drops-last-carry cuts a sum's. And discards-small-part spares the parts before the quotient's first digit, and the remainder.
 - An answer may have a decimal digit that's too large for its base, such as 29 in base 8. Above base 36, any column of an answer or its remainder may hold a number up to 999,999, and a line with a larger one is refused. A problem's digits have to be below the base.
+- Above base 36, writes-whole-sum keeps each sum in its own column, and times-writes-whole each product, the last one too. A long multiplication's rows are added as they stand, column by column, and writes-whole-sum acts there too. An amount of a million or more is spread over columns, as any amount is in bases up to 36.
 - Above base 36, the faults that carry or borrow "ten" use the next power of ten, such as 100 in base 60.
 - A pupil who carries at ten marks the carry in decimal too.
 - Of diagnoses that tie, the one whose faults come first in `misstep faults` is shown. Four rivals are named, and the rest are counted. Rivals that differ both in adding or multiplying and in subtracting or dividing come last.

@@ -42,6 +42,9 @@ A page can mix operations and bases. Bases up to 36 use letters, and larger ones
     A0 - 1F = 9F
     base 60
     2:15 - 1:45 = 70
+    1:50 + 2:55 = 3:105
+
+Above base 36, a column of an answer or its remainder may hold any number up to 999,999, which is how writes-whole-sum and times-writes-whole leave it. Answers are compared column by column, and never by what they're worth. So 3:105 is wrong there, and is neither 4:45 nor 3:01:45.
 
 To see the faults with an example of each, or to work one problem with some switched on:
 
@@ -59,9 +62,10 @@ A page takes about a hundredth of a second, and 10,000 answers a quarter of a se
 - A problem is refused as impossible only if it has a digit that's too large for its base, goes below zero or divides by zero.
 - With any faults, the answer is the one that src/rulebook.stet defines. That restates the faults, so it doesn't show that they're what pupils really do.
 - Unless a fault is about lending, a digit that lends gives one for each borrow, and gets a ten for each that it passes on.
+- Above base 36, writes-whole-sum leaves each column's sum in that column, and times-writes-whole each product of a row, if none of them reaches a million. That leaves out drops-last-carry for a sum, and times-zero-is-n and multiplies-down-columns for a row, which only the rulebook covers.
 
 **The diagnosis**
-- An answer is counted as explained exactly when the diagnosed method reproduces every digit of it, and of its remainder. It's counted as right exactly when it's exact.
+- An answer is counted as explained exactly when the diagnosed method reproduces every column of it, and of its remainder. It's counted as right exactly when it's exact.
 - No other method explains more of a page's answers, or as many with fewer faults. A method is any set of the faults in which no two replace the same step.
 - The rivals are all the other methods that are just as good, each once.
 - Each diagnosed fault has an answer that wouldn't be explained without it.
@@ -75,6 +79,7 @@ A page takes about a hundredth of a second, and 10,000 answers a quarter of a se
 - If a page is accepted, every line that isn't blank, a comment or a `base` line becomes one answer, in order, in the base that was last set. Otherwise every line that can't be read is listed, as far as a bad `base` line, and no other is. Where a line or a comment ends is only tested, and so is that a well-typed line can be read.
 - Each number in a line is read with just the digits that were typed, in their columns, apart from zeros in front, and each of +, -, x and / as its own operation. Splitting the line into numbers and signs is only tested, and so are the other ways to type a sign.
 - A problem or an answer is spelled with just its own digits, in order. Putting it in the right place in the report is only tested.
+- Above base 36, a number that's printed is read back as the same columns, and a number is refused only for a stray character, an empty column or one of a million or more. Up to base 36 it's read back if each digit is decimal or below the base. That the faults write no others there is only tested, and so is typing a whole line back in.
 
 The proofs take on trust what counts as "ten" in each base, which is only tested. They're about runs that finish. That nothing overflows or panics is checked at run time.
 

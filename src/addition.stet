@@ -1,7 +1,7 @@
 // Column addition, of two numbers or of a long multiplication's rows.
-import ./carrying { Carried, CarryFaults, put_down }
+import ./carrying { Carried, CarryFaults, put_down, put_down_all }
 import ./faults { Faults, Pupil }
-import ./numerals { Base, Digit, is_in_base, stands_for, value, value_below, write_amount }
+import ./numerals { Base, Digit, is_in_base, stands_for, value, value_below }
 import ./rulebook
 
 const carry_faults = CarryFaults {
@@ -94,7 +94,7 @@ pub fn Columns.add_up(self, base: Base, edit pupil: Pupil) -> Carried {
     } else if amount >= working_base and pupil.does(:drops_last_carry) {
       sum.digits.push(amount % working_base)
     } else {
-      write_amount(edit sum.digits, amount, working_base)
+      put_down_all(edit sum.digits, amount, working_base, carry_faults, edit pupil)
     }
   }
 

@@ -1,6 +1,6 @@
 // Putting down a digit and carrying the rest, which adding and multiplying have in common.
 import ./faults { Fault, Faults, Pupil }
-import ./numerals { Base, Digits, is_in_base, value, write_amount }
+import ./numerals { Base, Digits, is_in_base, max_base, uses_colons, value, write_amount }
 import ./rulebook
 
 // A line of digits that was worked from the right, and what was carried into each column.
@@ -60,7 +60,7 @@ pub fn put_down(
   }
 
   if pupil.does(ways.writes_whole) {
-    write_amount(edit digits, amount, base)
+    put_down_all(edit digits, amount, base, ways, edit pupil)
     return 0
   }
 
@@ -72,4 +72,33 @@ pub fn put_down(
 
   digits.push(units)
   if pupil.does(ways.drops) { 0 } else { tens }
+}
+
+// Writes an amount of which nothing is carried, as a line's last is. It's spread over columns,
+// unless the pupil writes amounts whole and there's room for it between two colons.
+pub fn put_down_all(
+  edit digits: Digits,
+  amount: Int,
+  base: Base,
+  ways: CarryFaults,
+  edit pupil: Pupil,
+) {
+  require amount >= 0
+  proved require ways.writes_whole.step.family is :adding
+  claim pupil.is_faultless() == (old pupil).is_faultless()
+  claim value(digits, base) == value(old digits, base) + amount * base.power(old digits.size)
+  claim if pupil.is_faultless() and is_in_base(old digits, base) { is_in_base(digits, base) }
+  claim pupil.went_on_from(old pupil, :adding)
+  claim every method: Faults {
+    if pupil.is_like(method) {
+      digits == old digits + rulebook.in_full(amount, base, ways.writes_whole, method)
+    }
+  }
+
+  if uses_colons(base) and base <= amount < max_base and pupil.does(ways.writes_whole) {
+    proof numerals.pushed(digits, amount, base)
+    digits.push(amount)
+  } else {
+    write_amount(edit digits, amount, base)
+  }
 }

@@ -1,8 +1,8 @@
 // Long multiplication: a row for each digit of the bottom number, and then the rows are added.
 import ./addition { Columns }
-import ./carrying { Carried, CarryFaults, put_down }
+import ./carrying { Carried, CarryFaults, put_down, put_down_all }
 import ./faults { Faults, Pupil }
-import ./numerals { Base, Digit, Digits, stands_for, value, value_below, write_amount }
+import ./numerals { Base, Digit, Digits, stands_for, value, value_below }
 import ./rulebook
 
 const carry_faults = CarryFaults {
@@ -133,6 +133,12 @@ pub fn times_row(top: [Digit], factors: [Digit], base: Base, edit pupil: Pupil) 
       }
     }
 
+    invariant if is_kept_whole {
+      carry == 0
+        and row.digits.size == column
+        and every done in 0..column { row.digits[done] == top[done] * factors[0] }
+    }
+
     row.carries.push(carry)
     amount = column_product(digit, factors[min(column, factors.size - 1)], carry, edit pupil)
     prove if pupil.is_faultless() and factors.size == 1 {
@@ -146,7 +152,7 @@ pub fn times_row(top: [Digit], factors: [Digit], base: Base, edit pupil: Pupil) 
     if column < top.size - 1 {
       carry = put_down(edit row.digits, amount, working_base, carry_faults, edit pupil)
     } else {
-      write_amount(edit row.digits, amount, working_base)
+      put_down_all(edit row.digits, amount, working_base, carry_faults, edit pupil)
     }
   }
 

@@ -15,9 +15,15 @@ pub spec fn working_base(base: Base, decimal_habit: Fault, method: Faults) -> Ba
   if method.has(decimal_habit) { numerals.apparent_base(base) } else { base }
 }
 
+// The columns that an amount takes up if none of it is carried.
+pub spec fn in_full(amount: Int, base: Base, writes_whole: Fault, method: Faults) -> [Int] {
+  is_one_column = base > 36 and amount <= 999_999 and method.has(writes_whole)
+  if is_one_column { [amount] } else { in_digits(amount, base) }
+}
+
 pub spec fn put_down(amount: Int, base: Base, ways: CarryFaults, method: Faults) -> Progress {
   if amount < base or method.has(ways.writes_whole) {
-    Progress { digits: in_digits(amount, base) }
+    Progress { digits: in_full(amount, base, ways.writes_whole, method) }
   } else if method.has(ways.swaps) {
     Progress { digits: in_digits(amount / base, base), carry: amount % base }
   } else {
@@ -41,7 +47,8 @@ pub spec fn added_up(totals: [Int], done: Int, base: Base, method: Faults) -> Pr
   amount = totals[done - 1] + before.carry
   if done == totals.size {
     kept = if amount >= base and method.has(:drops_last_carry) { amount % base } else { amount }
-    return Progress { digits: before.digits + in_digits(kept, base), carry: before.carry }
+    last = in_full(kept, base, :writes_whole_sum, method)
+    return Progress { digits: before.digits + last, carry: before.carry }
   }
 
   ways = CarryFaults { drops: :drops_carry, writes_whole: :writes_whole_sum, swaps: :swaps_carry }
@@ -82,7 +89,8 @@ pub spec fn multiplied(
   before = multiplied(top, factors, done - 1, base, method)
   amount = column_product(top[done - 1], factors[min(done, factors.size) - 1], before.carry, method)
   if done == top.size {
-    return Progress { digits: before.digits + in_digits(amount, base), carry: before.carry }
+    last = in_full(amount, base, :times_writes_whole, method)
+    return Progress { digits: before.digits + last, carry: before.carry }
   }
 
   ways = CarryFaults {
