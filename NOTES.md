@@ -1,11 +1,5 @@
 # Notes
 
-## Open questions
-- **Do right answers count as evidence?** I took "the most answers" to mean all that were entered. So a fault loses a point for each right answer that it would have spoiled. And it gains one for undoing another: `52 - 17 = 45`, `61 - 18 = 53` and a right `50 - 1 = 49` add repeats-bottom-digit to forgets-borrow. The alternative is that each fault has to explain a wrong answer.
-- **Is a zero in front of an answer one of its digits?** I took it not to be: 076 is the answer 76. Likewise `3 r 0` is the answer 3. Every other digit has to match, in its place. That can lose evidence: `120 / 4 = 03` is put down to skips-quotient-zeros, which writes no 0, and quotient-backwards is only a rival. And `17 / 5 = 3 r 0` is put down to drops-remainder. The alternative is to match those zeros too, which needs a rule for when a pupil writes them.
-- **How far does "any base" go?** I took it as 2 to 1,000,000, where the work of any one column still fits in 64 bits.
-- **Which problems are meant?** I took two whole numbers, of any length. A subtraction that goes below zero is refused, and so is a division by zero.
-
 ## Rules that must always hold
 1. With no faults switched on, every working gives the exact answer.
 2. An answer counts as explained only if the diagnosis reproduces every column of it.
@@ -16,6 +10,10 @@
 7. Any answer that the program prints for a faulty method can be typed back in, and is read as that same answer.
 
 ## Other rules
+- Bases go from 2 to 1,000,000.
+- A problem is two whole numbers, of any length. A subtraction that goes below zero is refused, and so is a division by zero.
+- Right answers count as evidence, even where they're all that a fault rests on. So a fault loses a point for each right answer that it would have spoiled, and gains one for undoing another fault.
+- Zeros in front of an answer aren't among its digits, and `3 r 0` is the answer 3.
 - A pupil follows one rule for each step, all through the page. Two faults that replace the same step can't be on together.
 - A pupil adds a long multiplication's rows, and subtracts within a long division, in their own way. In a division they choose each digit and multiply by it correctly.
 - Subtraction is by borrowing from the top number. A digit pays every borrow that's asked of it, unless a fault says otherwise. A borrow that a fault leaves unpaid is dropped.

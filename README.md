@@ -56,6 +56,12 @@ It exits with 2 if it can't read the command or a line of the page, and with 3 i
 
 A page takes about a hundredth of a second, and 10,000 answers a quarter of a second, or 2 seconds if they're long divisions. Very long divisions are slow: dividing 1,000 digits by 7 takes half a minute.
 
+## Limits
+- Bases go from 2 to 1,000,000.
+- A problem is two whole numbers, of any length, whose digits are below the base. There are no fractions or negative numbers, so a subtraction can't go below zero. Nothing can be divided by zero.
+- Zeros in front of an answer aren't among its digits, so 076 is the answer 76. And `3 r 0` is the answer 3. Writing such a zero is never taken as evidence.
+- Right answers count as evidence. One counts against a fault that would have spoiled it, and a fault that undoes another may rest on right answers alone.
+
 ## What's proved
 **The arithmetic**
 - With no faults switched on, all four operations give the exact answer, for numbers of any length in any base that it takes.
