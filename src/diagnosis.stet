@@ -167,6 +167,8 @@ fn other_pairings(adding: [Faults], subtracting: [Faults]) -> List<Faults> {
   }
 
   proof faults.joined(adding[0], subtracting[0])
+
+  // Every method is its two families' parts joined, so the pairings leave none out.
   prove every method: Faults {
     method == method.in_family(:adding).union(method.in_family(:subtracting))
   } by {

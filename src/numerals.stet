@@ -214,16 +214,13 @@ pub fn parse(text: Str, base: Base) -> Digits? {
   var digits = Digits()
   if uses_colons(base) {
     for part in text.split(':') {
-      invariant every at, digit in digits {
-        digit < limit and text.bytes.parts(':')[at].parse_digits(10) == some(digit)
-      }
-
       digits.push(try digit_below(try part.parse_digits(10), limit))
     }
   } else {
     for byte in text.bytes { digits.push(try digit_below(try byte.to_digit(36), limit)) }
   }
 
+  // So far the digits are in the order that they were typed.
   prove is_numeral(text, base) and digits == digits_seen(text, base)
   digits.reverse()
   trimmed(digits)

@@ -81,7 +81,6 @@ pub spec fn Problem.is_spelled_by(self, words: [[u8]]) -> Bool {
 pub fn Problem.text(self) -> Text {
   claim @is_spelled_by(result.bytes.parts(' ')) and result.bytes.parts(' ')[1] == @operation.sign
 
-  proof parts_join(@operation.sign, ' ', spell(@bottom, @base))
   "{spell(@top, @base)} {@operation.sign} {spell(@bottom, @base)}"
 }
 

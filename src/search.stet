@@ -46,7 +46,6 @@ pub fn recipes(problem: Problem, written: Answer) -> List<Recipe> {
   spec family = problem.operation.family
   var found = List<Recipe>(), untried: List<Recipe> = [Recipe {}]
   while untried.pop() is some(recipe) {
-    invariant every each in untried { each.is_for(family) }
     invariant every method: Faults {
       if fits_any(method, found) { gives(method, problem, written) }
     }
