@@ -29,3 +29,18 @@ awk 'BEGIN {
 }' > page
 "$PROGRAM" diagnose --all page > out
 grep -q '^Line 1: ' out
+
+# This pupil works in minutes and seconds, and writes each column's whole sum or product.
+awk 'BEGIN {
+  srand(3)
+  print "base 60"
+  for (line = 0; line < 5000; line++) {
+    a = 1 + int(rand() * 59); b = int(rand() * 60); c = 1 + int(rand() * 59); d = int(rand() * 60)
+    printf "%d:%02d + %d:%02d = %d:%02d\n", a, b, c, d, a + c, b + d
+    printf "%d:%02d x %d = %d:%02d\n", a, b, c, a * c, b * c
+  }
+}' > page
+"$PROGRAM" diagnose page > out
+head -n 1 out | grep -q '^2 faults explain .*, and 10,000 of 10,000 in all\.$'
+grep -qx '  writes-whole-sum' out
+grep -qx '  times-writes-whole' out
