@@ -85,7 +85,7 @@ A page takes about a hundredth of a second, and 10,000 answers a quarter of a se
 - If a page is accepted, every line that isn't blank, a comment or a `base` line becomes one answer, in order, in the base that was last set. Otherwise every line that can't be read is listed, as far as a bad `base` line, and no other is. Where a line or a comment ends is only tested, and so is that a well-typed line can be read.
 - Each number in a line is read with just the digits that were typed, in their columns, apart from zeros in front, and each of +, -, x and / as its own operation. Splitting the line into numbers and signs is only tested, and so are the other ways to type a sign.
 - A problem or an answer is spelled with just its own digits, in order. Putting it in the right place in the report is only tested.
-- Above base 36, a number that's printed is read back as the same columns, and a number is refused only for a stray character, an empty column or one of a million or more. Up to base 36 it's read back if each digit is decimal or below the base. That the faults write no others there is only tested, and so is typing a whole line back in.
+- Above base 36, a number that's printed is read back as the same columns, and an answer's number is refused only for a stray character, an empty column or a column of a million or more. Up to base 36 it's read back if each digit is decimal or below the base. That the faults write no others there is only tested, and so is typing a whole line back in.
 
 The proofs take on trust what counts as "ten" in each base, which is only tested. They're about runs that finish. That nothing overflows or panics is checked at run time.
 
