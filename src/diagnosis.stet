@@ -1,12 +1,11 @@
 // Diagnoses a page, and judges each of its answers by the diagnosis.
 part proofs/diagnosis
 
-import parallel
-import ./faults { Family, Fault, Faults, are_distinct, no_faults }
+import ./faults { Family, Fault, Faults, are_choices, are_distinct, is_pairing, pairings }
 import ./page { Entry }
 import ./problems { Answer }
 import ./rulebook { gives }
-import ./search { Recipe, are_best, are_for, fits_any, score_of }
+import ./search { Recipe, are_best, are_for, are_recipes_for, fits_any, is_simplest_for, score_of }
 
 // A right answer is explained too, unless the suspected method would have got it wrong.
 pub data Finding {
@@ -28,18 +27,6 @@ pub spec fn explained_by(method: Faults, entries: [Entry]) -> Int {
 pub spec fn is_better(a: Faults, b: Faults, entries: [Entry]) -> Bool {
   explained_by(a, entries) > explained_by(b, entries)
     or (explained_by(a, entries) == explained_by(b, entries) and a.count() < b.count())
-}
-
-// Whether it's a method with the fewest faults that gives the answer, or none if no method does.
-pub spec fn is_simplest_for(alone: Faults?, entry: Entry) -> Bool {
-  (if alone is some(method) {
-    method.is_method() and gives(method, entry.problem, entry.written)
-  })
-    and every other: Faults {
-      if other.is_method() and gives(other, entry.problem, entry.written) {
-        alone is some(method) and method.count() <= other.count()
-      }
-    }
 }
 
 pub fn diagnose(entries: [Entry]) -> Diagnosis {
@@ -84,7 +71,7 @@ pub fn diagnose(entries: [Entry]) -> Diagnosis {
 
   claim every finding in result.findings { is_simplest_for(finding.alone, finding.entry) }
 
-  recipes = recipes_for(entries)
+  recipes = search.recipes_for(entries)
   (method, rivals) = best_for(entries, recipes)
 
   // Each answer is judged by working its problem again, so that this doesn't rest on the search.
@@ -92,9 +79,9 @@ pub fn diagnose(entries: [Entry]) -> Diagnosis {
   for at, entry in entries {
     findings.push(Finding {
       entry,
-      is_right: is_right(entry),
+      is_right: entry.is_right(),
       is_explained: explains(method, entry),
-      alone: simplest(recipes[at]),
+      alone: search.simplest(recipes[at]),
     })
   }
 
@@ -109,12 +96,6 @@ pub fn diagnose(entries: [Entry]) -> Diagnosis {
 
 spec fn has_same_digits(a: Answer, b: Answer) -> Bool {
   a.digits == b.digits and a.remainder == b.remainder
-}
-
-fn recipes_for(entries: [Entry]) -> List<List<Recipe>> {
-  claim are_recipes_for(result, entries)
-
-  parallel.map(entries, entry => search.recipes(entry.problem, entry.written))
 }
 
 // Returns the first of the best methods, and then the others. Each family is searched by itself.
@@ -180,64 +161,11 @@ fn other_pairings(adding: [Faults], subtracting: [Faults]) -> List<Faults> {
     + pairings(adding[1..], subtracting[1..])
 }
 
-fn pairings(adding: [Faults], subtracting: [Faults]) -> List<Faults> {
-  proved require are_choices(adding, :adding) and are_choices(subtracting, :subtracting)
-  claim are_distinct(result)
-  claim every method: Faults {
-    result.has(method) == is_pairing(method, adding, subtracting)
-  }
-
-  var methods = List<Faults>()
-  for row, first in adding {
-    for column, second in subtracting {
-      invariant are_distinct(methods)
-      invariant every method: Faults {
-        methods.has(method)
-          == (is_pairing(method, adding[..row], subtracting)
-            or (method.in_family(:adding) == first
-              and subtracting[..column].has(method.in_family(:subtracting))))
-      }
-
-      proof faults.joined(first, second)
-      methods.push(first.union(second))
-    }
-  }
-
-  methods
-}
-
-fn simplest(options: [Recipe]) -> Faults? {
-  proved require every recipe in options { recipe.is_consistent() }
-  claim if result is some(method) { method.is_method() and fits_any(method, options) }
-  claim every other: Faults {
-    if fits_any(other, options) { result is some(method) and method.count() <= other.count() }
-  }
-
-  prove every recipe in options, other: Faults {
-    if recipe.admits(other) { recipe.needs.count() <= other.count() }
-  } by {
-    faults.a_part_is_smaller(recipe.needs, other)
-  }
-
-  options.min_by(recipe => recipe.needs.count())?.needs
-}
-
 fn explains(method: Faults, entry: Entry) -> Bool {
   claim result == gives(method, entry.problem, entry.written)
   claim result == has_same_digits(entry.problem.answer(method), entry.written)
 
   entry.problem.answer(method) == entry.written
-}
-
-fn is_right(entry: Entry) -> Bool {
-  claim result == entry.problem.is_answered_by(entry.written)
-
-  correct = entry.problem.answer(no_faults)
-  prove if entry.problem.is_answered_by(entry.written) { correct == entry.written } by {
-    problems.one_exact_answer(entry.problem, correct, entry.written)
-  }
-
-  correct == entry.written
 }
 
 pub spec fn Diagnosis.rests_on(self, fault: Fault, finding: Finding) -> Bool {

@@ -3,10 +3,22 @@
 //     503 - 127 = 486   # a comment
 //     base 8
 //     17 / 5 = 2 r 5
+import ./faults { no_faults }
 import ./numerals { Base, Digits }
 import ./problems { Answer, Operation, Problem }
 
 pub data Entry { line_number: Int, problem: Problem, written: Answer }
+
+pub fn Entry.is_right(self) -> Bool {
+  claim result == @problem.is_answered_by(@written)
+
+  correct = @problem.answer(no_faults)
+  prove if @problem.is_answered_by(@written) { correct == @written } by {
+    problems.one_exact_answer(@problem, correct, @written)
+  }
+
+  correct == @written
+}
 
 pub type Mistake =
   | not_a_problem

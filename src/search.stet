@@ -5,7 +5,9 @@
 // compares methods by those recipes alone, with no more arithmetic.
 part proofs/search
 
+import parallel
 import ./faults { Family, Fault, Faults, Pupil, Step, no_faults }
+import ./page { Entry }
 import ./problems { Answer, Problem }
 import ./rulebook { gives }
 
@@ -95,6 +97,51 @@ pub fn recipes(problem: Problem, written: Answer) -> List<Recipe> {
   }
 
   found
+}
+
+pub spec fn are_recipes_for(recipes: [List<Recipe>], entries: [Entry]) -> Bool {
+  recipes.size == entries.size and every at, entry in entries {
+    (every recipe in recipes[at] { recipe.is_for(entry.problem.operation.family) })
+      and every method: Faults {
+        if method.is_method() {
+          gives(method, entry.problem, entry.written) == fits_any(method, recipes[at])
+        }
+      }
+  }
+}
+
+pub fn recipes_for(entries: [Entry]) -> List<List<Recipe>> {
+  claim are_recipes_for(result, entries)
+
+  parallel.map(entries, entry => recipes(entry.problem, entry.written))
+}
+
+// Whether it's a method with the fewest faults that gives the answer, or none if no method does.
+pub spec fn is_simplest_for(alone: Faults?, entry: Entry) -> Bool {
+  (if alone is some(method) {
+    method.is_method() and gives(method, entry.problem, entry.written)
+  })
+    and every other: Faults {
+      if other.is_method() and gives(other, entry.problem, entry.written) {
+        alone is some(method) and method.count() <= other.count()
+      }
+    }
+}
+
+pub fn simplest(options: [Recipe]) -> Faults? {
+  proved require every recipe in options { recipe.is_consistent() }
+  claim if result is some(method) { method.is_method() and fits_any(method, options) }
+  claim every other: Faults {
+    if fits_any(other, options) { result is some(method) and method.count() <= other.count() }
+  }
+
+  prove every recipe in options, other: Faults {
+    if recipe.admits(other) { recipe.needs.count() <= other.count() }
+  } by {
+    faults.a_part_is_smaller(recipe.needs, other)
+  }
+
+  options.min_by(recipe => recipe.needs.count())?.needs
 }
 
 // The number of answers that the method reproduces, if `options` has the recipes of each.

@@ -1,17 +1,6 @@
 // Why the best methods for a page are the pairings of the best for each family of operations.
 part of diagnosis
 
-spec fn are_recipes_for(recipes: [List<Recipe>], entries: [Entry]) -> Bool {
-  recipes.size == entries.size and every at, entry in entries {
-    (every recipe in recipes[at] { recipe.is_for(entry.problem.operation.family) })
-      and every method: Faults {
-        if method.is_method() {
-          gives(method, entry.problem, entry.written) == fits_any(method, recipes[at])
-        }
-      }
-  }
-}
-
 spec fn are_options_in(
   options: [List<Recipe>],
   family: Family,
@@ -25,14 +14,6 @@ spec fn are_options_in(
       options[at].is_empty()
     }
   }
-}
-
-spec fn are_choices(methods: [Faults], family: Family) -> Bool {
-  are_distinct(methods) and every method in methods { method.in_family(family) == method }
-}
-
-spec fn is_pairing(method: Faults, adding: [Faults], subtracting: [Faults]) -> Bool {
-  adding.has(method.in_family(:adding)) and subtracting.has(method.in_family(:subtracting))
 }
 
 proof fn other_family_is_idle(method: Faults, family: Family, options: [List<Recipe>]) {
