@@ -138,10 +138,27 @@ pub fn Faults.list(self) -> List<Fault> {
   Fault.all.filter(fault => @has(fault))
 }
 
-pub spec fn Faults.is_within(self, other: Faults) -> Bool {
-  every fault: Fault {
+pub fn Faults.is_within(self, other: Faults) -> Bool {
+  claim result == every fault: Fault {
     if @has(fault) { other.has(fault) }
   }
+
+  (@bits & ~other.bits) == 0
+}
+
+// Returns each set of at most `max_count` of these faults.
+pub fn Faults.subsets(self, max_count: Size) -> List<Faults> {
+  claim are_distinct(result)
+  claim every set: Faults {
+    result.has(set) == (set.is_within(self) and set.count() <= max_count)
+  }
+
+  var sets: List<Faults> = [no_faults]
+  for fault in @list() {
+    sets.append(sets.filter(set => set.count() < max_count).map(set => set.plus(fault)))
+  }
+
+  sets
 }
 
 // Whether a pupil could follow all of these, since no two replace the same step.
@@ -180,6 +197,12 @@ pub fn Step.faults(self) -> Faults {
 
 const faults_by_family: List<Faults> =
   Family.all.map(family => Faults.of(Fault.all.filter(fault => fault.step.family == family)))
+
+pub fn Family.faults(self) -> Faults {
+  claim every fault: Fault { result.has(fault) == (fault.step.family == self) }
+
+  faults_by_family[Int(self)]
+}
 
 pub spec fn Faults.in_family(self, family: Family) -> Faults {
   opaque

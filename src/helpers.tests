@@ -1,5 +1,5 @@
 import random
-import ./faults { Faults, Step, no_faults }
+import ./faults { Fault, Faults, Step, no_faults }
 import ./numerals { Base, Digits }
 import ./page { Entry }
 import ./problems { Operation, Problem }
@@ -61,6 +61,30 @@ pub fn random_page(edit rng: random.Rng, operations: [Operation], size: Int) -> 
   for at in 0..size {
     problem = random_problem(edit rng, operations[at % operations.size], 4, base)
     method = if rng.below(4) == 0 { random_method(edit rng, 4) } else { usual }
+    entries.push(Entry { line_number: at + 1, problem, written: problem.answer(method) })
+  }
+
+  entries
+}
+
+// A page by one pupil with up to eight habits, each of which is on for half of the problems.
+pub fn random_habits_page(edit rng: random.Rng, operations: [Operation], size: Int) -> List<Entry> {
+  base = random_base(edit rng)
+  var habits = List.filled_by(rng.between(1, 8), _ => Fault.all[rng.below(Fault.all.size)])
+  var entries = List<Entry>()
+  for at in 0..size {
+    rng.shuffle(edit habits)
+    var method = no_faults
+    for habit in habits {
+      if rng.below(2) == 0 and not method.overlaps(habit.step.faults()) {
+        method = method.plus(habit)
+      }
+    }
+
+    // Most faults have no chance to act in most problems, so look a little for one where they do.
+    tries =
+      List.filled_by(4, _ => random_problem(edit rng, operations[at % operations.size], 4, base))
+    problem = tries.first_where(each => each.answer(method) != each.answer(no_faults)) else tries[0]
     entries.push(Entry { line_number: at + 1, problem, written: problem.answer(method) })
   }
 

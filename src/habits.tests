@@ -1,0 +1,88 @@
+import random
+import ./faults { Fault }
+import ./helpers { random_habits_page }
+import ./problems { Operation }
+
+fn best_for(family: Family, entries: [Entry]) -> (List<Faults>, Size) {
+  best_in(family, entries, search.recipes_for(entries))
+}
+
+fn best_of(family: Family, text: Str) -> List<List<Fault>> {
+  best_for(family, page.parse(text, 10)).0.map(set => set.list())
+}
+
+test "right answers don't outvote a habit" {
+  text = "81 - 38 = 57\n62 - 44 = 18\n92 - 45 = 53\n741 - 356 = 385\n93 - 47 = 46"
+  expect best_of(:subtracting, text) == [[:smaller_from_larger]]
+  expect best_of(:adding, text) == [[]]
+}
+
+test "one answer is never enough for a habit, nor are two for a pair" {
+  expect best_of(:subtracting, each("", "81 - 38 = 57", "81 - 38 = 57\n73 - 26 = 50")) == [[]]
+  expect best_of(:adding, "36 x 24 = 186\n47 x 35 = 326") == [[]]
+  expect best_of(:adding, "36 x 24 = 186\n47 x 35 = 326\n36 x 24 = 186")
+    == [[:times_drops_carry, :forgets_shift]]
+}
+
+test "two habits may replace the same step" {
+  expect best_of(:subtracting, "81 - 38 = 57\n73 - 26 = 50\n92 - 45 = 53\n64 - 29 = 40")
+    == [[:smaller_from_larger, :zero_instead_of_borrow]]
+}
+
+test "but those two are never used on the same problem" {
+  // The units are 8 - 1, and the tens are 0 for want of a borrow.
+  expect best_of(:subtracting, "931 - 168 = 807\n".repeat(5)) == [[]]
+}
+
+// The plain version, from the ticket's words. It has no recipes, and works each answer by each set.
+fn sets_of_three(among: [Fault]) -> List<List<Fault>> {
+  var sets: List<List<Fault>> = [[]]
+  for i in 0..among.size {
+    sets.push([among[i]])
+    for j in i + 1..among.size {
+      sets.push([among[i], among[j]])
+      for k in j + 1..among.size { sets.push([among[i], among[j], among[k]]) }
+    }
+  }
+
+  sets
+}
+
+fn is_wrong(entry: Entry) -> Bool { entry.problem.answer(Faults.of([])) != entry.written }
+
+fn reproduces(used: [Fault], entry: Entry) -> Bool {
+  Set.of(used.map(fault => fault.step)).size == used.size
+    and entry.problem.answer(Faults.of(used)) == entry.written
+}
+
+fn best_by_trying_all(family: Family, entries: [Entry]) -> (List<List<Fault>>, Int) {
+  sets = sets_of_three(Fault.all.filter(fault => fault.step.family == family))
+  ways = entries
+    .filter(entry => entry.problem.operation.family == family and is_wrong(entry))
+    .map(entry => Set.of(sets.filter(used => reproduces(used, entry))))
+  ranks = sets.map(set => {
+    parts = sets_of_three(set)
+    (ways.count(giving => parts.any(used => giving.has(used))) - set.size, -set.size)
+  })
+
+  highest = ranks.max() else panic("there's always a set")
+  var best = List<List<Fault>>()
+  for at, set in sets {
+    if ranks[at] == highest { best.push(set) }
+  }
+
+  (best, highest.0 + best[0].size)
+}
+
+test "each family gets the same sets as by working every answer with every set" (seed: u32) {
+  set_time_limit(120s)
+  var rng = random.new(seed)
+  size = rng.between(1, 24)
+  entries = random_habits_page(edit rng, Operation.all, size)
+  for family in Family.all {
+    (sets, explained) = best_for(family, entries)
+    (expected, count) = best_by_trying_all(family, entries)
+    expect Set.of(sets.map(set => set.list())) == Set.of(expected)
+    expect (sets.size, Int(explained)) == (expected.size, count)
+  }
+}
