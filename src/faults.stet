@@ -168,7 +168,17 @@ pub spec fn Faults.is_method(self) -> Bool {
   }
 }
 
-pub spec fn Faults.common(self, other: Faults) -> Faults {
+// Whether two of these replace the same step.
+pub fn Faults.has_clash(self) -> Bool {
+  claim result == not @is_method()
+
+  @list().any(fault => @minus(fault).overlaps(fault.step.faults()))
+}
+
+// A key that sorts sets by whose faults come first in the table.
+pub fn Faults.table_order(self) -> List<Int> { @list().map(fault => Int(fault)) }
+
+pub fn Faults.common(self, other: Faults) -> Faults {
   claim every fault: Fault { result.has(fault) == (@has(fault) and other.has(fault)) }
 
   Faults { bits: @bits & other.bits }
@@ -204,14 +214,12 @@ pub fn Family.faults(self) -> Faults {
   faults_by_family[Int(self)]
 }
 
-pub spec fn Faults.in_family(self, family: Family) -> Faults {
-  opaque
-
+pub fn Faults.in_family(self, family: Family) -> Faults {
   claim every fault: Fault {
     result.has(fault) == (@has(fault) and fault.step.family == family)
   }
 
-  @common(faults_by_family[Int(family)])
+  @common(family.faults())
 }
 
 pub proof fn split(whole: Faults) {

@@ -3,13 +3,23 @@
 // A habit is on or off for each whole problem. So unlike a method, a set of habits may have two
 // that replace the same step, and never loses an answer by having one more.
 import parallel
-import ./faults { Family, Faults, are_choices }
+import ./faults { Family, Fault, Faults, are_choices, are_distinct, no_faults, pairings }
 import ./page { Entry }
 import ./problems { Answer, Problem }
 import ./rulebook { gives }
-import ./search { Recipe, are_recipes_for }
+import ./search { Recipe, are_recipes_for, is_simplest_for }
 
 const max_in_family = 3
+
+pub data Finding {
+  entry: Entry,
+  is_right: Bool,
+  used: Faults?,   // the habits that a wrong answer is put down to, if they explain it
+  alone: Faults?,  // the fewest faults that would explain this answer if it were the only one
+}
+
+// `rivals` are all the other sets that are as good as `set`, in the order that they're shown.
+pub data Habits { set: Faults, rivals: List<Faults>, findings: List<Finding> }
 
 pub spec fn is_allowed(set: Faults) -> Bool {
   set.in_family(:adding).count() <= 3 and set.in_family(:subtracting).count() <= 3
@@ -38,6 +48,123 @@ spec fn score(set: Faults, entries: [Entry]) -> Int { explained_by(set, entries)
 pub spec fn is_better(a: Faults, b: Faults, entries: [Entry]) -> Bool {
   score(a, entries) > score(b, entries)
     or (score(a, entries) == score(b, entries) and a.count() < b.count())
+}
+
+// Whether `used` is a method of the fewest habits that gives the answer, or none if none does.
+pub spec fn is_fewest(used: Faults?, set: Faults, problem: Problem, answer: Answer) -> Bool {
+  (if used is some(method) {
+    method.is_method() and method.is_within(set) and gives(method, problem, answer)
+  })
+    and every other: Faults {
+      if other.is_method() and other.is_within(set) and gives(other, problem, answer) {
+        used is some(method) and method.count() <= other.count()
+      }
+    }
+}
+
+pub fn find(entries: [Entry]) -> Habits {
+  claim result.findings.size == entries.size
+  claim every at, finding in result.findings { finding.entry == entries[at] }
+
+  // No allowed set scores higher, or as high with fewer habits.
+  claim is_allowed(result.set)
+  claim every other: Faults {
+    if is_allowed(other) { not is_better(other, result.set, entries) }
+  }
+
+  // The rivals are all the other allowed sets that are just as good, once each.
+  claim are_distinct(result.rivals)
+  claim every other: Faults {
+    result.rivals.has(other)
+      == (is_allowed(other) and other != result.set and not is_better(result.set, other, entries))
+  }
+
+  // An answer is put down to habits only if together they reproduce every column of it.
+  claim every finding in result.findings {
+    if finding.used is some(method) {
+      finding.entry.problem.answer(method) == finding.entry.written
+    }
+  }
+
+  // Each wrong answer that the set explains is put down to the fewest habits, and no right one is.
+  claim every finding in result.findings {
+    finding.is_right == finding.entry.problem.is_answered_by(finding.entry.written)
+      and if finding.is_right {
+        finding.used is none
+      } else {
+        is_fewest(finding.used, result.set, finding.entry.problem, finding.entry.written)
+      }
+  }
+
+  // No pupil is blamed for a habit on the strength of one answer.
+  claim every habit: Fault {
+    if result.set.has(habit) { result.findings.count(finding => finding.uses(habit)) >= 2 }
+  }
+
+  claim every finding in result.findings { is_simplest_for(finding.alone, finding.entry) }
+
+  recipes = search.recipes_for(entries)
+  ties = in_order_shown(best_sets(entries, recipes), entries)
+  set = ties[0]
+
+  // Each answer is judged by working its problem again, so that this doesn't rest on the search.
+  var findings = List<Finding>()
+  for at, entry in entries {
+    is_right = entry.is_right()
+    findings.push(Finding {
+      entry,
+      is_right,
+      used: if is_right { none } else { fewest_giving(set, entry.problem, entry.written) },
+      alone: search.simplest(recipes[at]),
+    })
+  }
+
+  Habits { set, rivals: copy ties[1..], findings }
+}
+
+pub fn Finding.uses(self, habit: Fault) -> Bool { @used is some(method) and method.has(habit) }
+
+// The first of these is the habit's example.
+pub fn Habits.uses_of(self, habit: Fault) -> List<Finding> {
+  @findings.filter(finding => finding.uses(habit))
+}
+
+// Whether the answer is right, and the habit alone would have spoiled it.
+pub fn is_passed_up(habit: Fault, entry: Entry) -> Bool {
+  entry.is_right() and entry.problem.answer(no_faults.plus(habit)) != entry.written
+}
+
+// Returns the fewest of the habits that give the answer, and of those, the first in the table.
+pub fn fewest_giving(set: Faults, problem: Problem, answer: Answer) -> Faults? {
+  claim is_fewest(result, set, problem, answer)
+
+  acting = set.in_family(problem.operation.family)
+  acting.subsets(acting.count())
+    .filter(method => not method.has_clash() and problem.answer(method) == answer)
+    .min_by(method => (method.count(), method.table_order()))
+}
+
+// Sorts sets that tie by how seldom their habits were passed up, and then by the table.
+fn in_order_shown(ties: [Faults], entries: [Entry]) -> List<Faults> {
+  claim is_permutation(result, ties)
+
+  var habits = no_faults
+  for set in ties { habits = habits.union(set) }
+  passed_up =
+    Map.of(habits.list(), habit => (habit, entries.count(entry => is_passed_up(habit, entry))))
+  ties.sorted_by(set => (set.list().sum(habit => passed_up[habit]), set.table_order()))
+}
+
+// No fault acts in both families, so each is searched by itself.
+fn best_sets(entries: [Entry], recipes: [List<Recipe>]) -> List<Faults> {
+  proved require are_recipes_for(recipes, entries)
+  claim result.size > 0 and are_distinct(result)
+  claim every set in result, other: Faults {
+    result.has(other) == (is_allowed(other) and not is_better(set, other, entries))
+      and if is_allowed(other) { not is_better(other, set, entries) }
+  }
+
+  pairings(best_in(:adding, entries, recipes).0, best_in(:subtracting, entries, recipes).0)
 }
 
 // How a set of habits does on a page. `explained` counts wrong answers.

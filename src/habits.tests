@@ -1,5 +1,4 @@
 import random
-import ./faults { Fault }
 import ./helpers { random_habits_page }
 import ./problems { Operation }
 
@@ -34,6 +33,41 @@ test "but those two are never used on the same problem" {
   expect best_of(:subtracting, "931 - 168 = 807\n".repeat(5)) == [[]]
 }
 
+fn found_in(text: Str) -> Habits { find(page.parse(text, 10)) }
+
+test "of sets that tie, the one that's passed up least is shown, and then the first in the table" {
+  wrong = "60 - 27 = 47\n400 - 123 = 323\n"
+  expect found_in(wrong).set.list() == [:smaller_from_larger]
+
+  found = found_in("{wrong}52 - 17 = 35")
+  expect found.set.list() == [:zero_minus_n_is_n]
+  expect found.rivals == [Faults.of([:smaller_from_larger])]
+}
+
+test "rivals are in that order too, whichever family they differ in" {
+  found = found_in("904 - 237 = 677\n23 x 10 = 23\n".repeat(2) + "21 x 13 = 273")
+  expect found.set.list() == [:borrow_stops_at_zero, :zero_row_not_shifted]
+  expect found.rivals.map(rival => rival.list()) == [
+    [:zero_becomes_ten, :zero_row_not_shifted],
+    [:borrow_stops_at_zero, :forgets_shift],
+    [:zero_becomes_ten, :forgets_shift],
+  ]
+}
+
+test "an answer that either of two habits gives is put down to the first in the table" {
+  found = found_in("81 - 38 = 57\n92 - 45 = 53\n520 - 137 = 397\n730 - 254 = 484\n60 - 27 = 47")
+  expect found.set.list() == [:smaller_from_larger, :zero_minus_n_is_n]
+  expect found.uses_of(:smaller_from_larger).map(finding => finding.entry.line_number) == [1, 2, 5]
+}
+
+test "three habits are found in each family, and no more" {
+  text = "81 - 38 = 57\n73 - 26 = 50\n358 - 23 = 35\n85 / 4 = 21\n"
+    + "47 + 38 = 75\n47 + 38 = 715\n27 x 5 = 105\n21 x 13 = 84\n"
+  found = found_in(text.repeat(2))
+  expect found.set.count() == 6 and found.rivals.size == 15
+  expect found.findings.count(finding => finding.used is not none) == 12
+}
+
 // The plain version, from the ticket's words. It has no recipes, and works each answer by each set.
 fn sets_of_three(among: [Fault]) -> List<List<Fault>> {
   var sets: List<List<Fault>> = [[]]
@@ -48,7 +82,7 @@ fn sets_of_three(among: [Fault]) -> List<List<Fault>> {
   sets
 }
 
-fn is_wrong(entry: Entry) -> Bool { entry.problem.answer(Faults.of([])) != entry.written }
+fn is_wrong(entry: Entry) -> Bool { entry.problem.answer(no_faults) != entry.written }
 
 fn reproduces(used: [Fault], entry: Entry) -> Bool {
   Set.of(used.map(fault => fault.step)).size == used.size
@@ -84,5 +118,32 @@ test "each family gets the same sets as by working every answer with every set" 
     (expected, count) = best_by_trying_all(family, entries)
     expect Set.of(sets.map(set => set.list())) == Set.of(expected)
     expect (sets.size, Int(explained)) == (expected.size, count)
+  }
+}
+
+fn positions(set: [Fault]) -> List<Int> { set.map(fault => Int(fault)) }
+
+test "sets are ordered, and answers put down to habits, as in the plain version" (seed: u32) {
+  set_time_limit(120s)
+  var rng = random.new(seed)
+  size = rng.between(1, 24)
+  entries = random_habits_page(edit rng, Operation.all, size)
+  subtracting = best_by_trying_all(:subtracting, entries).0
+  ties = best_by_trying_all(:adding, entries).0
+    .flat_map(first => subtracting.map(second => (first + second).sorted_by(fault => Int(fault))))
+    .sorted_by(
+      set => (
+        set.sum(
+          habit => entries.count(entry => not is_wrong(entry) and not reproduces([habit], entry))
+        ),
+        positions(set),
+      )
+    )
+
+  found = find(entries)
+  expect ([found.set] + found.rivals).map(set => set.list()) == ties
+  for at, entry in entries {
+    giving = sets_of_three(ties[0]).filter(used => is_wrong(entry) and reproduces(used, entry))
+    expect found.findings[at].used?.list() == giving.min_by(used => (used.size, positions(used)))
   }
 }

@@ -218,7 +218,7 @@ pub fn best_methods(options: [List<Recipe>]) -> List<Faults> {
   prove no_faults.is_method()
     and score_of(no_faults, options) >= 0
     and leaders.has_weighed(no_faults)
-  leaders.methods.sorted_by(method => method.list().map(fault => Int(fault)))
+  leaders.methods.sorted_by(method => method.table_order())
 }
 
 fn clues_in(options: [List<Recipe>]) -> List<Clue> {
