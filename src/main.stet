@@ -4,6 +4,7 @@ import io
 import system
 import ./diagnosis
 import ./faults { Fault, Faults, no_faults }
+import ./habits
 import ./numerals { Base }
 import ./page { Entry }
 import ./report
@@ -17,6 +18,8 @@ data Options {
 type Command =
   // diagnose lines such as 503 - 127 = 476, from a file or typed in
   | diagnose(file: cli.FileOrDash?, Diagnose)
+  // find the faults that are used on only some of those lines
+  | habits(file: cli.FileOrDash?, Habits)
   | work(problem: Words, Work)  // work one problem, such as 503 - 127, in columns
   | faults                      // list the faults that it knows
 
@@ -26,12 +29,17 @@ data Diagnose {
   all: Bool,  // show the workings of every wrong answer
 }
 
+data Habits {
+  all: Bool,  // show the workings of every wrong answer
+}
+
 data Work {
   fault: List<Text>,  // switch a fault on
 }
 
 Options is cli.Cli { base as "-b --base N", command as "COMMAND" }
 Diagnose is cli.Cli { all as "-a --all" }
+Habits is cli.Cli { all as "-a --all" }
 Work is cli.Cli { fault as "-f --fault NAME" }
 
 // Each message is a line for the user.
@@ -78,6 +86,10 @@ fn run(options: Options) -> Text {
     :diagnose(file, diagnose) => {
       entries = read_page(file?.path(), options.base)
       report.of_diagnosis(diagnosis.diagnose(entries), diagnose.all)
+    }
+    :habits(file, wanted) => {
+      entries = read_page(file?.path(), options.base)
+      report.of_habits(habits.find(entries), wanted.all)
     }
     :work(words, work) => {
       problem = page.parse_problem(words.join(" "), options.base) catch mistake {

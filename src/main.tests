@@ -203,6 +203,352 @@ test "each kind of bad line has its own message" with scenarios {
   })
 }
 
+fn habits_of(input: Str, options: Str = "") -> Text {
+  run_command("habits {options}", input: input).stdout
+}
+
+test "habits finds a fault that right answers outvote" with scenarios {
+  with_tool(() => {
+    page_text = """
+      52 - 17 = 45
+      62 - 44 = 18
+      81 - 38 = 57
+      741 - 356 = 385
+      400 - 123 = 323
+      93 - 47 = 46
+      58 - 23 = 35
+
+      """
+
+    expect habits_of(page_text) == """
+      1 habit explains 3 of 3 wrong answers.
+
+        smaller-from-larger
+          The pupil takes the smaller digit from the larger, and never borrows.
+          Used on lines 1, 3, 5.
+          Passed up on lines 2, 4, 6.
+
+      Answers
+        line 1  52 - 17 = 45     should be 35: smaller-from-larger
+        line 2  62 - 44 = 18     right
+        line 3  81 - 38 = 57     should be 43: smaller-from-larger
+        line 4  741 - 356 = 385  right
+        line 5  400 - 123 = 323  should be 277: smaller-from-larger
+        line 6  93 - 47 = 46     right
+        line 7  58 - 23 = 35     right
+
+      Line 1: 52 - 17
+          Correct                 The pupil's way
+              4 12  borrowed
+              5  2                  5 2
+           -  1  7                - 1 7
+          --------                -----
+              3  5                  4 5
+
+      """
+  })
+}
+
+test "a habit that's never passed up is shown before its rival" with scenarios {
+  with_tool(() => {
+    page_text = "60 - 27 = 47\n52 - 17 = 35\n400 - 123 = 323\n"
+    expect habits_of(page_text) == """
+      1 habit explains 2 of 2 wrong answers.
+
+        zero-minus-n-is-n
+          The pupil writes the bottom digit where the top one is 0.
+          Used on lines 1, 3.
+          Never passed up.
+
+      Rivals, which explain as many answers with as few faults
+        rival 1: smaller-from-larger in place of zero-minus-n-is-n
+
+      Answers
+        line 1  60 - 27 = 47     should be 33: zero-minus-n-is-n
+        line 2  52 - 17 = 35     right
+        line 3  400 - 123 = 323  should be 277: zero-minus-n-is-n
+
+      Line 1: 60 - 27
+          Correct                 The pupil's way
+              5 10  borrowed
+              6  0                  6 0
+           -  2  7                - 2 7
+          --------                -----
+              3  3                  4 7
+
+      """
+  })
+}
+
+test "two habits may replace one step, and --all lays out every wrong answer" with scenarios {
+  with_tool(() => {
+    page_text = """
+      81 - 38 = 57
+      73 - 26 = 50
+      92 - 45 = 53
+      64 - 29 = 40
+      47 + 38 = 75
+      915 - 472 = 453
+
+      """
+
+    expect habits_of(page_text, "--all") == """
+      2 habits explain 4 of 6 wrong answers.
+
+        smaller-from-larger
+          The pupil takes the smaller digit from the larger, and never borrows.
+          Used on lines 1, 3.
+          Never passed up.
+
+        zero-instead-of-borrow
+          The pupil writes 0 where a column needs a borrow.
+          Used on lines 2, 4.
+          Never passed up.
+
+      Answers
+        line 1  81 - 38 = 57     should be 43: smaller-from-larger
+        line 2  73 - 26 = 50     should be 47: zero-instead-of-borrow
+        line 3  92 - 45 = 53     should be 47: smaller-from-larger
+        line 4  64 - 29 = 40     should be 35: zero-instead-of-borrow
+        line 5  47 + 38 = 75     should be 85: not explained, though by itself it fits drops-carry
+        line 6  915 - 472 = 453  should be 443: not explained
+
+      Line 1: 81 - 38
+          Correct                 The pupil's way
+              7 11  borrowed
+              8  1                  8 1
+           -  3  8                - 3 8
+          --------                -----
+              4  3                  5 7
+
+      Line 2: 73 - 26
+          Correct                 The pupil's way
+              6 13  borrowed
+              7  3                  7 3
+           -  2  6                - 2 6
+          --------                -----
+              4  7                  5 0
+
+      Line 3: 92 - 45
+          Correct                 The pupil's way
+              8 12  borrowed
+              9  2                  9 2
+           -  4  5                - 4 5
+          --------                -----
+              4  7                  5 3
+
+      Line 4: 64 - 29
+          Correct                 The pupil's way
+              5 14  borrowed
+              6  4                  6 4
+           -  2  9                - 2 9
+          --------                -----
+              3  5                  4 0
+
+      Line 5: 47 + 38
+          Correct
+            1    carried
+            4 7
+          + 3 8
+          -----
+            8 5
+
+      Line 6: 915 - 472
+          Correct
+              8 11     borrowed
+              9  1  5
+           -  4  7  2
+          -----------
+              4  4  3
+
+      """
+  })
+}
+
+test "habits may be used together, and each example is laid out once" with scenarios {
+  with_tool(() => {
+    write_file(
+      "ben.txt",
+      """
+        27 x 5 = 105
+        48 x 3 = 124
+        36 x 24 = 186
+        21 x 13 = 84
+        19 x 4 = 76
+        base 60
+        1:50 + 2:55 = 3:105
+        2:40 + 1:35 = 4:15
+        35:50 + 40:55 = 75:105
+
+        """,
+    )
+
+    expect run_command("habits ben.txt").stdout == """
+      3 habits explain 6 of 6 wrong answers.
+
+        writes-whole-sum
+          The pupil writes the whole of a column's sum in the answer.
+          Used on lines 7, 9.
+          Passed up on line 8.
+
+        times-drops-carry
+          The pupil writes the units of a digit's product, and forgets the carry.
+          Used on lines 1, 2, 3.
+          Passed up on line 5.
+
+        forgets-shift
+          The pupil doesn't move the rows to the left.
+          Used on lines 3, 4.
+          Never passed up.
+
+      Answers
+        line 1  27 x 5 = 105                      should be 135: times-drops-carry
+        line 2  48 x 3 = 124                      should be 144: times-drops-carry
+        line 3  36 x 24 = 186                     should be 864: times-drops-carry + forgets-shift
+        line 4  21 x 13 = 84                      should be 273: forgets-shift
+        line 5  19 x 4 = 76                       right
+        line 7  1:50 + 2:55 = 3:105 (base 60)     should be 4:45: writes-whole-sum
+        line 8  2:40 + 1:35 = 4:15 (base 60)      right
+        line 9  35:50 + 40:55 = 75:105 (base 60)  should be 1:16:45: writes-whole-sum
+
+      Line 1: 27 x 5
+          Correct             The pupil's way
+            2 7                 2 7
+          x   5               x   5
+          -----               -----
+            3    carried      1 0 5
+          1 3 5
+
+      Line 3: 36 x 24
+          Correct               The pupil's way
+              3 6                   3 6
+            x 2 4                 x 2 4
+            -----                 -----
+              2    carried        1 2 4
+            1 4 4               +   6 2
+            1      carried      -------
+          + 7 2                   1 8 6
+          -------
+            8 6 4
+
+      Line 7: 1:50 + 2:55 (base 60)
+          Correct                The pupil's way
+              1     carried
+             01 50                    01  50
+           + 02 55                 +  02  55
+          --------               -----------
+             04 45                    03 105
+
+      """
+  })
+}
+
+test "two answers aren't enough for two habits" with scenarios {
+  with_tool(() => {
+    page_text = "36 x 24 = 186\n47 x 35 = 326\n19 x 4 = 76\n"
+    expect habits_of(page_text) == """
+      No habit explains enough of the wrong answers.
+
+      Answers
+        line 1  36 x 24 = 186  should be 864: not explained, though by itself it fits times-drops-carry + forgets-shift
+        line 2  47 x 35 = 326  should be 1645: not explained, though by itself it fits times-drops-carry + forgets-shift
+        line 3  19 x 4 = 76    right
+
+      """
+  })
+}
+
+test "a fourth habit of one family is left to the rivals" with scenarios {
+  with_tool(() => {
+    page_text = """
+      81 - 38 = 57
+      92 - 45 = 53
+      73 - 26 = 50
+      64 - 29 = 40
+      358 - 23 = 35
+      769 - 41 = 28
+      85 / 4 = 21
+      97 / 3 = 32
+      69 / 2 = 34
+
+      """
+
+    expect habits_of(page_text) == """
+      3 habits explain 7 of 9 wrong answers.
+
+        smaller-from-larger
+          The pupil takes the smaller digit from the larger, and never borrows.
+          Used on lines 1, 2.
+          Never passed up.
+
+        zero-instead-of-borrow
+          The pupil writes 0 where a column needs a borrow.
+          Used on lines 3, 4.
+          Never passed up.
+
+        drops-remainder
+          The pupil leaves out the remainder.
+          Used on lines 7, 8, 9.
+          Never passed up.
+
+      Rivals, which explain as many answers with as few faults
+        rival 1: stops-at-blank in place of zero-instead-of-borrow
+        rival 2: stops-at-blank in place of smaller-from-larger
+
+      Answers
+        line 1  81 - 38 = 57   should be 43: smaller-from-larger
+        line 2  92 - 45 = 53   should be 47: smaller-from-larger
+        line 3  73 - 26 = 50   should be 47: zero-instead-of-borrow
+        line 4  64 - 29 = 40   should be 35: zero-instead-of-borrow
+        line 5  358 - 23 = 35  should be 335: not explained, though by itself it fits stops-at-blank
+        line 6  769 - 41 = 28  should be 728: not explained, though by itself it fits stops-at-blank
+        line 7  85 / 4 = 21    should be 21 r 1: drops-remainder
+        line 8  97 / 3 = 32    should be 32 r 1: drops-remainder
+        line 9  69 / 2 = 34    should be 34 r 1: drops-remainder
+
+      Line 1: 81 - 38
+          Correct                 The pupil's way
+              7 11  borrowed
+              8  1                  8 1
+           -  3  8                - 3 8
+          --------                -----
+              4  3                  5 7
+
+      Line 3: 73 - 26
+          Correct                 The pupil's way
+              6 13  borrowed
+              7  3                  7 3
+           -  2  6                - 2 6
+          --------                -----
+              4  7                  5 0
+
+      Line 7: 85 / 4
+          Correct          The pupil's way
+              2 1 r 1          2 1
+            -----            -----
+          4 ) 8 5          4 ) 8 5
+            - 8              - 8
+              -                -
+                5                5
+              - 4              - 4
+                -                -
+                1                1
+
+      """
+  })
+}
+
+test "habits reads and refuses a page as diagnose does" with scenarios {
+  with_tool(() => {
+    expect habits_of("7 + 1 = 10", "- --base 8")
+      == "Every answer is right.\n\nAnswers\n  line 1  7 + 1 = 10 (base 8)  right\n"
+    expect run_command("habits missing") == refused("\"missing\": no such file or folder")
+    expect run_command("habits", input: "# Ana\n") == refused("there are no answers to diagnose")
+    expect run_command("habits", input: "81 - 38 = 57\n92 - 45 = 53\n73 - 26 = 5O\n")
+      == refused("line 3: \"5o\" isn't a whole number in base 10")
+  })
+}
+
 test "work shows the correct working" with scenarios {
   with_tool(() => {
     expect run_command("work 17 + 5 --base 8").stdout == """

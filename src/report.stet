@@ -1,30 +1,37 @@
 // Words what the commands print.
+part habits_report
+
 import ./confirm
 import ./diagnosis { Diagnosis, Finding }
 import ./faults { Fault, Faults, no_faults }
+import ./habits { Habits }
 import ./layout
+import ./page { Entry }
 import ./problems { Problem }
 
 // A page with few answers can have hundreds of rivals. The rest are only counted.
 const max_rivals_shown = 4
 
+const all_right = "Every answer is right.\n"
+
 // Unless `shows_all`, each fault gets the workings of just one answer.
 pub fn of_diagnosis(found: Diagnosis, shows_all: Bool) -> Text {
-  rivals = found.rivals.first_items(max_rivals_shown)
-  sections: List<Text> = [
+  joined([
     summary(found),
-    rivals_section(found, rivals),
+    rivals_section(found.method, found.rivals),
     answers_section(found),
     workings_section(found, shows_all),
-    proposals_section(found, rivals),
-  ]
+    proposals_section(found, found.rivals.first_items(max_rivals_shown)),
+  ])
+}
 
+fn joined(sections: [Text]) -> Text {
   sections.filter(section => not section.is_empty()).join("\n")
 }
 
 fn summary(found: Diagnosis) -> Text {
   wrong = found.findings.filter(finding => not finding.is_right)
-  if wrong.is_empty() { return "Every answer is right.\n" }
+  if wrong.is_empty() { return all_right }
   if found.method.is_empty() {
     return "No faults explain more of the answers than the correct method does.\n"
   }
@@ -35,31 +42,34 @@ fn summary(found: Diagnosis) -> Text {
   text.add(" of {wrong.size.with_noun("wrong answer", "wrong answers")}")
   text.add(", and {explained.with_commas()} of {found.findings.size.with_commas()} in all.\n")
   for fault in found.method.list() {
-    lines = found.evidence(fault).map(entry => "{entry.line_number}")
-    evidence = if lines is [only] {
-      "line {only} alone, so it may just be a slip"
-    } else {
-      "lines {lines.join(", ")}"
-    }
-
-    text.add("\n  {fault.label()}\n    The pupil {fault.rule}.\n    This rests on {evidence}.\n")
+    evidence = found.evidence(fault)
+    warning = if evidence.size == 1 { " alone, so it may just be a slip" } else { "" }
+    text.add("{description(fault)}    This rests on {line_numbers(evidence)}{warning}.\n")
   }
 
   text
 }
 
-fn rivals_section(found: Diagnosis, shown: [Faults]) -> Text {
-  if shown.is_empty() { return "" }
+fn description(fault: Fault) -> Text { "\n  {fault.label()}\n    The pupil {fault.rule}.\n" }
 
+fn line_numbers(entries: [Entry]) -> Text {
+  numbers = entries.map(entry => "{entry.line_number}").join(", ")
+  if entries.size == 1 { "line {numbers}" } else { "lines {numbers}" }
+}
+
+fn rivals_section(best: Faults, rivals: [Faults]) -> Text {
+  if rivals.is_empty() { return "" }
+
+  shown = rivals.first_items(max_rivals_shown)
   var text = "Rivals, which explain as many answers with as few faults\n"
   for at, rival in shown {
-    added = rival.list().filter(fault => not found.method.has(fault))
-    dropped = found.method.list().filter(fault => not rival.has(fault))
+    added = rival.list().filter(fault => not best.has(fault))
+    dropped = best.list().filter(fault => not rival.has(fault))
     text.add("  {rival_name(at)}: {labels(added)} in place of {labels(dropped)}\n")
   }
 
-  if found.rivals.size > shown.size {
-    text.add("  and {found.rivals.size - shown.size} more, which more answers would narrow down\n")
+  if rivals.size > shown.size {
+    text.add("  and {rivals.size - shown.size} more, which more answers would narrow down\n")
   }
 
   text
@@ -68,18 +78,16 @@ fn rivals_section(found: Diagnosis, shown: [Faults]) -> Text {
 fn rival_name(at: Int) -> Text { "rival {at + 1}" }
 
 fn answers_section(found: Diagnosis) -> Text {
-  var rows = List<List<Text>>()
-  for finding in found.findings {
-    entry = finding.entry
-    written = "{entry.problem.text()} = {entry.written.text(entry.problem.base)}"
-    rows.push([
-      "line {entry.line_number}",
-      written + base_note(entry.problem),
-      verdict(finding, found.method),
-    ])
-  }
+  answers_table(
+    found.findings.map(finding => answer_row(finding.entry, verdict(finding, found.method)))
+  )
+}
 
-  "Answers\n{aligned(rows)}"
+fn answers_table(rows: [List<Text>]) -> Text { "Answers\n{aligned(rows)}" }
+
+fn answer_row(entry: Entry, take said: Text) -> List<Text> {
+  written = "{entry.problem.text()} = {entry.written.text(entry.problem.base)}"
+  ["line {entry.line_number}", written + base_note(entry.problem), said]
 }
 
 fn verdict(finding: Finding, method: Faults) -> Text {
@@ -92,10 +100,16 @@ fn verdict(finding: Finding, method: Faults) -> Text {
     }
   }
 
-  correct = "should be {answer_text(problem, no_faults)}"
-  if finding.is_explained { return "{correct}: explained" }
-  alone = finding.alone else return "{correct}: not explained"
-  "{correct}: not explained, though by itself it fits {labels(alone.list())}"
+  should_be(problem, if finding.is_explained { "explained" } else { not_explained(finding.alone) })
+}
+
+fn should_be(problem: Problem, cause: Str) -> Text {
+  "should be {answer_text(problem, no_faults)}: {cause}"
+}
+
+fn not_explained(alone: Faults?) -> Text {
+  method = alone else return "not explained"
+  "not explained, though by itself it fits {labels(method.list())}"
 }
 
 fn workings_section(found: Diagnosis, shows_all: Bool) -> Text {
@@ -113,18 +127,22 @@ fn workings_section(found: Diagnosis, shows_all: Bool) -> Text {
     is_shown = examples.has(entry.line_number) or (shows_all and not finding.is_right)
     if not is_shown { continue }
 
-    // No working is put down to the pupil unless it ends in what they wrote.
-    columns = if finding.is_explained {
-      layout.compare(entry.problem, found.method, "The pupil's way")
-    } else {
-      layout.correct(entry.problem)
-    }
-
-    heading = "Line {entry.line_number}: {entry.problem.text()}{base_note(entry.problem)}"
-    blocks.push("{heading}\n{indented(columns)}")
+    blocks.push(workings_of(entry, if finding.is_explained { found.method } else { none }))
   }
 
   blocks.join("\n")
+}
+
+// No working is put down to the pupil unless it ends in what they wrote, as `explaining`'s does.
+fn workings_of(entry: Entry, explaining: Faults?) -> Text {
+  columns = if explaining is some(method) {
+    layout.compare(entry.problem, method, "The pupil's way")
+  } else {
+    layout.correct(entry.problem)
+  }
+
+  heading = "Line {entry.line_number}: {entry.problem.text()}{base_note(entry.problem)}"
+  "{heading}\n{indented(columns)}"
 }
 
 fn proposals_section(found: Diagnosis, rivals: [Faults]) -> Text {

@@ -1,0 +1,65 @@
+// Words what `misstep habits` prints.
+part of report
+
+// Unless `shows_all`, only the habits' examples are laid out.
+pub fn of_habits(found: Habits, shows_all: Bool) -> Text {
+  joined([
+    habits_summary(found),
+    rivals_section(found.set, found.rivals),
+    answers_table(
+      found.findings.map(finding => answer_row(finding.entry, habits_verdict(finding)))
+    ),
+    examples_section(found, shows_all),
+  ])
+}
+
+fn habits_summary(found: Habits) -> Text {
+  wrong = found.findings.count(finding => not finding.is_right)
+  if wrong == 0 { return all_right }
+  if found.set.is_empty() { return "No habit explains enough of the wrong answers.\n" }
+
+  explained = found.findings.count(finding => finding.used is not none)
+  var text = habits_headline(found.set, explained, wrong)
+  entries = found.findings.map(finding => finding.entry)
+  for habit in found.set.list() {
+    text.add(description(habit))
+    text.add("    Used on {line_numbers(found.uses_of(habit).map(finding => finding.entry))}.\n")
+    passed_up = entries.filter(entry => habits.is_passed_up(habit, entry))
+    text.add(
+      if passed_up.is_empty() {
+        "    Never passed up.\n"
+      } else {
+        "    Passed up on {line_numbers(passed_up)}.\n"
+      }
+    )
+  }
+
+  text
+}
+
+fn habits_headline(set: Faults, explained: Int, wrong: Int) -> Text {
+  subject = set.count().with_noun("habit explains", "habits explain")
+  "{subject} {explained.with_commas()} of {wrong.with_noun("wrong answer", "wrong answers")}.\n"
+}
+
+fn habits_verdict(finding: habits.Finding) -> Text {
+  if finding.is_right { return "right" }
+
+  cause = if finding.used is some(used) {
+    labels(used.list())
+  } else {
+    not_explained(finding.alone)
+  }
+
+  should_be(finding.entry.problem, cause)
+}
+
+fn examples_section(found: Habits, shows_all: Bool) -> Text {
+  examples = found.set.list().map(habit => found.uses_of(habit)[0].entry.line_number)
+  found.findings
+    .filter(
+      finding => examples.has(finding.entry.line_number) or (shows_all and not finding.is_right)
+    )
+    .map(finding => workings_of(finding.entry, finding.used))
+    .join("\n")
+}
