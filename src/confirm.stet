@@ -1,7 +1,10 @@
 // Makes up problems that would confirm a diagnosis or overturn it.
+part habits_confirm
+
 import random
 import ./diagnosis { Diagnosis }
 import ./faults { Fault, Faults, no_faults }
+import ./habits { Habits, can_give }
 import ./numerals { Base, Digits }
 import ./page { Entry }
 import ./problems { Operation, Problem }
@@ -74,12 +77,18 @@ spec fn separates(problem: Problem, method: Faults, other: Faults) -> Bool {
 spec fn has_tests(proposals: [Problem], count: Int, found: Diagnosis, fault: Fault) -> Bool {
   without = found.method.minus(fault)
   proposals.count(problem => separates(problem, found.method, without)) >= count
-    or problem_like(found.evidence(fault), found.method, without) returned none
+    or problem_like(found.evidence(fault), found.method, without, _, none) returned none
 }
 
 spec fn rules_out(proposals: [Problem], found: Diagnosis, rival: Faults) -> Bool {
   proposals.any(problem => separates(problem, found.method, rival))
-    or problem_like(found.findings.map(finding => finding.entry), found.method, rival) returned none
+    or problem_like(
+      found.findings.map(finding => finding.entry),
+      found.method,
+      rival,
+      _,
+      none,
+    ) returned none
 }
 
 // Returns a problem that the fault gets wrong. Those about decimal habits only show in another
@@ -114,6 +123,13 @@ fn tells_apart(problem: Problem, method: Faults, other: Faults) -> Bool {
   suspected != correct and suspected != problem.answer(other)
 }
 
+// Whether there's a rival set of habits, and it can give the method's answer too.
+fn is_matched(problem: Problem, method: Faults, rival: Faults?) -> Bool {
+  claim result == (rival is some(set) and can_give(set, problem, problem.answer(method)))
+
+  rival is some(set) and habits.fewest_giving(set, problem, problem.answer(method)) is not none
+}
+
 // Finds a new problem with the operation and base of one of the entries, and adds it to `seen`.
 // Some faults can't be tested within a division, so as a last resort a subtraction stands for one.
 fn problem_like(
@@ -121,8 +137,10 @@ fn problem_like(
   method: Faults,
   other: Faults,
   edit seen: Set<Problem>,
+  rival: Faults? = none,
 ) -> Problem? {
   claim if result is some(problem) { is_confirming(problem, method) }
+  claim if result is some(problem) { not is_matched(problem, method, rival) }
   claim if result is some(problem) {
     separates(problem, method, other) and not (old seen).has(problem)
   }
@@ -134,7 +152,7 @@ fn problem_like(
   // It gives up only when it has tried each entry's kind of problem.
   claim if result is none {
     every entry in entries {
-      invent(entry.problem.operation, entry.problem.base, method, other, seen) is none
+      invent(entry.problem.operation, entry.problem.base, method, other, seen, rival) is none
     }
   }
 
@@ -144,7 +162,7 @@ fn problem_like(
   }
 
   for (operation, base) in kinds {
-    if invent(operation, base, method, other, seen) is some(problem) {
+    if invent(operation, base, method, other, seen, rival) is some(problem) {
       seen.add(problem)
       return problem
     }
@@ -160,8 +178,10 @@ fn invent(
   method: Faults,
   other: Faults,
   seen: Set<Problem>,
+  rival: Faults? = none,
 ) -> Problem? {
   claim if result is some(problem) { is_confirming(problem, method) }
+  claim if result is some(problem) { not is_matched(problem, method, rival) }
   claim if result is some(problem) { separates(problem, method, other) and not seen.has(problem) }
 
   // It gives up only after 2,800 tries, and only if none of those would do.
@@ -172,6 +192,7 @@ fn invent(
           or borrows_from_nothing(problem, method)
           or not separates(problem, method, no_faults)
           or not separates(problem, method, other)
+          or is_matched(problem, method, rival)
       }
     }
   }
@@ -181,7 +202,9 @@ fn invent(
     for _ in 0..tries_for_each_length {
       problem = draw(operation, length, base, edit rng) else continue
       if seen.has(problem) or borrows_from_nothing(problem, method) { continue }
-      if tells_apart(problem, method, other) { return problem }
+      if tells_apart(problem, method, other) and not is_matched(problem, method, rival) {
+        return problem
+      }
     }
   }
 

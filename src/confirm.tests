@@ -1,4 +1,4 @@
-import ./helpers { random_base, random_method, random_page, random_problem }
+import ./helpers { random_base, random_habits_page, random_method, random_page, random_problem }
 import ./layout
 import ./paper
 
@@ -204,4 +204,80 @@ test "a fault that only shows under a leading 1 gets its problems in a large bas
   method = Faults.of([:borrows_from_leftmost, :borrow_stops_at_zero])
   expect invent(:subtract, 1_000_000, method, method.minus(:borrow_stops_at_zero), Set())
     is not none
+}
+
+// Works the problem with every choice of the rival's habits, and doesn't ask the code under test.
+fn can_match(rival: [Fault], problem: Problem, suspected: problems.Answer, chosen: Faults) -> Bool {
+  habit = rival.first() else return problem.answer(chosen) == suspected
+  can_match(rival[1..], problem, suspected, chosen)
+    or (chosen.list().all(other => other.step != habit.step)
+      and can_match(rival[1..], problem, suspected, chosen.plus(habit)))
+}
+
+fn tests_rival(proposal: Proposal, rival: Faults) -> Bool {
+  not can_match(rival.list(), proposal.problem, proposal.problem.answer(proposal.method), no_faults)
+}
+
+fn would_do(proposal: Proposal, entries: [Entry]) -> Bool {
+  Proposal { problem, habit, method } = proposal
+  problem.answer(method) != problem.answer(no_faults)
+    and problem.answer(method) != problem.answer(method.minus(habit))
+    and not gets_stuck(problem, method)
+    and entries.all(entry => entry.problem != problem)
+}
+
+fn expect_proposals_for_habits(entries: [Entry], count: Size) {
+  found = habits.find(entries)
+  rivals = found.rivals.first_items(4)
+  (own, proposals) =
+    (propose_for_habits(found, count, []), propose_for_habits(found, count, rivals))
+  set_problems = Set.of(proposals.map(proposal => proposal.problem))
+  expect set_problems.size == proposals.size and proposals[..own.size] == own
+  for at, proposal in proposals {
+    expect would_do(proposal, entries) and proposal.problem.top.size <= 8
+    expect proposal.problem.base == entries[0].problem.base
+    expect some(proposal.method) == found.uses_of(proposal.habit)[0].used
+    for rival in rivals { expect proposal.tests(rival) == tests_rival(proposal, rival) }
+
+    // Each extra problem is the first to test some rival.
+    expect at < own.size or rivals.any(rival => {
+      proposals.find_where(each => tests_rival(each, rival)) == some(at)
+    })
+  }
+
+  for habit in found.set.list() {
+    given = own.count(proposal => proposal.habit == habit)
+    expect given <= count
+    for problem in short_problems(found.uses_of(habit).map(finding => finding.entry)) {
+      spare = Proposal { problem, habit, method: found.example_method(habit) }
+      if set_problems.has(problem) { continue }
+      if given < count { expect not would_do(spare, entries) }
+      for rival in rivals.filter(rival => not proposals.any(each => tests_rival(each, rival))) {
+        expect not (tests_rival(spare, rival) and would_do(spare, entries))
+      }
+    }
+  }
+}
+
+test "a habit or its rival goes without a problem only if no short one would do" (seed: u32) {
+  set_time_limit(120s)
+  var rng = random.new(seed)
+  (size, count) = (rng.between(4, 24), rng.between(1, 10))
+  expect_proposals_for_habits(random_habits_page(edit rng, Operation.all, size), count)
+}
+
+test "a rival that the habit's own problems don't test gets one more" {
+  entries = page.parse("60 - 27 = 47\n52 - 17 = 35\n400 - 123 = 323", 10)
+  found = habits.find(entries)
+  proposals = propose_for_habits(found, 4, found.rivals)
+  expect proposals.map(proposal => proposal.tests(found.rivals[0]))
+    == [false, false, false, false, true]
+  expect_proposals_for_habits(entries, 4)
+}
+
+test "a habit's problems are worked with all the habits of its example" {
+  entries = page.parse("27 x 5 = 105\n48 x 3 = 124\n36 x 24 = 186\n21 x 13 = 84", 10)
+  expect propose_for_habits(habits.find(entries), 1, []).map(proposal => proposal.method.list())
+    == [[:times_drops_carry], [:times_drops_carry, :forgets_shift]]
+  expect_proposals_for_habits(entries, 10)
 }

@@ -124,9 +124,17 @@ pub fn find(entries: [Entry]) -> Habits {
 
 pub fn Finding.uses(self, habit: Fault) -> Bool { @used is some(method) and method.has(habit) }
 
-// The first of these is the habit's example.
 pub fn Habits.uses_of(self, habit: Fault) -> List<Finding> {
   @findings.filter(finding => finding.uses(habit))
+}
+
+// Returns the first answer that one of the set's habits is used on.
+pub fn Habits.example(self, habit: Fault) -> read Finding {
+  @findings.first_where(finding => finding.uses(habit)) else panic("each habit is used")
+}
+
+pub fn Habits.example_method(self, habit: Fault) -> Faults {
+  @example(habit).used else panic("an example is explained")
 }
 
 // Whether the answer is right, and the habit alone would have spoiled it.
