@@ -2,7 +2,7 @@
 part of report
 
 // Unless `shows_all`, only the habits' examples are laid out.
-pub fn of_habits(found: Habits, shows_all: Bool) -> Text {
+pub fn of_habits(found: Habits, shows_all: Bool, problems_for_each: Size) -> Text {
   joined([
     habits_summary(found),
     rivals_section(found.set, found.rivals),
@@ -10,6 +10,7 @@ pub fn of_habits(found: Habits, shows_all: Bool) -> Text {
       found.findings.map(finding => answer_row(finding.entry, habits_verdict(finding)))
     ),
     examples_section(found, shows_all),
+    confirming_section(found, problems_for_each),
   ])
 }
 
@@ -62,4 +63,21 @@ fn examples_section(found: Habits, shows_all: Bool) -> Text {
     )
     .map(finding => workings_of(finding.entry, finding.used))
     .join("\n")
+}
+
+fn confirming_section(found: Habits, problems_for_each: Size) -> Text {
+  if found.set.is_empty() or problems_for_each == 0 { return "" }
+
+  rivals = found.rivals.first_items(max_rivals_shown)
+  trials = confirm.propose_for_habits(found, problems_for_each, rivals).map(proposal => {
+    var tests: List<Text> = [proposal.habit.label()]
+    for at, rival in rivals {
+      if proposal.tests(rival) { tests.push(rival_name(at)) }
+    }
+
+    Trial { problem: proposal.problem, method: proposal.method, tests }
+  })
+
+  rival_names = List.filled_by(rivals.size, at => rival_name(at))
+  trials_table(trials, found.set.list().map(habit => habit.label()) + rival_names)
 }

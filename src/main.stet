@@ -24,13 +24,15 @@ type Command =
   | faults                      // list the faults that it knows
 
 type Words = List<Text> where it.size > 0
+type ProblemCount = Int where 0 <= it <= 10
 
 data Diagnose {
   all: Bool,  // show the workings of every wrong answer
 }
 
 data Habits {
-  all: Bool,  // show the workings of every wrong answer
+  all: Bool,                  // show the workings of every wrong answer
+  confirm: ProblemCount = 4,  // propose N problems for each habit
 }
 
 data Work {
@@ -39,7 +41,7 @@ data Work {
 
 Options is cli.Cli { base as "-b --base N", command as "COMMAND" }
 Diagnose is cli.Cli { all as "-a --all" }
-Habits is cli.Cli { all as "-a --all" }
+Habits is cli.Cli { all as "-a --all", confirm as "--confirm N" }
 Work is cli.Cli { fault as "-f --fault NAME" }
 
 // Each message is a line for the user.
@@ -89,7 +91,7 @@ fn run(options: Options) -> Text {
     }
     :habits(file, wanted) => {
       entries = read_page(file?.path(), options.base)
-      report.of_habits(habits.find(entries), wanted.all)
+      report.of_habits(habits.find(entries), wanted.all, wanted.confirm)
     }
     :work(words, work) => {
       problem = page.parse_problem(words.join(" "), options.base) catch mistake {

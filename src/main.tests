@@ -220,7 +220,7 @@ test "habits finds a fault that right answers outvote" with scenarios {
 
       """
 
-    expect habits_of(page_text) == """
+    expect habits_of(page_text, "--confirm 0") == """
       1 habit explains 3 of 3 wrong answers.
 
         smaller-from-larger
@@ -252,7 +252,7 @@ test "habits finds a fault that right answers outvote" with scenarios {
 test "a habit that's never passed up is shown before its rival" with scenarios {
   with_tool(() => {
     page_text = "60 - 27 = 47\n52 - 17 = 35\n400 - 123 = 323\n"
-    expect habits_of(page_text) == """
+    expect habits_of(page_text, "--confirm 0") == """
       1 habit explains 2 of 2 wrong answers.
 
         zero-minus-n-is-n
@@ -292,7 +292,7 @@ test "two habits may replace one step, and --all lays out every wrong answer" wi
 
       """
 
-    expect habits_of(page_text, "--all") == """
+    expect habits_of(page_text, "--confirm 0 --all") == """
       2 habits explain 4 of 6 wrong answers.
 
         smaller-from-larger
@@ -383,7 +383,7 @@ test "habits may be used together, and each example is laid out once" with scena
         """,
     )
 
-    expect run_command("habits ben.txt").stdout == """
+    expect run_command("habits ben.txt --confirm 0").stdout == """
       3 habits explain 6 of 6 wrong answers.
 
         writes-whole-sum
@@ -473,7 +473,7 @@ test "a fourth habit of one family is left to the rivals" with scenarios {
 
       """
 
-    expect habits_of(page_text) == """
+    expect habits_of(page_text, "--confirm 0") == """
       3 habits explain 7 of 9 wrong answers.
 
         smaller-from-larger
@@ -535,6 +535,53 @@ test "a fourth habit of one family is left to the rivals" with scenarios {
                 1                1
 
       """
+  })
+}
+
+test "each habit gets four problems, and an untested rival one more" with scenarios {
+  with_tool(() => {
+    page_text = "60 - 27 = 47\n52 - 17 = 35\n400 - 123 = 323"
+    expect habits_of(page_text).trim_prefix(habits_of(page_text, "--confirm 0")) == """
+
+      To confirm it, set these problems
+        problem    correct  suspected  tests
+        70 - 8     62       78         zero-minus-n-is-n
+        80 - 31    49       51         zero-minus-n-is-n
+        20 - 5     15       25         zero-minus-n-is-n
+        90 - 19    71       89         zero-minus-n-is-n
+        714 - 247  467      547        zero-minus-n-is-n, rival 1
+
+      """
+  })
+}
+
+test "--confirm sets the number of problems, from 0 to 10" with scenarios {
+  with_tool(() => {
+    page_text = "81 - 38 = 57\n92 - 45 = 53"
+    count = each(0, 1, 10)
+    shown = habits_of(page_text, "--confirm {count}")
+    expect shown.count("To confirm") == min(count, 1)
+    expect (shown.cut_text("tests\n").1 else "").count("  smaller-from-larger\n") == count
+  })
+}
+
+test "any other number of problems is refused" with scenarios {
+  with_tool(() => {
+    ran = run_command("habits --confirm {each("-1", "11", "2.5", "four", "")}", input: "1 + 1 = 2")
+    expect (ran.exit_code, ran.stdout) == (2, "") and ran.stderr.contains("--confirm")
+  })
+}
+
+test "a habit or a rival that no problem tests is owned up to" with scenarios {
+  with_tool(() => {
+    // In base 2, the only column that needs a borrow is 0 - 1.
+    shown = habits_of("110 - 11 = 101\n".repeat(2), "--base 2")
+    expect shown.contains("rival 2: zero-minus-n-is-n in place of smaller-from-larger")
+    expect shown.ends_with("\n  No short problem was found that tests rival 2.\n")
+
+    // With the leftmost digit taking every borrow, this only acts once that has run out.
+    expect habits_of("2000 - 112 = 10221\n".repeat(3), "--base 3")
+      .contains("\n  No short problem was found that tests zero-becomes-ten.\n")
   })
 }
 

@@ -149,14 +149,24 @@ fn proposals_section(found: Diagnosis, rivals: [Faults]) -> Text {
   method = found.method
   if method.is_empty() { return "" }
 
-  var rows: List<List<Text>> = [["problem", "correct", "suspected", "tests"]]
-  var tested = Set<Text>()
   alternatives = alternatives_to(method, rivals)
-  for problem in confirm.propose(found, rivals) {
+  trials = confirm.propose(found, rivals).map(problem => {
     tests = alternatives
       .filter(((_, other)) => problem.answer(other) != problem.answer(method))
       .map(((name, _)) => name)
-    tested.extend(tests)
+    Trial { problem, method, tests }
+  })
+
+  trials_table(trials, alternatives.map(((name, _)) => name))
+}
+
+// A problem to set, the method that gives its suspected answer, and the names of what it tests.
+data Trial { problem: Problem, method: Faults, tests: List<Text> }
+
+// Owns up to each name in `to_test` that no problem tests.
+fn trials_table(trials: [Trial], to_test: [Text]) -> Text {
+  var rows: List<List<Text>> = [["problem", "correct", "suspected", "tests"]]
+  for Trial { problem, method, tests } in trials {
     rows.push([
       problem.text() + base_note(problem),
       answer_text(problem, no_faults),
@@ -166,8 +176,8 @@ fn proposals_section(found: Diagnosis, rivals: [Faults]) -> Text {
   }
 
   var text = "To confirm it, set these problems\n{aligned(rows)}"
-  for (name, _) in alternatives {
-    if not tested.has(name) {
+  for name in to_test {
+    if not trials.any(trial => trial.tests.has(name)) {
       text.add("  No short problem was found that tests {name}.\n")
     }
   }
