@@ -2,6 +2,7 @@
 part proofs/diagnosis
 
 import ./faults { Family, Fault, Faults, are_choices, are_distinct, is_pairing, pairings }
+import ./habits
 import ./page { Entry }
 import ./problems { Answer }
 import ./rulebook { gives }
@@ -16,7 +17,12 @@ pub data Finding {
 }
 
 // `rivals` are all the other methods that are as good as `method`.
-pub data Diagnosis { method: Faults, rivals: List<Faults>, findings: List<Finding> }
+pub data Diagnosis {
+  method: Faults,
+  rivals: List<Faults>,
+  findings: List<Finding>,
+  by_habits: habits.Tally,  // how the best habits would do instead
+}
 
 pub spec fn explained_by(method: Faults, entries: [Entry]) -> Int {
   opaque
@@ -70,6 +76,7 @@ pub fn diagnose(entries: [Entry]) -> Diagnosis {
   }
 
   claim every finding in result.findings { is_simplest_for(finding.alone, finding.entry) }
+  claim result.by_habits.is_best_for(entries)
 
   recipes = search.recipes_for(entries)
   (method, rivals) = best_for(entries, recipes)
@@ -91,7 +98,7 @@ pub fn diagnose(entries: [Entry]) -> Diagnosis {
   }
 
   proof every_fault_is_needed(method, entries)
-  Diagnosis { method, rivals, findings }
+  Diagnosis { method, rivals, findings, by_habits: habits.best_tally(entries, recipes) }
 }
 
 spec fn has_same_digits(a: Answer, b: Answer) -> Bool {

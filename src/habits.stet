@@ -163,6 +163,20 @@ fn in_order_shown(ties: [Faults], entries: [Entry]) -> List<Faults> {
   ties.sorted_by(set => (set.list().sum(habit => passed_up[habit]), set.table_order()))
 }
 
+// Returns what `find` would count, for a caller that has the recipes already. The set may be one of
+// its rivals, which all have as many habits and explain as many answers.
+pub fn best_tally(entries: [Entry], recipes: [List<Recipe>]) -> Tally {
+  proved require are_recipes_for(recipes, entries)
+  claim result.is_best_for(entries)
+
+  (adding, explained_adding) = best_in(:adding, entries, recipes)
+  (subtracting, explained_subtracting) = best_in(:subtracting, entries, recipes)
+  Tally {
+    set: adding[0].union(subtracting[0]),
+    explained: explained_adding + explained_subtracting,
+  }
+}
+
 // No fault acts in both families, so each is searched by itself.
 fn best_sets(entries: [Entry], recipes: [List<Recipe>]) -> List<Faults> {
   proved require are_recipes_for(recipes, entries)
@@ -177,6 +191,13 @@ fn best_sets(entries: [Entry], recipes: [List<Recipe>]) -> List<Faults> {
 
 // How a set of habits does on a page. `explained` counts wrong answers.
 pub data Tally { set: Faults, explained: Size }
+
+pub spec fn Tally.is_best_for(self, entries: [Entry]) -> Bool {
+  opaque
+  is_allowed(@set) and @explained == explained_by(@set, entries) and every other: Faults {
+    if is_allowed(other) { not is_better(other, @set, entries) }
+  }
+}
 
 // The lower, the better.
 fn Tally.rank(self) -> (Int, Int) { (@set.count() - @explained, @set.count()) }

@@ -585,6 +585,31 @@ test "a habit or a rival that no problem tests is owned up to" with scenarios {
   })
 }
 
+test "diagnose suggests habits if they would explain more wrong answers" with scenarios {
+  with_tool(() => {
+    page_text = "81 - 38 = 57\n62 - 44 = 18\n92 - 45 = 53\n741 - 356 = 385\n93 - 47 = 46\n"
+    expect diagnosis_of(page_text) == """
+      No faults explain more of the answers than the correct method does.
+
+      Answers
+        line 1  81 - 38 = 57     should be 43: not explained, though by itself it fits smaller-from-larger
+        line 2  62 - 44 = 18     right
+        line 3  92 - 45 = 53     should be 47: not explained, though by itself it fits smaller-from-larger
+        line 4  741 - 356 = 385  right
+        line 5  93 - 47 = 46     right
+
+      Try `misstep habits`: 1 habit explains 2 of 2 wrong answers.
+
+      """
+
+    // The diagnosis explains one wrong answer, then as many as the habit does.
+    sum = "47 + 38 = 75\n"
+    expect diagnosis_of(page_text + sum)
+      .ends_with("drops-carry\n\nTry `misstep habits`: 1 habit explains 2 of 3 wrong answers.\n")
+    expect not diagnosis_of("{page_text}{sum}27 x 5 = 105").contains("habits")
+  })
+}
+
 test "habits reads and refuses a page as diagnose does" with scenarios {
   with_tool(() => {
     expect habits_of("7 + 1 = 10", "- --base 8")

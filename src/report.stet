@@ -22,6 +22,7 @@ pub fn of_diagnosis(found: Diagnosis, shows_all: Bool) -> Text {
     answers_section(found),
     workings_section(found, shows_all),
     proposals_section(found, found.rivals.first_items(max_rivals_shown)),
+    habits_hint(found),
   ])
 }
 
@@ -190,6 +191,13 @@ fn alternatives_to(method: Faults, rivals: [Faults]) -> List<(Text, Faults)> {
   var alternatives = method.list().map(fault => (fault.label(), method.minus(fault)))
   for at, rival in rivals { alternatives.push((rival_name(at), rival)) }
   alternatives
+}
+
+fn habits_hint(found: Diagnosis) -> Text {
+  wrong = found.findings.filter(finding => not finding.is_right)
+  if found.by_habits.explained <= wrong.count(finding => finding.is_explained) { return "" }
+
+  "Try `misstep habits`: {habits_headline(found.by_habits.set, found.by_habits.explained, wrong.size)}"
 }
 
 // Returns both workings of a problem, or just the correct one if no fault is switched on.

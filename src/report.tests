@@ -289,3 +289,14 @@ test "each problem for a habit has two different answers, and tests what it says
 
   expect untested.is_empty()
 }
+
+test "a diagnosis ends with the habits' first line exactly when they explain more" (seed: u32) {
+  set_time_limit(120s)
+  by_habits = drawn_habits(seed)
+  found = diagnose(by_habits.findings.map(finding => finding.entry))
+  is_more = by_habits.findings.count(finding => finding.used is not none)
+    > found.findings.count(finding => finding.is_explained and not finding.is_right)
+  headline = "{of_habits(by_habits, false, 0).lines()[0]}\n"
+  expect (of_diagnosis(found, false).cut_text("\n\nTry `misstep habits`: ").1 else "")
+    == if is_more { headline } else { "" }
+}
