@@ -4,7 +4,7 @@ part habits_confirm
 import random
 import ./diagnosis { Diagnosis }
 import ./faults { Fault, Faults, no_faults }
-import ./habits { Habits, can_give }
+import ./habits { Habits }
 import ./numerals { Base, Digits }
 import ./page { Entry }
 import ./problems { Operation, Problem }
@@ -123,9 +123,17 @@ fn tells_apart(problem: Problem, method: Faults, other: Faults) -> Bool {
   suspected != correct and suspected != problem.answer(other)
 }
 
+// Whether some of the set's habits, switched on together, give the same answer as the method.
+spec fn can_match(set: Faults, problem: Problem, method: Faults) -> Bool {
+  opaque
+  any other: Faults {
+    other.is_method() and other.is_within(set) and not separates(problem, method, other)
+  }
+}
+
 // Whether there's a rival set of habits, and it can give the method's answer too.
 fn is_matched(problem: Problem, method: Faults, rival: Faults?) -> Bool {
-  claim result == (rival is some(set) and can_give(set, problem, problem.answer(method)))
+  claim result == (rival is some(set) and can_match(set, problem, method))
 
   rival is some(set) and habits.fewest_giving(set, problem, problem.answer(method)) is not none
 }
@@ -140,7 +148,7 @@ fn problem_like(
   rival: Faults? = none,
 ) -> Problem? {
   claim if result is some(problem) { is_confirming(problem, method) }
-  claim if result is some(problem) { not is_matched(problem, method, rival) }
+  claim if result is some(problem) and rival is some(set) { not can_match(set, problem, method) }
   claim if result is some(problem) {
     separates(problem, method, other) and not (old seen).has(problem)
   }
@@ -181,7 +189,7 @@ fn invent(
   rival: Faults? = none,
 ) -> Problem? {
   claim if result is some(problem) { is_confirming(problem, method) }
-  claim if result is some(problem) { not is_matched(problem, method, rival) }
+  claim if result is some(problem) and rival is some(set) { not can_match(set, problem, method) }
   claim if result is some(problem) { separates(problem, method, other) and not seen.has(problem) }
 
   // It gives up only after 2,800 tries, and only if none of those would do.
@@ -192,7 +200,7 @@ fn invent(
           or borrows_from_nothing(problem, method)
           or not separates(problem, method, no_faults)
           or not separates(problem, method, other)
-          or is_matched(problem, method, rival)
+          or (rival is some(set) and can_match(set, problem, method))
       }
     }
   }
@@ -202,9 +210,8 @@ fn invent(
     for _ in 0..tries_for_each_length {
       problem = draw(operation, length, base, edit rng) else continue
       if seen.has(problem) or borrows_from_nothing(problem, method) { continue }
-      if tells_apart(problem, method, other) and not is_matched(problem, method, rival) {
-        return problem
-      }
+      if not tells_apart(problem, method, other) { continue }
+      if not is_matched(problem, method, rival) { return problem }
     }
   }
 

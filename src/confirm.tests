@@ -207,15 +207,25 @@ test "a fault that only shows under a leading 1 gets its problems in a large bas
 }
 
 // Works the problem with every choice of the rival's habits, and doesn't ask the code under test.
-fn can_match(rival: [Fault], problem: Problem, suspected: problems.Answer, chosen: Faults) -> Bool {
+fn could_write(
+  rival: [Fault],
+  problem: Problem,
+  suspected: problems.Answer,
+  chosen: Faults,
+) -> Bool {
   habit = rival.first() else return problem.answer(chosen) == suspected
-  can_match(rival[1..], problem, suspected, chosen)
+  could_write(rival[1..], problem, suspected, chosen)
     or (chosen.list().all(other => other.step != habit.step)
-      and can_match(rival[1..], problem, suspected, chosen.plus(habit)))
+      and could_write(rival[1..], problem, suspected, chosen.plus(habit)))
 }
 
 fn tests_rival(proposal: Proposal, rival: Faults) -> Bool {
-  not can_match(rival.list(), proposal.problem, proposal.problem.answer(proposal.method), no_faults)
+  not could_write(
+    rival.list(),
+    proposal.problem,
+    proposal.problem.answer(proposal.method),
+    no_faults,
+  )
 }
 
 fn would_do(proposal: Proposal, entries: [Entry]) -> Bool {

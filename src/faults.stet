@@ -154,8 +154,18 @@ pub fn Faults.subsets(self, max_count: Size) -> List<Faults> {
   }
 
   var sets: List<Faults> = [no_faults]
-  for fault in @list() {
-    sets.append(sets.filter(set => set.count() < max_count).map(set => set.plus(fault)))
+  spec var done = no_faults
+  for at, fault in @list() {
+    invariant are_distinct(sets)
+    invariant every each: Fault { done.has(each) == @list()[..at].has(each) }
+    invariant every set: Faults {
+      sets.has(set) == (set.is_within(done) and set.count() <= max_count)
+    }
+
+    grown = sets.filter(set => set.count() < max_count).map(set => set.plus(fault))
+    proof grows(sets, grown, done, fault, max_count)
+    sets.append(grown)
+    spec done = done.plus(fault)
   }
 
   sets
@@ -172,7 +182,18 @@ pub spec fn Faults.is_method(self) -> Bool {
 pub fn Faults.has_clash(self) -> Bool {
   claim result == not @is_method()
 
-  @list().any(fault => @minus(fault).overlaps(fault.step.faults()))
+  listed = @list()
+  for at, fault in listed {
+    invariant every done in listed[..at] {
+      every other: Fault {
+        if @has(other) and other.step == done.step { other == done }
+      }
+    }
+
+    if listed.any(other => other != fault and other.step == fault.step) { return true }
+  }
+
+  false
 }
 
 // A key that sorts sets by whose faults come first in the table.
@@ -193,6 +214,43 @@ pub spec fn are_distinct(sets: [Faults]) -> Bool {
 pub proof fn a_part_is_smaller(part: Faults, whole: Faults) {
   require part.is_within(whole)
   claim part == whole or part.count() < whole.count()
+}
+
+pub proof fn one_fewer(whole: Faults, fault: Fault) {
+  require whole.has(fault)
+  claim whole.minus(fault).count() == whole.count() - 1 and whole.minus(fault).plus(fault) == whole
+}
+
+proof fn grows(sets: [Faults], grown: [Faults], done: Faults, fault: Fault, max_count: Int) {
+  require are_distinct(sets), not done.has(fault)
+  require every set: Faults {
+    sets.has(set) == (set.is_within(done) and set.count() <= max_count)
+  }
+
+  require grown == sets.filter(set => set.count() < max_count).map(set => set.plus(fault))
+  claim are_distinct(sets + grown)
+  claim every set: Faults {
+    (sets + grown).has(set) == (set.is_within(done.plus(fault)) and set.count() <= max_count)
+  }
+
+  small = sets.filter(set => set.count() < max_count)
+  prove are_distinct(small)
+  prove every set in small { not set.has(fault) and set.plus(fault).minus(fault) == set }
+  prove are_distinct(grown)
+  prove every set in grown {
+    set.has(fault) and set.is_within(done.plus(fault)) and set.count() <= max_count
+  } by {
+    one_fewer(set, fault)
+  }
+
+  prove every set: Faults {
+    if set.has(fault) and set.is_within(done.plus(fault)) and set.count() <= max_count {
+      grown.has(set)
+    }
+  } by {
+    one_fewer(set, fault)
+    prove small.has(set.minus(fault))
+  }
 }
 
 const faults_by_step: List<Faults> =

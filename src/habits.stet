@@ -2,8 +2,12 @@
 //
 // A habit is on or off for each whole problem. So unlike a method, a set of habits may have two
 // that replace the same step, and never loses an answer by having one more.
+part proofs/habits
+
 import parallel
-import ./faults { Family, Fault, Faults, are_choices, are_distinct, no_faults, pairings }
+import ./faults {
+  Family, Fault, Faults, Pupil, are_choices, are_distinct, is_pairing, no_faults, pairings,
+}
 import ./page { Entry }
 import ./problems { Answer, Problem }
 import ./rulebook { gives }
@@ -81,9 +85,7 @@ pub fn find(entries: [Entry]) -> Habits {
 
   // An answer is put down to habits only if together they reproduce every column of it.
   claim every finding in result.findings {
-    if finding.used is some(method) {
-      finding.entry.problem.answer(method) == finding.entry.written
-    }
+    if finding.used is some(method) { gives(method, finding.entry.problem, finding.entry.written) }
   }
 
   // Each wrong answer that the set explains is put down to the fewest habits, and no right one is.
@@ -96,6 +98,9 @@ pub fn find(entries: [Entry]) -> Habits {
       }
   }
 
+  claim result.findings.count(finding => finding.used is not none)
+    == explained_by(result.set, entries)
+
   // No pupil is blamed for a habit on the strength of one answer.
   claim every habit: Fault {
     if result.set.has(habit) { result.findings.count(finding => finding.uses(habit)) >= 2 }
@@ -106,10 +111,19 @@ pub fn find(entries: [Entry]) -> Habits {
   recipes = search.recipes_for(entries)
   ties = in_order_shown(best_sets(entries, recipes), entries)
   set = ties[0]
+  prove are_distinct(ties) and leads(set, ties, entries)
+  prove every other: Faults { ties[1..].has(other) == (ties.has(other) and other != set) }
 
   // Each answer is judged by working its problem again, so that this doesn't rest on the search.
   var findings = List<Finding>()
   for at, entry in entries {
+    invariant findings.size == at
+    invariant every done, finding in findings {
+      finding.entry == entries[done]
+        and is_judged(finding, set)
+        and is_simplest_for(finding.alone, finding.entry)
+    }
+
     is_right = entry.is_right()
     findings.push(Finding {
       entry,
@@ -117,6 +131,13 @@ pub fn find(entries: [Entry]) -> Habits {
       used: if is_right { none } else { fewest_giving(set, entry.problem, entry.written) },
       alone: search.simplest(recipes[at]),
     })
+  }
+
+  proof counted(findings, set, entries)
+  prove every habit: Fault {
+    if set.has(habit) { findings.count(finding => finding.uses(habit)) >= 2 }
+  } by {
+    used_twice(habit, findings, set, entries)
   }
 
   Habits { set, rivals: copy ties[1..], findings }
@@ -133,7 +154,15 @@ pub fn Habits.example(self, habit: Fault) -> read Finding {
   @findings.first_where(finding => finding.uses(habit)) else panic("each habit is used")
 }
 
+pub spec fn Habits.is_example_method(self, method: Faults, habit: Fault) -> Bool {
+  opaque
+  @findings.first_where(finding => finding.uses(habit)) is some(first)
+    and first.used == some(method)
+}
+
 pub fn Habits.example_method(self, habit: Fault) -> Faults {
+  claim @is_example_method(result, habit)
+
   @example(habit).used else panic("an example is explained")
 }
 
@@ -147,9 +176,54 @@ pub fn fewest_giving(set: Faults, problem: Problem, answer: Answer) -> Faults? {
   claim is_fewest(result, set, problem, answer)
 
   acting = set.in_family(problem.operation.family)
-  acting.subsets(acting.count())
-    .filter(method => not method.has_clash() and problem.answer(method) == answer)
-    .min_by(method => (method.count(), method.table_order()))
+  var giving = List<Faults>()
+  methods = acting.subsets(acting.count())
+  for at, method in methods {
+    invariant every each in giving {
+      each.is_method() and each.is_within(set) and gives(each, problem, answer)
+    }
+
+    invariant every other: Faults {
+      part = other.in_family(problem.operation.family)
+      if other.is_method() and gives(other, problem, answer) and methods[..at].has(part) {
+        giving.has(part)
+      }
+    }
+
+    if not method.has_clash() and reproduces(method, problem, answer) { giving.push(method) }
+  }
+
+  prove every other: Faults {
+    part = other.in_family(problem.operation.family)
+    if other.is_method() and other.is_within(set) and gives(other, problem, answer) {
+      giving.has(part) and part.count() <= other.count()
+    }
+  } by {
+    faults.a_part_is_smaller(other.in_family(problem.operation.family), other)
+    faults.a_part_is_smaller(other.in_family(problem.operation.family), acting)
+  }
+
+  giving.sorted_by(method => method.table_order()).min_by(method => method.count())
+}
+
+fn reproduces(method: Faults, problem: Problem, answer: Answer) -> Bool {
+  claim result == gives(method, problem, answer)
+
+  // The other family's faults would make no difference.
+  claim every other: Faults {
+    if other.in_family(problem.operation.family) == method {
+      result == gives(other, problem, answer)
+    }
+  }
+
+  var pupil = Pupil(method)
+  worked = problem.work(edit pupil).answer()
+  prove every fault in pupil.asked_in_order { fault.step.family == problem.operation.family }
+  prove every other: Faults {
+    if other.in_family(problem.operation.family) == method { pupil.is_like(other) }
+  }
+
+  worked == answer
 }
 
 // Sorts sets that tie by how seldom their habits were passed up, and then by the table.
@@ -171,22 +245,39 @@ pub fn best_tally(entries: [Entry], recipes: [List<Recipe>]) -> Tally {
 
   (adding, explained_adding) = best_in(:adding, entries, recipes)
   (subtracting, explained_subtracting) = best_in(:subtracting, entries, recipes)
-  Tally {
-    set: adding[0].union(subtracting[0]),
-    explained: explained_adding + explained_subtracting,
+  set = adding[0].union(subtracting[0])
+  proof faults.joined(adding[0], subtracting[0])
+  proof adds_up(set, entries, recipes)
+  prove is_pairing(set, adding, subtracting)
+  proof best_together(set, set, adding, subtracting, entries, recipes)
+  prove every other: Faults {
+    if is_allowed(other) { not is_better(other, set, entries) }
+  } by {
+    best_together(set, other, adding, subtracting, entries, recipes)
   }
+
+  Tally { set, explained: explained_adding + explained_subtracting }
 }
 
 // No fault acts in both families, so each is searched by itself.
 fn best_sets(entries: [Entry], recipes: [List<Recipe>]) -> List<Faults> {
   proved require are_recipes_for(recipes, entries)
   claim result.size > 0 and are_distinct(result)
-  claim every set in result, other: Faults {
-    result.has(other) == (is_allowed(other) and not is_better(set, other, entries))
+  claim every set in result { leads(set, result, entries) }
+
+  adding = best_in(:adding, entries, recipes).0
+  subtracting = best_in(:subtracting, entries, recipes).0
+  best = pairings(adding, subtracting)
+  proof faults.joined(adding[0], subtracting[0])
+  prove best.has(adding[0].union(subtracting[0]))
+  prove every set in best, other: Faults {
+    best.has(other) == (is_allowed(other) and not is_better(set, other, entries))
       and if is_allowed(other) { not is_better(other, set, entries) }
+  } by {
+    best_together(set, other, adding, subtracting, entries, recipes)
   }
 
-  pairings(best_in(:adding, entries, recipes).0, best_in(:subtracting, entries, recipes).0)
+  best
 }
 
 // How a set of habits does on a page. `explained` counts wrong answers.
@@ -202,33 +293,41 @@ pub spec fn Tally.is_best_for(self, entries: [Entry]) -> Bool {
 // The lower, the better.
 fn Tally.rank(self) -> (Int, Int) { (@set.count() - @explained, @set.count()) }
 
-spec fn is_choice(set: Faults, family: Family) -> Bool {
-  set.in_family(family) == set and set.count() <= 3
-}
-
-// Whether `best` has, once each, just the best of the sets that keep to one family.
-spec fn are_best_in(family: Family, best: [Faults], entries: [Entry]) -> Bool {
-  first = best.first() else return false
-  are_choices(best, family) and every set: Faults {
-    best.has(set) == (is_choice(set, family) and not is_better(first, set, entries))
-      and if is_choice(set, family) { not is_better(set, first, entries) }
-  }
-}
-
 // Returns the sets of one family's habits that tie for best, and the number of answers that each
 // explains. There are under 2,000 such sets, so it tries them all.
 fn best_in(family: Family, entries: [Entry], recipes: [List<Recipe>]) -> (List<Faults>, Size) {
   proved require are_recipes_for(recipes, entries)
-  claim are_best_in(family, result.0, entries) and result.1 == explained_by(result.0[0], entries)
+  claim are_best_in(family, result.0, entries)
+    and result.1 == explained_in(family, result.0[0], entries)
 
   causes = causes_in(family, entries, recipes)
-  tallies = parallel.map(family.faults().subsets(max_in_family), set => Tally {
+  sets = family.faults().subsets(max_in_family)
+  prove every set: Faults { sets.has(set) == is_choice(set, family) }
+  tallies = parallel.map(sets, set => Tally {
     set,
     explained: causes.count(options => options.any(cause => cause.is_within(set))),
   })
 
   best = tallies.min_by(tally => tally.rank()) else panic("the empty set is always tried")
-  (tallies.filter(tally => tally.rank() == best.rank()).map(tally => tally.set), best.explained)
+  ties = tallies.filter(tally => tally.rank() == best.rank()).map(tally => tally.set)
+  prove every at, tally in tallies {
+    tally.set == sets[at] and tally.explained == explained_in(family, tally.set, entries)
+  }
+
+  prove best.explained == explained_in(family, best.set, entries) and ties.has(best.set)
+  prove every set in sets { not is_better_in(family, set, best.set, entries) }
+  prove every set in ties {
+    sets.has(set) and not is_better_in(family, best.set, set, entries)
+  }
+
+  prove every set in sets {
+    is_better_in(family, best.set, set, entries) or ties.has(set)
+  }
+
+  prove are_distinct(ties)
+  prove ties[0].count() == best.set.count()
+    and explained_in(family, ties[0], entries) == best.explained
+  (ties, best.explained)
 }
 
 // Returns a list for each of the family's wrong answers. A set explains that answer if it has all
@@ -238,16 +337,35 @@ fn causes_in(family: Family, entries: [Entry], recipes: [List<Recipe>]) -> List<
   claim every set: Faults {
     if is_choice(set, family) {
       result.count(options => options.any(cause => cause.is_within(set)))
-        == explained_by(set, entries)
+        == explained_in(family, set, entries)
     }
   }
 
   var causes = List<List<Faults>>()
   for at, entry in entries {
+    invariant every set: Faults {
+      if is_choice(set, family) {
+        causes.count(options => options.any(cause => cause.is_within(set)))
+          == entries[..at].count(done => explains_in(family, set, done))
+      }
+    }
+
     if entry.problem.operation.family != family or entry.is_right() { continue }
-    causes.push(
-      recipes[at].map(recipe => recipe.needs).filter(cause => cause.count() <= max_in_family)
-    )
+    small = recipes[at].map(recipe => recipe.needs).filter(cause => cause.count() <= max_in_family)
+    prove every set: Faults {
+      if is_choice(set, family) {
+        small.any(cause => cause.is_within(set)) == explains(set, entry)
+      }
+    } by {
+      by_recipes(set, entries, recipes, at)
+      prove every recipe in recipes[at] {
+        if recipe.needs.is_within(set) { small.has(recipe.needs) }
+      } by {
+        faults.a_part_is_smaller(recipe.needs, set)
+      }
+    }
+
+    causes.push(small)
   }
 
   causes

@@ -84,7 +84,7 @@ fn sets_of_three(among: [Fault]) -> List<List<Fault>> {
 
 fn is_wrong(entry: Entry) -> Bool { entry.problem.answer(no_faults) != entry.written }
 
-fn reproduces(used: [Fault], entry: Entry) -> Bool {
+fn would_write(used: [Fault], entry: Entry) -> Bool {
   Set.of(used.map(fault => fault.step)).size == used.size
     and entry.problem.answer(Faults.of(used)) == entry.written
 }
@@ -93,7 +93,7 @@ fn best_by_trying_all(family: Family, entries: [Entry]) -> (List<List<Fault>>, I
   sets = sets_of_three(Fault.all.filter(fault => fault.step.family == family))
   ways = entries
     .filter(entry => entry.problem.operation.family == family and is_wrong(entry))
-    .map(entry => Set.of(sets.filter(used => reproduces(used, entry))))
+    .map(entry => Set.of(sets.filter(used => would_write(used, entry))))
   ranks = sets.map(set => {
     parts = sets_of_three(set)
     (ways.count(giving => parts.any(used => giving.has(used))) - set.size, -set.size)
@@ -134,7 +134,7 @@ test "sets are ordered, and answers put down to habits, as in the plain version"
     .sorted_by(
       set => (
         set.sum(
-          habit => entries.count(entry => not is_wrong(entry) and not reproduces([habit], entry))
+          habit => entries.count(entry => not is_wrong(entry) and not would_write([habit], entry))
         ),
         positions(set),
       )
@@ -143,7 +143,7 @@ test "sets are ordered, and answers put down to habits, as in the plain version"
   found = find(entries)
   expect ([found.set] + found.rivals).map(set => set.list()) == ties
   for at, entry in entries {
-    giving = sets_of_three(ties[0]).filter(used => is_wrong(entry) and reproduces(used, entry))
+    giving = sets_of_three(ties[0]).filter(used => is_wrong(entry) and would_write(used, entry))
     expect found.findings[at].used?.list() == giving.min_by(used => (used.size, positions(used)))
   }
 }

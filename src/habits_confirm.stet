@@ -6,7 +6,7 @@ pub data Proposal { problem: Problem, habit: Fault, method: Faults }
 
 // Whether the rival's habits can't give the suspected answer.
 pub fn Proposal.tests(self, rival: Faults) -> Bool {
-  claim result == not can_give(rival, @problem, @problem.answer(@method))
+  claim result == not can_match(rival, @problem, @method)
 
   not is_matched(@problem, @method, rival)
 }
@@ -19,18 +19,37 @@ pub fn propose_for_habits(found: Habits, count: Size, rivals: [Faults]) -> List<
   // None is on the page, and none is proposed twice.
   claim are_fresh(result, found)
 
+  // Each habit gets its problems, and each rival one, unless a search for it gave up.
+  claim every habit in found.set.list() { has_enough(result, count, habit) }
+  claim every rival in rivals { is_tested(result, rival, found) }
+
   entries = found.findings.map(finding => finding.entry)
   var proposals = List<Proposal>(), seen = Set.of(entries.map(entry => entry.problem))
-  for habit in found.set.list() {
+  for at, habit in found.set.list() {
+    invariant are_kept(proposals, seen, found)
+    invariant every done in found.set.list()[..at] { has_enough(proposals, count, done) }
+
     evidence = found.uses_of(habit).map(finding => finding.entry)
-    for _ in 0..count {
+    for round in 0..count {
+      invariant are_kept(proposals, seen, found)
+      invariant every done in found.set.list()[..at] { has_enough(proposals, count, done) }
+      invariant has_enough(proposals, round, habit)
+
       proposals.push(proposal_like(evidence, found, habit, none, edit seen) else break)
     }
   }
 
-  for rival in rivals {
+  for at, rival in rivals {
+    invariant are_kept(proposals, seen, found)
+    invariant every done in found.set.list() { has_enough(proposals, count, done) }
+    invariant every done in rivals[..at] { is_tested(proposals, done, found) }
+
     if proposals.any(proposal => proposal.tests(rival)) { continue }
     for habit in habits_against(rival, found) {
+      invariant are_kept(proposals, seen, found)
+      invariant every done in found.set.list() { has_enough(proposals, count, done) }
+      invariant every done in rivals[..at] { is_tested(proposals, done, found) }
+
       proposals.push(proposal_like(entries, found, habit, rival, edit seen) else continue)
       break
     }
@@ -41,7 +60,7 @@ pub fn propose_for_habits(found: Habits, count: Size, rivals: [Faults]) -> List<
 
 spec fn is_sound(proposal: Proposal, found: Habits) -> Bool {
   found.set.has(proposal.habit)
-    and proposal.method == found.example_method(proposal.habit)
+    and found.is_example_method(proposal.method, proposal.habit)
     and is_confirming(proposal.problem, proposal.method)
     and separates(proposal.problem, proposal.method, proposal.method.minus(proposal.habit))
 }
@@ -53,8 +72,27 @@ spec fn are_fresh(proposals: [Proposal], found: Habits) -> Bool {
   }
 }
 
+spec fn are_kept(proposals: [Proposal], seen: Set<Problem>, found: Habits) -> Bool {
+  are_fresh(proposals, found)
+    and (every proposal in proposals { is_sound(proposal, found) and seen.has(proposal.problem) })
+    and every finding in found.findings { seen.has(finding.entry.problem) }
+}
+
+spec fn has_enough(proposals: [Proposal], count: Int, wanted: Fault) -> Bool {
+  proposals.count(proposal => proposal.habit == wanted) >= count
+    or proposal_like(habit: wanted, rival: none) returned none
+}
+
+spec fn is_tested(proposals: [Proposal], set: Faults, found: Habits) -> Bool {
+  (any proposal in proposals { not can_match(set, proposal.problem, proposal.method) })
+    or proposal_like(rival: some(set)) returned none
+    or habits_against(set, found) returned []
+}
+
 // Returns the habits whose problems could test the rival, starting with those that it lacks.
 fn habits_against(rival: Faults, found: Habits) -> List<Fault> {
+  claim every habit in result { found.set.has(habit) }
+
   found.set.list()
     .filter(habit => not found.example_method(habit).is_within(rival))
     .sorted_by(habit => rival.has(habit))
@@ -67,6 +105,19 @@ fn proposal_like(
   rival: Faults?,
   edit seen: Set<Problem>,
 ) -> Proposal? {
+  proved require found.set.has(habit)
+  claim if result is some(proposal) {
+    proposal.habit == habit
+      and is_sound(proposal, found)
+      and not (old seen).has(proposal.problem)
+      and not (rival is some(set) and can_match(set, proposal.problem, proposal.method))
+  }
+
+  claim every problem: Problem {
+    seen.has(problem)
+      == ((old seen).has(problem) or (result is some(proposal) and proposal.problem == problem))
+  }
+
   method = found.example_method(habit)
   problem = try problem_like(entries, method, method.minus(habit), edit seen, rival)
   Proposal { problem, habit, method }

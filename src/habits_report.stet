@@ -56,7 +56,7 @@ fn habits_verdict(finding: habits.Finding) -> Text {
 }
 
 fn examples_section(found: Habits, shows_all: Bool) -> Text {
-  examples = found.set.list().map(habit => found.uses_of(habit)[0].entry.line_number)
+  examples = found.set.list().map(habit => found.example(habit).entry.line_number)
   found.findings
     .filter(
       finding => examples.has(finding.entry.line_number) or (shows_all and not finding.is_right)
