@@ -156,7 +156,6 @@ pub fn Faults.subsets(self, max_count: Size) -> List<Faults> {
   var sets: List<Faults> = [no_faults]
   spec var done = no_faults
   for at, fault in @list() {
-    invariant are_distinct(sets)
     invariant every each: Fault { done.has(each) == @list()[..at].has(each) }
     invariant every set: Faults {
       sets.has(set) == (set.is_within(done) and set.count() <= max_count)
@@ -234,7 +233,6 @@ proof fn grows(sets: [Faults], grown: [Faults], done: Faults, fault: Fault, max_
   }
 
   small = sets.filter(set => set.count() < max_count)
-  prove are_distinct(small)
   prove every set in small { not set.has(fault) and set.plus(fault).minus(fault) == set }
   prove are_distinct(grown)
   prove every set in grown {

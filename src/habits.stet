@@ -112,18 +112,10 @@ pub fn find(entries: [Entry]) -> Habits {
   ties = in_order_shown(best_sets(entries, recipes), entries)
   set = ties[0]
   prove are_distinct(ties) and leads(set, ties, entries)
-  prove every other: Faults { ties[1..].has(other) == (ties.has(other) and other != set) }
 
   // Each answer is judged by working its problem again, so that this doesn't rest on the search.
   var findings = List<Finding>()
   for at, entry in entries {
-    invariant findings.size == at
-    invariant every done, finding in findings {
-      finding.entry == entries[done]
-        and is_judged(finding, set)
-        and is_simplest_for(finding.alone, finding.entry)
-    }
-
     is_right = entry.is_right()
     findings.push(Finding {
       entry,
@@ -248,7 +240,6 @@ pub fn best_tally(entries: [Entry], recipes: [List<Recipe>]) -> Tally {
   set = adding[0].union(subtracting[0])
   proof faults.joined(adding[0], subtracting[0])
   proof adds_up(set, entries, recipes)
-  prove is_pairing(set, adding, subtracting)
   proof best_together(set, set, adding, subtracting, entries, recipes)
   prove every other: Faults {
     if is_allowed(other) { not is_better(other, set, entries) }
@@ -315,7 +306,6 @@ fn best_in(family: Family, entries: [Entry], recipes: [List<Recipe>]) -> (List<F
   }
 
   prove best.explained == explained_in(family, best.set, entries) and ties.has(best.set)
-  prove every set in sets { not is_better_in(family, set, best.set, entries) }
   prove every set in ties {
     sets.has(set) and not is_better_in(family, best.set, set, entries)
   }
@@ -325,8 +315,6 @@ fn best_in(family: Family, entries: [Entry], recipes: [List<Recipe>]) -> (List<F
   }
 
   prove are_distinct(ties)
-  prove ties[0].count() == best.set.count()
-    and explained_in(family, ties[0], entries) == best.explained
   (ties, best.explained)
 }
 

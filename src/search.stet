@@ -48,6 +48,7 @@ pub fn recipes(problem: Problem, written: Answer) -> List<Recipe> {
   spec family = problem.operation.family
   var found = List<Recipe>(), untried: List<Recipe> = [Recipe {}]
   while untried.pop() is some(recipe) {
+    // No method is found that doesn't give the answer.
     invariant every method: Faults {
       if fits_any(method, found) { gives(method, problem, written) }
     }
@@ -87,6 +88,7 @@ pub fn recipes(problem: Problem, written: Answer) -> List<Recipe> {
       forbids = forbids.plus(fault)
     }
 
+    // The methods that are left all work as this pupil did, so one working settles them all.
     prove every method: Faults {
       if Recipe { needs: recipe.needs, forbids }.admits(method) {
         pupil.is_like(method) and gives(method, problem, written) == (answer == written)

@@ -83,8 +83,13 @@ proof fn adds_up(set: Faults, entries: [Entry], recipes: [List<Recipe>]) {
     == explained_in(:adding, set.in_family(:adding), entries)
       + explained_in(:subtracting, set.in_family(:subtracting), entries)
 
+  // Sums and products ignore the faults of subtracting,
   other_family_is_idle(set, :adding, entries, recipes)
+
+  // and the other way round.
   other_family_is_idle(set, :subtracting, entries, recipes)
+
+  // Each answer is in just one of the families.
   prove every entry in entries {
     Int(explains(set, entry))
       == Int(explains_in(:adding, set, entry)) + Int(explains_in(:subtracting, set, entry))
@@ -152,7 +157,6 @@ proof fn used_twice(habit: Fault, findings: [Finding], set: Faults, entries: [En
   faults.one_fewer(set, habit)
   faults.a_part_is_smaller(without.in_family(:adding), set.in_family(:adding))
   faults.a_part_is_smaller(without.in_family(:subtracting), set.in_family(:subtracting))
-  prove is_allowed(without)
   prove every at, finding in findings {
     if finding.used is some(method) and not method.has(habit) {
       method.is_within(without) and explains(without, entries[at])
