@@ -10,6 +10,8 @@
 7. Any answer that the program prints for a faulty method can be typed back in, and is read as that same answer.
 8. No allowed set of habits scores higher than the one shown, or as high with fewer habits.
 9. An answer is put down to habits only if together they reproduce every column of it.
+10. `--commas` changes nothing in a report but its commas and the spaces that line it up.
+11. A number that's printed with commas has the same digits in the same order, and exactly three after each comma.
 
 ## Other rules
 - Bases go from 2 to 1,000,000.
@@ -36,6 +38,8 @@
 - Each habit gets four confirming problems, or from 0 to 10 by `--confirm`, under the rules for a fault's. The suspected answer is worked with the habits of that habit's example, and differs from what those give without it. A problem tests its one habit, and each named rival whose habits can't give the suspected answer.
 - A named rival that no habit's problem tests gets one more, which is also for one habit: one that the rival lacks, if such a problem is found. With `--confirm 0` there are no problems for rivals either.
 - `diagnose` ends by suggesting `misstep habits` exactly when that would explain more of the wrong answers.
+- With `--commas`, `diagnose`, `habits` and `work` print each number of a problem, answer or remainder in base 10 in groups of three, counted from the right. The columns of a working get none, and nor do line numbers or the name of a base. `faults` doesn't take the option.
+- So that rule 7 holds, a number in base 10 may be typed with commas, in a problem or an answer, with or without `--commas`. They have to be just where that option would print them. So 12,50 and 1234,567 are refused, as is 0,125, and any comma in another base.
 - The same page always gets the same report.
 - A line, and any comment on it, ends at a line feed, a carriage return, the two together, or any other line break in Unicode, such as a form feed.
 - If any line can't be read, nothing is diagnosed. Every such line is listed, as far as a bad `base` line.
