@@ -1,7 +1,8 @@
 // Whole numbers as lists of digits, and how they're spelled in each base.
 //
 // Bases up to 36 spell a digit as one character, 0 to 9 and then A to Z. Larger ones spell it as a
-// decimal number, with colons between digits, as a clock does: 2:05:30.
+// decimal number, with colons between digits, as a clock does: 2:05:30. Base 10 may have commas
+// between groups of three: 12,503.
 
 part proofs/numerals
 
@@ -149,10 +150,25 @@ pub spec fn is_numeral(text: [u8], base: Int) -> Bool {
   }
 }
 
+// Whether each comma has exactly three characters after it, and the first has one to three before
+// it.
+pub spec fn is_in_threes(text: [u8]) -> Bool {
+  text.size % 4 != 0
+    and every at in 0..text.size { (text[at] == ',') == ((text.size - at) % 4 == 0) }
+}
+
+pub spec fn without_commas(text: [u8]) -> [u8] { text.filter(byte => byte != ',') }
+
+// The text without its commas, if they mark thousands. Any others are left in, as stray characters.
+pub spec fn ungrouped(text: [u8], base: Int) -> [u8] {
+  if base == 10 and is_in_threes(text) and text[0] != '0' { without_commas(text) } else { text }
+}
+
 // Whether the text has just these digits, each in its column, apart from any zeros in front.
 pub spec fn spells(text: [u8], digits: [Int], base: Int) -> Bool {
-  seen = digits_seen(text, base).reversed()
-  is_numeral(text, base) and every column in 0..max(seen.size, digits.size) {
+  bare = ungrouped(text, base)
+  seen = digits_seen(bare, base).reversed()
+  is_numeral(bare, base) and every column in 0..max(seen.size, digits.size) {
     (seen.get(column) else 0) == (digits.get(column) else 0)
   }
 }
@@ -206,6 +222,34 @@ pub fn parse(text: Str, base: Base) -> Digits? {
   claim if result is some(digits) { spells(text, digits, base) and is_trimmed(digits) }
 
   // Only a stray character is refused, or a column that holds more than a pupil's could.
+  spec bare = ungrouped(text, base)
+  claim (result is not none)
+    == (is_numeral(bare, base) and fits_columns(digits_seen(bare, base), base))
+
+  if base == 10 and marks_thousands(text) {
+    parse_bare(text.replace(",", ""), base)
+  } else {
+    parse_bare(text, base)
+  }
+}
+
+// No thousands are written as 0,125, which is more likely to be a decimal fraction.
+fn marks_thousands(text: Str) -> Bool {
+  claim result == (text.has(',') and is_in_threes(text) and text[0] != '0')
+
+  if not text.has(',') or text[0] is '0' | ',' { return false }
+  for at, byte in text.bytes {
+    if (byte == ',') != ((text.size - at) % 4 == 0) { return false }
+  }
+
+  true
+}
+
+fn parse_bare(text: Str, base: Base) -> Digits? {
+  claim if result is some(digits) {
+    digits == without_front_zeros(digits_seen(text, base).reversed())
+  }
+
   claim (result is not none)
     == (is_numeral(text, base) and fits_columns(digits_seen(text, base), base))
 

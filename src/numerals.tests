@@ -16,8 +16,26 @@ test "a decimal digit that's too large for the base is kept" {
   expect parse("1:100", 60) == some([100, 1])
 }
 
+test "in base 10, commas may mark the thousands" {
+  expect parse("12,503", 10) == some([3, 0, 5, 2, 1])
+  expect parse("9,876,543", 10) == some([3, 4, 5, 6, 7, 8, 9])
+}
+
+test "an amount is read with the library's commas" (amount: Size) {
+  var digits = Digits()
+  write_amount(edit digits, amount, 10)
+  expect parse(amount.with_commas(), 10) == some(digits)
+}
+
+test "any other comma is refused" {
+  expect parse(each(",", ",125", "125,", "12,50", "1,2500", "1,,000", "1,000,", "1,0a0"), 10)
+    is none
+  expect parse(each("1234,567", "1,234567", "12,34,567", "0,125", "01,000"), 10) is none
+  expect parse("1,000", each(2, 8, 9, 11, 16, 36, 37, 60, 1000)) is none
+}
+
 test "anything else isn't a number" {
-  expect parse(each("", "1a", "1.5", "1,000", "-1", "+1", "1:2", " 1", "٣"), 10) is none
+  expect parse(each("", "1a", "1.5", "1,00", "-1", "+1", "1:2", " 1", "٣"), 10) is none
   expect parse("G", 16) is none
   expect parse(each("", ":", "1:", ":1", "1:1000000", "A", "1:99999999999999999999"), 60) is none
 }

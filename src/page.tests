@@ -27,6 +27,14 @@ test "each way to type a sign" {
   expect read_back("6 / 2 = 3 r 0") == ["1: 6 / 2 = 3"]
 }
 
+test "each number of a line may have commas, while the base is 10" {
+  expect read_back("9,876,543/4,321=2,285r3,058") == ["1: 9876543 / 4321 = 2285 r 3058"]
+  expect read_back("12,503 - 4127 = 8,476") == ["1: 12503 - 4127 = 8476"]
+  expect parse("1 + 2 = 1,000\nbase 8\n1 + 2 = 1,000\nbase 1,000", 10) fails Unreadable {
+    lines: [(3, :not_a_number("1,000", 8)), (4, :bad_base)],
+  }
+}
+
 test "x and r are digits in a large base, unless they stand between two numbers" {
   expect read_back("x x x = 1x1\nrr / r = r r r", 36) == ["1: X x X = 1X1", "2: RR / R = R r R"]
   expect parse("2x3 = 6", 36) fails Unreadable { lines: [(1, :not_a_problem)] }
@@ -42,7 +50,7 @@ test mistake_in {
   "1 + 2 + 3 = 6" => :not_a_problem
   "-1 + 2 = 1"    => :not_a_problem
   "1.5 + 2 = 3"   => :not_a_number("1.5", 10)
-  "1 + 2 = 1,000" => :not_a_number("1,000", 10)
+  "1 + 2 = 10,00" => :not_a_number("10,00", 10)
   "3 - 2 = -1"    => :not_a_number("-1", 10)
   "3 - 5 = 2"     => :impossible(:below_zero)
   "3 / 0 = 0"     => :impossible(:zero_divisor)
