@@ -5,7 +5,7 @@ import system
 import ./diagnosis
 import ./faults { Fault, Faults, no_faults }
 import ./habits
-import ./numerals { Base }
+import ./numerals { Base, Style }
 import ./page { Entry }
 import ./report
 
@@ -37,6 +37,7 @@ data Habits {
 
 data Work {
   fault: List<Text>,  // switch a fault on
+  commas: Bool,       // print long numbers with commas, as in 12,503
 }
 
 Options is cli.Cli { base as "-b --base N", command as "COMMAND" }
@@ -63,6 +64,10 @@ fn method_named(labels: [Text]) -> Faults {
   }
 
   method
+}
+
+fn style_for(has_commas: Bool) -> Style {
+  if has_commas { :commas } else { :plain }
 }
 
 fn read_page(path: Path?, base: Base) -> List<Entry> {
@@ -98,7 +103,7 @@ fn run(options: Options) -> Text {
         fail refusal(mistake.message())
       }
 
-      report.workings(problem, method_named(work.fault))
+      report.workings(problem, method_named(work.fault), style_for(work.commas))
     }
     :faults => report.catalog()
   }

@@ -733,6 +733,98 @@ test "workings side by side fit a screen of 80 columns" with scenarios {
   })
 }
 
+test "--commas groups the numbers in work's first line, and not its columns" with scenarios {
+  with_tool(() => {
+    expect run_command("work 12503 - 4127 --fault forgets-borrow-across-zero --commas").stdout
+      == """
+        12,503 - 4,127 = 8,376, and with forgets-borrow-across-zero it's 8,476
+
+            Correct                          With faults
+                0 12  4  9 13  borrowed          0 12     9 13  borrowed
+                1  2  5  0  3                    1  2  5  0  3
+             -     4  1  2  7                 -     4  1  2  7
+            -----------------                -----------------
+                   8  3  7  6                       8  4  7  6
+
+        """
+
+    expect run_command("work 999 + 1 --commas").stdout == """
+      999 + 1 = 1,000
+
+            1 1    carried
+            9 9 9
+          +     1
+          -------
+          1 0 0 0
+
+      """
+  })
+}
+
+test "--commas groups a remainder too" with scenarios {
+  with_tool(() => {
+    expect run_command("work 9876543 / 4321 --fault remainder-as-digits --commas").stdout == """
+      9,876,543 / 4,321 = 2,285 r 3,058, and with remainder-as-digits it's 22,853,058
+
+          Correct
+                                   2  2  8  5  r  3  0  5  8
+                      -----------------------
+           4  3  2  1  )  9  8  7  6  5  4  3
+                       -  8  6  4  2
+                         -----------
+                          0 11 13              borrowed
+                          1  2  3  4  5
+                       -     8  6  4  2
+                         --------------
+                                6  9 12 14     borrowed
+                             3  7  0  3  4
+                          -  3  4  5  6  8
+                            --------------
+                                         5 13  borrowed
+                                2  4  6  6  3
+                             -  2  1  6  0  5
+                               --------------
+                                   3  0  5  8
+
+          With faults
+                                   2  2  8  5  3  0  5  8
+                      -----------------------
+           4  3  2  1  )  9  8  7  6  5  4  3
+                       -  8  6  4  2
+                         -----------
+                          0 11 13              borrowed
+                          1  2  3  4  5
+                       -     8  6  4  2
+                         --------------
+                                6  9 12 14     borrowed
+                             3  7  0  3  4
+                          -  3  4  5  6  8
+                            --------------
+                                         5 13  borrowed
+                                2  4  6  6  3
+                             -  2  1  6  0  5
+                               --------------
+                                   3  0  5  8
+
+      """
+  })
+}
+
+test "--commas leaves another base alone" with scenarios {
+  with_tool(() => {
+    expect run_command("work 10110 - 1011 --base 2 --commas").stdout == """
+      10110 - 1011 = 1011
+
+              0 10  0 10 10  borrowed
+              1  0  1  1  0
+           -     1  0  1  1
+          -----------------
+                 1  0  1  1
+
+      """
+  })
+}
+
 test "work refuses what it can't do" with scenarios {
   with_tool(() => {
     expect run_command("work 1 - 2") == refused("the subtraction goes below zero")

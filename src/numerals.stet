@@ -18,6 +18,9 @@ pub type Digit = Int where 0 <= it < max_base
 // The units come first, so a digit's index is its column.
 pub type Digits = List<Digit>
 
+// Whether numbers in base 10 are printed as 12503 or as 12,503.
+pub type Style = plain | commas
+
 // The number that some digits stand for. They may also be column totals, with nothing carried yet.
 pub spec fn value(digits: [Int], base: Int) -> Int {
   if digits.size == 0 { 0 } else { digits[0] + base * value(digits[1..], base) }
@@ -187,7 +190,35 @@ pub fn digit_text(digit: Digit, base: Base) -> Text {
   if uses_colons(base) { digit.zero_pad("{base - 1}".size) } else { alphabet[digit..digit + 1] }
 }
 
-pub fn spell(digits: [Digit], base: Base) -> Text {
+pub fn spell(digits: [Digit], base: Base, style: Style = :plain) -> Text {
+  // Commas are all that a style adds, and they're only for base 10.
+  spec has_commas = style is :commas and base == 10
+  claim if has_commas {
+    without_commas(result) == spell_bare(digits, base)
+  } else {
+    result == spell_bare(digits, base)
+  }
+
+  claim if has_commas and digits.size > 0 { is_in_threes(result) }
+
+  claim if is_trimmed(digits) { spells(result, digits, base) }
+  claim not result.has(' ')
+
+  bare = spell_bare(digits, base)
+  if style is :commas and base == 10 { with_commas(bare) } else { bare }
+}
+
+fn with_commas(bare: Str) -> Text {
+  var text = ""
+  for at, byte in bare.bytes {
+    if at > 0 and (bare.size - at) % 3 == 0 { text.push(',') }
+    text.push(byte)
+  }
+
+  text
+}
+
+fn spell_bare(digits: [Digit], base: Base) -> Text {
   // Every digit is printed in its place, and nothing else is.
   claim if digits.size > 0 {
     is_numeral(result, base) and digits_seen(result, base) == digits.reversed()

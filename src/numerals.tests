@@ -21,9 +21,10 @@ test "in base 10, commas may mark the thousands" {
   expect parse("9,876,543", 10) == some([3, 4, 5, 6, 7, 8, 9])
 }
 
-test "an amount is read with the library's commas" (amount: Size) {
+test "an amount is spelled and read with the library's commas" (amount: Size) {
   var digits = Digits()
   write_amount(edit digits, amount, 10)
+  expect spell(digits, 10, :commas) == amount.with_commas()
   expect parse(amount.with_commas(), 10) == some(digits)
 }
 
@@ -46,6 +47,15 @@ test spell {
   [30, 5, 2], 60 => "2:05:30"
   [7, 1], 1000   => "1:007"
   [0], 60        => "0"
+}
+
+test "commas set off groups of three from the right, in base 10 alone" {
+  expect spell([0], 10, :commas) == "0"
+  expect spell([9, 9, 9], 10, :commas) == "999"
+  expect spell([0, 0, 0, 1], 10, :commas) == "1,000"
+  expect spell([3, 4, 5, 6, 7, 8, 9], 10, :commas) == "9,876,543"
+  expect spell([0, 0, 0, 1], each(2, 9, 11, 36), :commas) == "1000"
+  expect spell([1234, 5678], 10_000, :commas) == "5678:1234"
 }
 
 test apparent_base {

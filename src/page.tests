@@ -77,7 +77,8 @@ test "a problem and an answer read back as they're printed" (seed: u32, operatio
   base = random_base(edit rng)
   problem = random_problem(edit rng, operation, 6, base)
   written = problem.answer(random_method(edit rng, 3))
-  expect parse("{problem.text()} = {written.text(base)}", base)
+  style = each(numerals.Style.all)
+  expect parse("{problem.text(style)} = {written.text(base, style)}", base)
     == [Entry { line_number: 1, problem, written }]
 }
 

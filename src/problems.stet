@@ -4,7 +4,7 @@ import ./division { Division }
 import ./faults { Family, Faults, Pupil }
 import ./multiplication { Multiplication }
 import ./numerals {
-  Base, Digits, digit_at, holds, is_in_base, is_trimmed, is_zero, spell, spells, stands_for,
+  Base, Digits, Style, digit_at, holds, is_in_base, is_trimmed, is_zero, spell, spells, stands_for,
   trimmed, value, without_front_zeros,
 }
 import ./rulebook
@@ -78,10 +78,10 @@ pub spec fn Problem.is_spelled_by(self, words: [[u8]]) -> Bool {
   words is [top, _, bottom] and spells(top, @top, @base) and spells(bottom, @bottom, @base)
 }
 
-pub fn Problem.text(self) -> Text {
+pub fn Problem.text(self, style: Style = :plain) -> Text {
   claim @is_spelled_by(result.bytes.parts(' ')) and result.bytes.parts(' ')[1] == @operation.sign
 
-  "{spell(@top, @base)} {@operation.sign} {spell(@bottom, @base)}"
+  "{spell(@top, @base, style)} {@operation.sign} {spell(@bottom, @base, style)}"
 }
 
 // Neither number has zeros in front. The remainder is zero unless a division has one.
@@ -111,11 +111,11 @@ pub spec fn Answer.is_spelled_by(self, words: [[u8]], base: Base) -> Bool {
   }
 }
 
-pub fn Answer.text(self, base: Base) -> Text {
+pub fn Answer.text(self, base: Base, style: Style = :plain) -> Text {
   claim @is_spelled_by(result.bytes.parts(' '), base)
 
-  whole = spell(@digits, base)
-  if is_zero(@remainder) { whole } else { "{whole} r {spell(@remainder, base)}" }
+  whole = spell(@digits, base, style)
+  if is_zero(@remainder) { whole } else { "{whole} r {spell(@remainder, base, style)}" }
 }
 
 pub type Working =

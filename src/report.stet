@@ -6,6 +6,7 @@ import ./diagnosis { Diagnosis, Finding }
 import ./faults { Fault, Faults, no_faults }
 import ./habits { Habits }
 import ./layout
+import ./numerals { Style }
 import ./page { Entry }
 import ./problems { Problem }
 
@@ -201,13 +202,13 @@ fn habits_hint(found: Diagnosis) -> Text {
 }
 
 // Returns both workings of a problem, or just the correct one if no fault is switched on.
-pub fn workings(problem: Problem, method: Faults) -> Text {
-  correct = "{problem.text()} = {answer_text(problem, no_faults)}"
+pub fn workings(problem: Problem, method: Faults, style: Style) -> Text {
+  correct = "{problem.text(style)} = {answer_text(problem, no_faults, style)}"
   if method.is_empty() {
     return "{correct}\n\n{indented(layout.lay_out(problem, no_faults))}"
   }
 
-  faulty = answer_text(problem, method)
+  faulty = answer_text(problem, method, style)
   columns = layout.compare(problem, method, "With faults")
   "{correct}, and with {labels(method.list())} it's {faulty}\n\n{indented(columns)}"
 }
@@ -225,8 +226,8 @@ pub fn catalog() -> Text {
   text
 }
 
-fn answer_text(problem: Problem, method: Faults) -> Text {
-  problem.answer(method).text(problem.base)
+fn answer_text(problem: Problem, method: Faults, style: Style = :plain) -> Text {
+  problem.answer(method).text(problem.base, style)
 }
 
 fn base_note(problem: Problem) -> Text {

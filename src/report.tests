@@ -175,7 +175,7 @@ test "two workings stand side by side exactly when they fit in 80 columns as pri
     (problem, method) = (random_problem(edit rng, operation, 18, base), random_method(edit rng, 2))
     left = layout.correct(problem)
     right: List<Text> = ["With faults"] + layout.lay_out(problem, method)
-    lines = workings(problem, method).lines().map(line => copy line)
+    lines = workings(problem, method, :plain).lines().map(line => copy line)
     is_beside = lines[2].ends_with("With faults")
     expect is_beside == (4 + widest(left) + 6 + widest(right) <= 80)
     if is_beside { expect widest(lines[2..]) <= 80 }

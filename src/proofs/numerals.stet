@@ -67,9 +67,9 @@ pub proof fn never_negative(digits: [Digit], base: Base) {
 }
 
 // What's printed can be typed back in, and is read as the same columns.
-pub proof fn reads_back(digits: Digits, base: Base) {
+pub proof fn reads_back(digits: Digits, base: Base, style: Style) {
   require is_trimmed(digits), fits_columns(digits, base)
-  claim if spell(digits, base) returns text and parse(text, base) returns typed {
+  claim if spell(digits, base, style) returns text and parse(text, base) returns typed {
     typed == some(digits)
   }
 }
