@@ -2,15 +2,17 @@
 part of report
 
 // Unless `shows_all`, only the habits' examples are laid out.
-pub fn of_habits(found: Habits, shows_all: Bool, problems_for_each: Size) -> Text {
+pub fn of_habits(found: Habits, shows_all: Bool, problems_for_each: Size, style: Style) -> Text {
   joined([
     habits_summary(found),
     rivals_section(found.set, found.rivals),
     answers_table(
-      found.findings.map(finding => answer_row(finding.entry, habits_verdict(finding)))
+      found.findings.map(
+        finding => answer_row(finding.entry, habits_verdict(finding, style), style)
+      )
     ),
-    examples_section(found, shows_all),
-    confirming_section(found, problems_for_each),
+    examples_section(found, shows_all, style),
+    confirming_section(found, problems_for_each, style),
   ])
 }
 
@@ -43,7 +45,7 @@ fn habits_headline(set: Faults, explained: Int, wrong: Int) -> Text {
   "{subject} {explained.with_commas()} of {wrong.with_noun("wrong answer", "wrong answers")}.\n"
 }
 
-fn habits_verdict(finding: habits.Finding) -> Text {
+fn habits_verdict(finding: habits.Finding, style: Style) -> Text {
   if finding.is_right { return "right" }
 
   cause = if finding.used is some(used) {
@@ -52,20 +54,20 @@ fn habits_verdict(finding: habits.Finding) -> Text {
     not_explained(finding.alone)
   }
 
-  should_be(finding.entry.problem, cause)
+  should_be(finding.entry.problem, cause, style)
 }
 
-fn examples_section(found: Habits, shows_all: Bool) -> Text {
+fn examples_section(found: Habits, shows_all: Bool, style: Style) -> Text {
   examples = found.set.list().map(habit => found.example(habit).entry.line_number)
   found.findings
     .filter(
       finding => examples.has(finding.entry.line_number) or (shows_all and not finding.is_right)
     )
-    .map(finding => workings_of(finding.entry, finding.used))
+    .map(finding => workings_of(finding.entry, finding.used, style))
     .join("\n")
 }
 
-fn confirming_section(found: Habits, problems_for_each: Size) -> Text {
+fn confirming_section(found: Habits, problems_for_each: Size, style: Style) -> Text {
   if found.set.is_empty() or problems_for_each == 0 { return "" }
 
   rivals = found.rivals.first_items(max_rivals_shown)
@@ -79,5 +81,5 @@ fn confirming_section(found: Habits, problems_for_each: Size) -> Text {
   })
 
   rival_names = List.filled_by(rivals.size, at => rival_name(at))
-  trials_table(trials, found.set.list().map(habit => habit.label()) + rival_names)
+  trials_table(trials, found.set.list().map(habit => habit.label()) + rival_names, style)
 }

@@ -27,12 +27,14 @@ type Words = List<Text> where it.size > 0
 type ProblemCount = Int where 0 <= it <= 10
 
 data Diagnose {
-  all: Bool,  // show the workings of every wrong answer
+  all: Bool,     // show the workings of every wrong answer
+  commas: Bool,  // print long numbers with commas, as in 12,503
 }
 
 data Habits {
   all: Bool,                  // show the workings of every wrong answer
   confirm: ProblemCount = 4,  // propose N problems for each habit
+  commas: Bool,               // print long numbers with commas, as in 12,503
 }
 
 data Work {
@@ -92,11 +94,11 @@ fn run(options: Options) -> Text {
   match options.command {
     :diagnose(file, diagnose) => {
       entries = read_page(file?.path(), options.base)
-      report.of_diagnosis(diagnosis.diagnose(entries), diagnose.all)
+      report.of_diagnosis(diagnosis.diagnose(entries), diagnose.all, style_for(diagnose.commas))
     }
     :habits(file, wanted) => {
       entries = read_page(file?.path(), options.base)
-      report.of_habits(habits.find(entries), wanted.all, wanted.confirm)
+      report.of_habits(habits.find(entries), wanted.all, wanted.confirm, style_for(wanted.commas))
     }
     :work(words, work) => {
       problem = page.parse_problem(words.join(" "), options.base) catch mistake {

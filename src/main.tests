@@ -177,6 +177,65 @@ test "an answer is judged by its columns, and never by what it's worth" with sce
   })
 }
 
+test "--commas groups only the numbers in base 10, on a page that mixes bases" with scenarios {
+  with_tool(() => {
+    page_text = """
+      12000 - 3456 = 8544
+      4500 + 2750 = 7251
+      250 x 4000 = 1000000
+      base 8
+      17000 - 1 = 16777
+      base 1000
+      1:500 + 2:600 = 4:100
+      base 10
+      0999 + 0 = 00999
+
+      """
+
+    expect diagnosis_of(page_text, "--all --commas") == """
+      No faults explain more of the answers than the correct method does.
+
+      Answers
+        line 1  12,000 - 3,456 = 8,544             right
+        line 2  4,500 + 2,750 = 7,251              should be 7,250: not explained
+        line 3  250 x 4,000 = 1,000,000            right
+        line 5  17000 - 1 = 16777 (base 8)         right
+        line 7  1:500 + 2:600 = 4:100 (base 1000)  right
+        line 9  999 + 0 = 999                      right
+
+      Line 2: 4,500 + 2,750
+          Correct
+            1        carried
+            4 5 0 0
+          + 2 7 5 0
+          ---------
+            7 2 5 0
+
+      """
+  })
+}
+
+test "without --commas there are none, even if they were typed" with scenarios {
+  with_tool(() => {
+    page_text = """
+      12000 - 3456 = 8544
+      4500 + 2750 = 7251
+
+      """
+
+    expect diagnosis_of(page_text) == """
+      No faults explain more of the answers than the correct method does.
+
+      Answers
+        line 1  12000 - 3456 = 8544  right
+        line 2  4500 + 2750 = 7251   should be 7250: not explained
+
+      """
+
+    expect diagnosis_of("12,000 - 3,456 = 8,544\n4,500 + 2,750 = 7,251") == diagnosis_of(page_text)
+  })
+}
+
 test "diagnose refuses a page that it can't read" with scenarios {
   with_tool(() => {
     expect run_command("diagnose missing") == refused("\"missing\": no such file or folder")
@@ -607,6 +666,57 @@ test "diagnose suggests habits if they would explain more wrong answers" with sc
     expect diagnosis_of(page_text + sum)
       .ends_with("drops-carry\n\nTry `misstep habits`: 1 habit explains 2 of 3 wrong answers.\n")
     expect not diagnosis_of("{page_text}{sum}27 x 5 = 105").contains("habits")
+  })
+}
+
+test "habits takes --commas too" with scenarios {
+  with_tool(() => {
+    page_text = """
+      8123 - 3856 = 5733
+      6204 - 4417 = 1787
+      92150 - 45273 = 53123
+      5678 + 6789 = 11131517
+      987 + 654 = 151311
+
+      """
+
+    expect habits_of(page_text, "--confirm 0 --commas") == """
+      2 habits explain 4 of 4 wrong answers.
+
+        writes-whole-sum
+          The pupil writes the whole of a column's sum in the answer.
+          Used on lines 4, 5.
+          Never passed up.
+
+        smaller-from-larger
+          The pupil takes the smaller digit from the larger, and never borrows.
+          Used on lines 1, 3.
+          Passed up on line 2.
+
+      Answers
+        line 1  8,123 - 3,856 = 5,733       should be 4,267: smaller-from-larger
+        line 2  6,204 - 4,417 = 1,787       right
+        line 3  92,150 - 45,273 = 53,123    should be 46,877: smaller-from-larger
+        line 4  5,678 + 6,789 = 11,131,517  should be 12,467: writes-whole-sum
+        line 5  987 + 654 = 151,311         should be 1,641: writes-whole-sum
+
+      Line 1: 8,123 - 3,856
+          Correct                       The pupil's way
+              7 10 11 13  borrowed
+              8  1  2  3                  8 1 2 3
+           -  3  8  5  6                - 3 8 5 6
+          --------------                ---------
+              4  2  6  7                  5 7 3 3
+
+      Line 4: 5,678 + 6,789
+          Correct                 The pupil's way
+            1 1 1    carried
+            5 6 7 8                       5 6 7 8
+          + 6 7 8 9                     + 6 7 8 9
+          ---------                     ---------
+          1 2 4 6 7               1 1 1 3 1 5 1 7
+
+      """
   })
 }
 

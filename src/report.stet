@@ -16,13 +16,13 @@ const max_rivals_shown = 4
 const all_right = "Every answer is right.\n"
 
 // Unless `shows_all`, each fault gets the workings of just one answer.
-pub fn of_diagnosis(found: Diagnosis, shows_all: Bool) -> Text {
+pub fn of_diagnosis(found: Diagnosis, shows_all: Bool, style: Style) -> Text {
   joined([
     summary(found),
     rivals_section(found.method, found.rivals),
-    answers_section(found),
-    workings_section(found, shows_all),
-    proposals_section(found, found.rivals.first_items(max_rivals_shown)),
+    answers_section(found, style),
+    workings_section(found, shows_all, style),
+    proposals_section(found, found.rivals.first_items(max_rivals_shown), style),
     habits_hint(found),
   ])
 }
@@ -79,34 +79,40 @@ fn rivals_section(best: Faults, rivals: [Faults]) -> Text {
 
 fn rival_name(at: Int) -> Text { "rival {at + 1}" }
 
-fn answers_section(found: Diagnosis) -> Text {
+fn answers_section(found: Diagnosis, style: Style) -> Text {
   answers_table(
-    found.findings.map(finding => answer_row(finding.entry, verdict(finding, found.method)))
+    found.findings.map(
+      finding => answer_row(finding.entry, verdict(finding, found.method, style), style)
+    )
   )
 }
 
 fn answers_table(rows: [List<Text>]) -> Text { "Answers\n{aligned(rows)}" }
 
-fn answer_row(entry: Entry, take said: Text) -> List<Text> {
-  written = "{entry.problem.text()} = {entry.written.text(entry.problem.base)}"
+fn answer_row(entry: Entry, take said: Text, style: Style) -> List<Text> {
+  written = "{entry.problem.text(style)} = {entry.written.text(entry.problem.base, style)}"
   ["line {entry.line_number}", written + base_note(entry.problem), said]
 }
 
-fn verdict(finding: Finding, method: Faults) -> Text {
+fn verdict(finding: Finding, method: Faults, style: Style) -> Text {
   problem = finding.entry.problem
   if finding.is_right {
     return if finding.is_explained {
       "right"
     } else {
-      "right, but the faults would give {answer_text(problem, method)}"
+      "right, but the faults would give {answer_text(problem, method, style)}"
     }
   }
 
-  should_be(problem, if finding.is_explained { "explained" } else { not_explained(finding.alone) })
+  should_be(
+    problem,
+    if finding.is_explained { "explained" } else { not_explained(finding.alone) },
+    style,
+  )
 }
 
-fn should_be(problem: Problem, cause: Str) -> Text {
-  "should be {answer_text(problem, no_faults)}: {cause}"
+fn should_be(problem: Problem, cause: Str, style: Style) -> Text {
+  "should be {answer_text(problem, no_faults, style)}: {cause}"
 }
 
 fn not_explained(alone: Faults?) -> Text {
@@ -114,7 +120,7 @@ fn not_explained(alone: Faults?) -> Text {
   "not explained, though by itself it fits {labels(method.list())}"
 }
 
-fn workings_section(found: Diagnosis, shows_all: Bool) -> Text {
+fn workings_section(found: Diagnosis, shows_all: Bool, style: Style) -> Text {
   var examples = Set<Int>()
   for fault in found.method.list() {
     // A fault that undoes another may have only right answers to show for it.
@@ -129,25 +135,25 @@ fn workings_section(found: Diagnosis, shows_all: Bool) -> Text {
     is_shown = examples.has(entry.line_number) or (shows_all and not finding.is_right)
     if not is_shown { continue }
 
-    blocks.push(workings_of(entry, if finding.is_explained { found.method } else { none }))
+    blocks.push(workings_of(entry, if finding.is_explained { found.method } else { none }, style))
   }
 
   blocks.join("\n")
 }
 
 // No working is put down to the pupil unless it ends in what they wrote, as `explaining`'s does.
-fn workings_of(entry: Entry, explaining: Faults?) -> Text {
+fn workings_of(entry: Entry, explaining: Faults?, style: Style) -> Text {
   columns = if explaining is some(method) {
     layout.compare(entry.problem, method, "The pupil's way")
   } else {
     layout.correct(entry.problem)
   }
 
-  heading = "Line {entry.line_number}: {entry.problem.text()}{base_note(entry.problem)}"
+  heading = "Line {entry.line_number}: {entry.problem.text(style)}{base_note(entry.problem)}"
   "{heading}\n{indented(columns)}"
 }
 
-fn proposals_section(found: Diagnosis, rivals: [Faults]) -> Text {
+fn proposals_section(found: Diagnosis, rivals: [Faults], style: Style) -> Text {
   method = found.method
   if method.is_empty() { return "" }
 
@@ -159,20 +165,20 @@ fn proposals_section(found: Diagnosis, rivals: [Faults]) -> Text {
     Trial { problem, method, tests }
   })
 
-  trials_table(trials, alternatives.map(((name, _)) => name))
+  trials_table(trials, alternatives.map(((name, _)) => name), style)
 }
 
 // A problem to set, the method that gives its suspected answer, and the names of what it tests.
 data Trial { problem: Problem, method: Faults, tests: List<Text> }
 
 // Owns up to each name in `to_test` that no problem tests.
-fn trials_table(trials: [Trial], to_test: [Text]) -> Text {
+fn trials_table(trials: [Trial], to_test: [Text], style: Style) -> Text {
   var rows: List<List<Text>> = [["problem", "correct", "suspected", "tests"]]
   for Trial { problem, method, tests } in trials {
     rows.push([
-      problem.text() + base_note(problem),
-      answer_text(problem, no_faults),
-      answer_text(problem, method),
+      problem.text(style) + base_note(problem),
+      answer_text(problem, no_faults, style),
+      answer_text(problem, method, style),
       tests.join(", "),
     ])
   }
@@ -219,14 +225,14 @@ pub fn catalog() -> Text {
     method = Faults.of([fault])
     problem = confirm.example(fault)
     text.add("{fault.label()}\n  The pupil {fault.rule}.\n")
-    text.add("  {problem.text()} = {answer_text(problem, method)}{base_note(problem)}")
-    text.add(", which should be {answer_text(problem, no_faults)}\n")
+    text.add("  {problem.text()} = {answer_text(problem, method, :plain)}{base_note(problem)}")
+    text.add(", which should be {answer_text(problem, no_faults, :plain)}\n")
   }
 
   text
 }
 
-fn answer_text(problem: Problem, method: Faults, style: Style = :plain) -> Text {
+fn answer_text(problem: Problem, method: Faults, style: Style) -> Text {
   problem.answer(method).text(problem.base, style)
 }
 

@@ -36,7 +36,7 @@ fn drawn_page(seed: u32) -> List<Entry> {
 test "each answer is printed as it was typed, with the verdict that its digits earn" (seed: u32) {
   entries = drawn_page(seed)
   found = diagnose(entries)
-  report = of_diagnosis(found, false)
+  report = of_diagnosis(found, false, :plain)
   rows = rows_under("Answers", report)
   expect rows.size == entries.size
 
@@ -82,7 +82,7 @@ fn faults_in(printed: Str) -> List<Fault> {
 test "every rival is named or counted" (seed: u32) {
   found = diagnose(drawn_page(seed))
   var named = List<Faults>(), counted = 0
-  for row in rows_under("Rivals", of_diagnosis(found, false)) {
+  for row in rows_under("Rivals", of_diagnosis(found, false, :plain)) {
     if row[0].strip_prefix("and ") is some(rest) {
       counted = rest.cut(' ').0.to_int() else panic("no count")
     } else {
@@ -102,7 +102,7 @@ test "each printed problem has two different answers, and tests what it says" (s
   for at, rival in found.rivals.first_items(4) { others["rival {at + 1}"] = rival }
 
   var covered = Set<Text>()
-  for at, row in rows_under("To confirm", of_diagnosis(found, false)) {
+  for at, row in rows_under("To confirm", of_diagnosis(found, false, :plain)) {
     if at == 0 { continue }  // These are the headings.
 
     if row is [printed, correct, suspected, tests] {
@@ -125,7 +125,7 @@ test "each printed problem has two different answers, and tests what it says" (s
 test "each wrong answer stands above its own workings" (seed: u32) {
   entries = drawn_page(seed)
   found = diagnose(entries)
-  report = of_diagnosis(found, true)
+  report = of_diagnosis(found, true, :plain)
   for entry in entries {
     problem = entry.problem
     below = report.cut_text("\nLine {entry.line_number}: {problem.text()}").1
@@ -159,7 +159,7 @@ test "each fault is laid out in an answer that needs it, whichever other it's pa
         written: problems[at].answer(Faults.of([first, second])),
       }))
 
-      shown = workings_section(found, false)
+      shown = workings_section(found, false, :plain)
       for fault in found.method.list() {
         expect found.evidence(fault).any(entry => shown.contains("Line {entry.line_number}:"))
       }
@@ -197,7 +197,7 @@ fn numbers_in(line: Str) -> List<Int> {
 test "the habits' counts, lines and examples are those that the printed answers earn" (seed: u32) {
   found = drawn_habits(seed)
   shows_all = each(false, true)
-  report = of_habits(found, shows_all, 0)
+  report = of_habits(found, shows_all, 0, :plain)
   var wrong = List<Int>(), right = List<(Int, Entry)>(), used = Map<Int, Faults>()
   for at, row in rows_under("Answers", report) {
     (number, entry) = (numbers_in(row[0])[0], read_back(row[1]))
@@ -260,7 +260,7 @@ test "each problem for a habit has two different answers, and tests what it says
   var untested = Set.of(found.set.list().map(habit => habit.label()))
   for at in 1..=rivals.size { untested.add("rival {at}") }
 
-  for at, row in rows_under("To confirm", of_habits(found, false, 2)) {
+  for at, row in rows_under("To confirm", of_habits(found, false, 2, :plain)) {
     if at == 0 { continue }  // These are the headings.
 
     if row is [printed, correct, suspected, tests] {
@@ -296,7 +296,7 @@ test "a diagnosis ends with the habits' first line exactly when they explain mor
   found = diagnose(by_habits.findings.map(finding => finding.entry))
   is_more = by_habits.findings.count(finding => finding.used is not none)
     > found.findings.count(finding => finding.is_explained and not finding.is_right)
-  headline = "{of_habits(by_habits, false, 0).lines()[0]}\n"
-  expect (of_diagnosis(found, false).cut_text("\n\nTry `misstep habits`: ").1 else "")
+  headline = "{of_habits(by_habits, false, 0, :plain).lines()[0]}\n"
+  expect (of_diagnosis(found, false, :plain).cut_text("\n\nTry `misstep habits`: ").1 else "")
     == if is_more { headline } else { "" }
 }
