@@ -215,6 +215,22 @@ test "--commas groups only the numbers in base 10, on a page that mixes bases" w
   })
 }
 
+test "confirming problems line up with commas, and can be typed back in" with scenarios {
+  with_tool(() => {
+    page_text = "5,678 + 6,789 = 11,131,517\n987 + 654 = 151,311\n"
+    expect diagnosis_of(page_text, "--commas").cut_text("set these problems\n").1 == """
+        problem  correct  suspected  tests
+        62 + 8   70       610        writes-whole-sum
+        69 + 92  161      1,511      writes-whole-sum
+
+      """
+
+    shown = diagnosis_of("{page_text}69 + 92 = 1,511\n69 + 92 = 161\n", "--commas")
+    expect shown.contains("This rests on lines 1, 2, 3.")
+    expect shown.contains("right, but the faults would give 1,511\n")
+  })
+}
+
 test "without --commas there are none, even if they were typed" with scenarios {
   with_tool(() => {
     page_text = """

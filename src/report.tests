@@ -12,12 +12,14 @@ fn rows_under(heading: Str, report: Str) -> List<List<Text>> {
   var rows = List<List<Text>>()
   for line in lines[start + 1..] {
     if line.is_empty() { break }
-    rows.push(
-      line.split_text("  ").filter(cell => not cell.is_blank()).map(cell => copy cell.trim())
-    )
+    rows.push(cells_in(line))
   }
 
   rows
+}
+
+fn cells_in(line: Str) -> List<Text> {
+  line.split_text("  ").filter(cell => not cell.is_blank()).map(cell => copy cell.trim())
 }
 
 // Reads a problem and an answer as they're printed, in the base that's noted beside them.
@@ -299,4 +301,77 @@ test "a diagnosis ends with the habits' first line exactly when they explain mor
   headline = "{of_habits(by_habits, false, 0, :plain).lines()[0]}\n"
   expect (of_diagnosis(found, false, :plain).cut_text("\n\nTry `misstep habits`: ").1 else "")
     == if is_more { headline } else { "" }
+}
+
+// Some answers in base 10 and then some in any base, on lines whose numbers have four digits.
+fn mixed_page(seed: u32, draw: fn(edit random.Rng) -> List<Entry>) -> List<Entry> {
+  var rng = random.new(seed)
+  var entries = draw(edit rng)
+  while entries[0].problem.base != 10 { entries = draw(edit rng) }
+  entries += draw(edit rng)
+  for at, edit entry in entries { entry.line_number = 1000 + at }
+  entries
+}
+
+fn in_threes(digits: Str) -> Text {
+  if digits.size <= 3 { return digits }
+  "{in_threes(digits[..digits.size - 3])},{digits[digits.size - 3..]}"
+}
+
+// Puts commas in each long number of a line, apart from a line number.
+fn with_commas_put_in(line: Str) -> Text {
+  words = line.split(' ').list()
+  List
+    .filled_by(words.size, at => {
+      number = words[at].trim_suffix(":")
+      is_line_number = at > 0 and words[at - 1].equals_no_case_ascii("line")
+      if is_line_number or not number.bytes.all(byte => byte.is_digit()) { return copy words[at] }
+      in_threes(number) + words[at][number.size..]
+    })
+    .join(" ")
+}
+
+// Does to a printed report what the teacher would by hand, and lines its tables up again.
+fn copied_with_commas(report: Str) -> Text {
+  report.split_text("\n\n")
+    .map(section => {
+      lines = section.lines()
+      is_table = lines[0] == "Answers" or lines[0].starts_with("To confirm")
+      var copied = List<Text>(), rows = List<List<Text>>()
+      for at, line in lines {
+        is_row = is_table and at > 0 and not line.starts_with("  No short problem")
+        has_numbers = (is_row or line.starts_with("Line ")) and not line.contains("(base ")
+        changed: Text = if has_numbers { with_commas_put_in(line) } else { line }
+        if is_row { rows.push(cells_in(changed)) } else { copied.push("{changed}\n") }
+      }
+
+      copied.insert(1, aligned(rows))
+      copied.join("")
+    })
+    .join("\n")
+}
+
+test "commas change nothing else in a diagnosis" (seed: u32) {
+  set_time_limit(120s)
+  found = diagnose(mixed_page(seed, (edit rng) => random_page(edit rng, Operation.all, 4)))
+  expect of_diagnosis(found, true, :commas) == copied_with_commas(of_diagnosis(found, true, :plain))
+}
+
+test "commas change nothing else in a report of habits" (seed: u32) {
+  set_time_limit(120s)
+  found =
+    habits.find(mixed_page(seed, (edit rng) => random_habits_page(edit rng, Operation.all, 12)))
+  expect of_habits(found, true, 2, :commas) == copied_with_commas(of_habits(found, true, 2, :plain))
+}
+
+test "commas change nothing in a working but the numbers of its first line" (
+  seed: u32,
+  operation: Operation,
+) {
+  var rng = random.new(seed)
+  (problem, method) = (random_problem(edit rng, operation, 30, 10), random_method(edit rng, 3))
+  plain = workings(problem, method, :plain)
+  (first, some(columns)) = plain.cut('\n') else panic("a working has several lines")
+  expect workings(problem, method, :commas)
+    == "{first.split_text(", ").map(part => with_commas_put_in(part)).join(", ")}\n{columns}"
 }
