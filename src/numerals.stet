@@ -153,8 +153,7 @@ pub spec fn is_numeral(text: [u8], base: Int) -> Bool {
   }
 }
 
-// Whether each comma has exactly three characters after it, and the first has one to three before
-// it.
+// Whether commas split the text into groups of three, apart from a first group of one to three.
 pub spec fn is_in_threes(text: [u8]) -> Bool {
   text.size % 4 != 0
     and every at in 0..text.size { (text[at] == ',') == ((text.size - at) % 4 == 0) }
@@ -200,6 +199,7 @@ pub fn spell(digits: [Digit], base: Base, style: Style = :plain) -> Text {
   }
 
   claim if has_commas and digits.size > 0 { is_in_threes(result) }
+  claim if not has_commas and digits.size > 0 { not result.has(',') }
 
   claim if is_trimmed(digits) { spells(result, digits, base) }
   claim not result.has(' ')
@@ -208,11 +208,26 @@ pub fn spell(digits: [Digit], base: Base, style: Style = :plain) -> Text {
   if style is :commas and base == 10 { with_commas(bare) } else { bare }
 }
 
+// How long a number with this many digits is, once it has its commas.
+spec fn grouped_size(digits: Int) -> Int { digits + max(digits - 1, 0) / 3 }
+
 fn with_commas(bare: Str) -> Text {
+  claim if not bare.has(',') { without_commas(result) == bare }
+  claim if not bare.has(',') and bare.size > 0 { is_in_threes(result) and result[0] == bare[0] }
+  claim result.has(' ') == bare.has(' ')
+
+  spec full_size = grouped_size(bare.size)
   var text = ""
   for at, byte in bare.bytes {
-    if at > 0 and (bare.size - at) % 3 == 0 { text.push(',') }
+    invariant text.size + grouped_size(bare.size - at) == full_size
+    invariant without_commas(text) == without_commas(bare.bytes[..at])
+    invariant if not bare.has(',') {
+      every place in 0..text.size { (text[place] == ',') == ((full_size - place) % 4 == 0) }
+    }
+
     text.push(byte)
+    left = bare.size - at - 1
+    if left > 0 and left % 3 == 0 { text.push(',') }
   }
 
   text
@@ -258,7 +273,7 @@ pub fn parse(text: Str, base: Base) -> Digits? {
     == (is_numeral(bare, base) and fits_columns(digits_seen(bare, base), base))
 
   if base == 10 and marks_thousands(text) {
-    parse_bare(text.replace(",", ""), base)
+    parse_bare(text.bytes.filter(byte => byte != ','), base)
   } else {
     parse_bare(text, base)
   }
@@ -276,7 +291,7 @@ fn marks_thousands(text: Str) -> Bool {
   true
 }
 
-fn parse_bare(text: Str, base: Base) -> Digits? {
+fn parse_bare(text: [u8], base: Base) -> Digits? {
   claim if result is some(digits) {
     digits == without_front_zeros(digits_seen(text, base).reversed())
   }
@@ -292,7 +307,7 @@ fn parse_bare(text: Str, base: Base) -> Digits? {
       digits.push(try digit_below(try part.parse_digits(10), limit))
     }
   } else {
-    for byte in text.bytes { digits.push(try digit_below(try byte.to_digit(36), limit)) }
+    for byte in text { digits.push(try digit_below(try byte.to_digit(36), limit)) }
   }
 
   // So far the digits are in the order that they were typed.

@@ -80,6 +80,7 @@ pub spec fn Problem.is_spelled_by(self, words: [[u8]]) -> Bool {
 
 pub fn Problem.text(self, style: Style = :plain) -> Text {
   claim @is_spelled_by(result.bytes.parts(' ')) and result.bytes.parts(' ')[1] == @operation.sign
+  claim if result.has(',') { style is :commas and @base == 10 }
 
   "{spell(@top, @base, style)} {@operation.sign} {spell(@bottom, @base, style)}"
 }
@@ -113,6 +114,7 @@ pub spec fn Answer.is_spelled_by(self, words: [[u8]], base: Base) -> Bool {
 
 pub fn Answer.text(self, base: Base, style: Style = :plain) -> Text {
   claim @is_spelled_by(result.bytes.parts(' '), base)
+  claim if result.has(',') { style is :commas and base == 10 }
 
   whole = spell(@digits, base, style)
   if is_zero(@remainder) { whole } else { "{whole} r {spell(@remainder, base, style)}" }
