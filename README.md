@@ -72,6 +72,13 @@ To see the faults with an example of each, or to work one problem with some swit
     misstep work 904 - 237 --fault borrow-skips-zero
     misstep work 52 - 17 --base 8 --fault borrows-ten
 
+With `--commas`, `diagnose`, `habits` and `work` print long numbers in base 10 in groups of three. The columns of a working get none, and nor do line numbers or numbers in other bases:
+
+    $ misstep work 12503 - 4127 --fault forgets-borrow-across-zero --commas
+    12,503 - 4,127 = 8,376, and with forgets-borrow-across-zero it's 8,476
+
+You can type a number in base 10 that way too, with or without the option. A comma anywhere else, as in 12,50 or 0,125, is pointed out as a mistake.
+
 It exits with 2 if it can't read the command or a line of the page, and with 3 if its output was lost.
 
 A page takes about a hundredth of a second, and 10,000 answers a quarter of a second, or 2 seconds if they're long divisions. `habits` takes about as long, or up to a second more if a million sets tie. Very long divisions are slow: dividing 1,000 digits by 7 takes half a minute.
@@ -114,7 +121,9 @@ A page takes about a hundredth of a second, and 10,000 answers a quarter of a se
 - If a page is accepted, every line that isn't blank, a comment or a `base` line becomes one answer, in order, in the base that was last set. Otherwise every line that can't be read is listed, as far as a bad `base` line, and no other is. Where a line or a comment ends is only tested, and so is that a well-typed line can be read.
 - Each number in a line is read with just the digits that were typed, in their columns, apart from zeros in front, and each of +, -, x and / as its own operation. Splitting the line into numbers and signs is only tested, and so are the other ways to type a sign.
 - A problem or an answer is spelled with just its own digits, in order. Putting it in the right place in the report is only tested.
-- Above base 36, a number that's printed is read back as the same columns, and an answer's number is refused only for a stray character, an empty column or a column of a million or more. Up to base 36 it's read back if each digit is decimal or below the base. That the faults write no others there is only tested, and so is typing a whole line back in.
+- A number that's printed with commas has the same digits in the same order, with one to three before the first comma and exactly three after each. No number in another base gets any. That a report asks for commas in just the right places is only tested.
+- A typed number's commas are accepted exactly when it's in base 10, they split it in that way, and it doesn't start with 0.
+- Above base 36, a number that's printed is read back as the same columns, and an answer's number is refused only for a stray character, an empty column or a column of a million or more. Up to base 36 it's read back, with or without commas, if each digit is decimal or below the base. That the faults write no others there is only tested, and so is typing a whole line back in.
 
 The proofs take on trust what counts as "ten" in each base, which is only tested. They're about runs that finish. That nothing overflows or panics is checked at run time.
 
@@ -122,6 +131,7 @@ The proofs take on trust what counts as "ten" in each base, which is only tested
 - That the columns are the working that gave the answer. A separate reader follows every printed carry, borrow mark, row and stage, for drawn problems and methods in small and large bases.
 - That each fault does what its description says, by that reader and on examples worked by hand.
 - That the report says what was found. Drawn reports are read back, with their counts, verdicts, rivals and problems, and each fault or habit has its example. So are the lines that a habit is used and passed up on, and the suggestion to try `habits`.
+- That `--commas` changes nothing in a report but its commas and the spaces that line it up. Drawn reports are compared with plain ones that have had the commas put in afterward.
 - That confirming problems are found. On drawn pages, one is missing only if no problem in a list of short ones would do. That happens to some rivals in base 2, and in any base to a fault that only shows once the pupil has run out of digits to borrow from.
 - Which of the methods or sets of habits that tie is shown, which rivals are named, and which habits an answer is put down to when as few others would give it. For habits, that's compared with a plain version that works every answer by every set.
 - Line ends, comments, spaces and signs, and that a stray character makes a line unreadable.
