@@ -91,48 +91,60 @@ A page takes about a hundredth of a second, and 10,000 answers a quarter of a se
 - A set of habits has at most three from the adding and multiplying faults, and three from the subtracting and dividing ones. One answer is never enough for a habit.
 
 ## What's proved
+These rules are about what the program works out. That a report then says it, in the right place, is only tested. They hold for runs that finish, and that nothing overflows or panics is checked at run time.
+
 **The arithmetic**
 - With no faults switched on, all four operations give the exact answer, for numbers of any length in any base that it takes.
 - A problem is refused as impossible only if it has a digit that's too large for its base, goes below zero or divides by zero.
-- With any faults, the answer is the one that src/rulebook.stet defines. That restates the faults, so it doesn't show that they're what pupils really do.
-- Unless a fault is about lending, a digit that lends gives one for each borrow, and gets a ten for each that it passes on.
-- Above base 36, writes-whole-sum leaves each column's sum in that column, and times-writes-whole each product of a row, if none of them reaches a million. That leaves out drops-last-carry for a sum, and times-zero-is-n and multiplies-down-columns for a row, which only the rulebook covers.
+- With any faults, the answer is the one that src/rulebook.stet defines. That file restates the faults, so it doesn't show that they're what pupils really do. What a pupil takes for "ten" in each base is only tested.
+- A digit that's borrowed from pays every borrow, and borrows in turn if it has to, unless a fault changes how it lends.
+- Above base 36, writes-whole-sum leaves each sum in its own column, and times-writes-whole each product, if all are below a million. This rule doesn't cover a pupil who also has drops-last-carry, times-zero-is-n or multiplies-down-columns.
 
 **The diagnosis**
-- An answer is counted as explained exactly when the diagnosed method reproduces every column of it, and of its remainder. It's counted as right exactly when it's exact.
-- No other method explains more of a page's answers, or as many with fewer faults. A method is any set of the faults in which no two replace the same step.
+
+A method is any set of faults in which no two replace the same step.
+- An answer is counted as right exactly when it's the exact answer.
+- It's counted as explained exactly when the diagnosed method reproduces every column of it, and of its remainder.
+- No other method explains more of a page's answers, or as many with fewer faults.
 - The rivals are all the other methods that are just as good, each once.
-- Each diagnosed fault has an answer that wouldn't be explained without it.
-- The faults that would fit an answer alone do give it, and no fewer would. If there are none, no method gives it.
+- Each diagnosed fault has an answer, right or wrong, that wouldn't be explained without it.
+- Where an answer is said to fit some faults by itself, they do give it, and no fewer would. Where none are found, no method gives it.
 
 **The habits**
-- The set that's found keeps to the limit of three and three. No other such set scores higher, or as high with fewer habits. The rivals are all the others that are just as good, each once.
-- An answer is put down to habits only if together they reproduce every column of it, and no two of them replace the same step. Every wrong answer that the set explains is put down to the fewest of its habits that give it, and no right answer is.
-- Each habit is used on at least two answers.
-- The habits that `diagnose` counts for its suggestion are a best set too, and it counts the wrong answers that they explain correctly.
-- What's said above of right answers, and of the faults that would fit an answer alone, holds here too.
+- The set that's found has at most three habits of adding and multiplying, and three of subtracting and dividing. No other such set scores higher, or as high with fewer habits.
+- The rivals are all the other such sets that are just as good, each once.
+- An answer is put down to habits only if together they reproduce every column of it, and no two of them replace the same step.
+- Every wrong answer that the set explains is put down to the fewest of its habits that give it. No right answer is put down to any.
+- Each habit is used on at least two lines of the page, though one may repeat the other.
+- When `diagnose` suggests `habits`, its counts are those of a best set of habits.
+- The rules above on right answers, and on faults that fit an answer by itself, hold here too.
 
 **The confirming problems**
-- Each gives different results under the correct and the suspected method, and the suspected result is never the exact one. None is on the page, and none is proposed twice.
-- In a diagnosis, each fault gets two that test it, and each named rival one that rules it out, unless the search gives up. It does that only after 2,800 tries in a row for each operation and base concerned, of which none would do. That the tries are good ones is only tested, and so is passing over those in which the pupil would run out of digits to borrow from.
-- A habit's problem is worked with the habits of its example, and its suspected answer differs from what they give without that habit. It's taken to test a rival exactly when none of the rival's habits, alone or together, give that answer. That each habit and named rival gets its problems is only tested.
+- Each gives different results under the correct and the suspected method, and the suspected result is never the exact one.
+- None is on the page, and none is proposed twice.
+- In a diagnosis, each fault gets two problems that test it, and each named rival one that rules it out, unless the search gives up. For habits and their rivals, getting enough problems is only tested.
+- That search gives up only after 2,800 tries in a row have failed, for each operation and base that it could use. Choosing good tries is only tested, and so is skipping those in which the pupil would run out of digits to borrow from.
+- A habit's problem is worked with all the habits that were used on that habit's first line. Its suspected answer would be different without that habit. But another of the pupil's habits may give the same answer, so the problem may not tell those two apart.
+- A habit's problem counts as testing a rival exactly when the rival's habits can't give the suspected answer, alone or together.
 
 **Reading and printing**
-- If a page is accepted, every line that isn't blank, a comment or a `base` line becomes one answer, in order, in the base that was last set. Otherwise every line that can't be read is listed, as far as a bad `base` line, and no other is. Where a line or a comment ends is only tested, and so is that a well-typed line can be read.
-- Each number in a line is read with just the digits that were typed, in their columns, apart from zeros in front, and each of +, -, x and / as its own operation. Splitting the line into numbers and signs is only tested, and so are the other ways to type a sign.
-- A problem or an answer is spelled with just its own digits, in order. Putting it in the right place in the report is only tested.
-- A number that's printed with commas has the same digits in the same order, with one to three before the first comma and exactly three after each. No number in another base gets any. That a report asks for commas in just the right places is only tested.
-- A typed number's commas are accepted exactly when it's in base 10, they split it in that way, and it doesn't start with 0.
-- Above base 36, a number that's printed is read back as the same columns, and an answer's number is refused only for a stray character, an empty column or a column of a million or more. Up to base 36 it's read back, with or without commas, if each digit is decimal or below the base. That the faults write no others there is only tested, and so is typing a whole line back in.
 
-The proofs take on trust what counts as "ten" in each base, which is only tested. They're about runs that finish. That nothing overflows or panics is checked at run time.
+Splitting a page into lines, comments, numbers and signs is only tested, and so is that a well-typed line is accepted. These rules start from that split.
+- If a page is accepted, every line that isn't blank, a comment or a `base` line becomes one answer, in order, in the base that was last set.
+- If it's refused, just the lines that can't be read are listed. The list stops at a bad `base` line.
+- Each number is read with just the digits that were typed, in their columns, apart from zeros in front. Each of +, -, x and / is read as its own operation. The other ways to type a sign are only tested.
+- A problem or an answer is printed with just its own digits, in order.
+- A number that's printed with commas has the same digits in the same order, with one to three before the first comma and exactly three after each. No number in another base gets any.
+- A typed number may have commas exactly when it's in base 10, they group it in that way, and it doesn't start with 0.
+- Above base 36, a number in an answer is refused only for a stray character, an empty column or a column of a million or more.
+- A printed number can be typed back in, with or without commas, and is read as the same columns. Up to base 36 that needs each digit to be 0 to 9 or a digit of the base, and it's only tested that the faults write no others.
 
 ## What's only tested
 - That the columns are the working that gave the answer. A separate reader follows every printed carry, borrow mark, row and stage, for drawn problems and methods in small and large bases.
 - That each fault does what its description says, by that reader and on examples worked by hand.
 - That the report says what was found. Drawn reports are read back, with their counts, verdicts, rivals and problems, and each fault or habit has its example. So are the lines that a habit is used and passed up on, and the suggestion to try `habits`.
-- That `--commas` changes nothing in a report but its commas and the spaces that line it up. Drawn reports are compared with plain ones that have had the commas put in afterward.
-- That confirming problems are found. On drawn pages, one is missing only if no problem in a list of short ones would do. That happens to some rivals in base 2, and in any base to a fault that only shows once the pupil has run out of digits to borrow from.
+- That `--commas` puts commas in just the right places, and changes nothing else in a report but the spaces that line it up. Drawn reports are compared with plain ones that have had the commas put in afterward.
+- That confirming problems are found. On drawn pages, one is missing only if no problem in a list of short ones would do. That happens to a rival that gives the same answers on short problems, mostly in base 2 or in a base such as 37 or 101. It also happens to a fault that only shows once the pupil has run out of digits to borrow from.
 - Which of the methods or sets of habits that tie is shown, which rivals are named, and which habits an answer is put down to when as few others would give it. For habits, that's compared with a plain version that works every answer by every set.
-- Line ends, comments, spaces and signs, and that a stray character makes a line unreadable.
+- Line ends, comments, spaces and signs, that a stray character makes a line unreadable, and typing a whole printed answer back in.
 - The command line, the wording and the exit codes.
