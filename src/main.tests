@@ -94,6 +94,50 @@ test "answers that go against the diagnosis are pointed out" with scenarios {
   })
 }
 
+test "an answer that several methods fit by itself names them all" with scenarios {
+  with_tool(() => {
+    page_text = "52 - 17 = 45\n81 - 38 = 57\n62 - 44 = 18\n93 - 47 = 46\n75 - 29 = 46\n"
+    expect diagnosis_of(page_text) == """
+      No faults explain more of the answers than the correct method does.
+
+      Answers
+        line 1  52 - 17 = 45  should be 35: not explained, though by itself it fits smaller-from-larger or forgets-borrow
+        line 2  81 - 38 = 57  should be 43: not explained, though by itself it fits smaller-from-larger
+        line 3  62 - 44 = 18  right
+        line 4  93 - 47 = 46  right
+        line 5  75 - 29 = 46  right
+
+      Try `misstep habits`: 1 habit explains 2 of 2 wrong answers.
+
+      """
+
+    expect habits_of("100 - 5 = 105\n92 / 3 = 3\n60 - 27 = 40\n915 - 472 = 453\n", "--confirm 0")
+      == """
+        No habit explains enough of the wrong answers.
+
+        Answers
+          line 1  100 - 5 = 105    should be 95: not explained, though by itself it fits smaller-from-larger or forgets-borrow or borrow-stops-at-zero or zero-becomes-ten or zero-minus-n-is-n
+          line 2  92 / 3 = 3       should be 30 r 2: not explained, though by itself it fits skips-quotient-zeros + drops-remainder or drops-last-zero + drops-remainder or quotient-backwards + drops-remainder
+          line 3  60 - 27 = 40     should be 33: not explained, though by itself it fits zero-instead-of-borrow or zero-minus-n-is-zero
+          line 4  915 - 472 = 453  should be 443: not explained
+
+        """
+  })
+}
+
+test "five methods that fit an answer are named, and the rest are counted" with scenarios {
+  with_tool(() => {
+    expect diagnosis_of("470 / 8 = 5\n470 / 8 = 58 r 6\n") == """
+      No faults explain more of the answers than the correct method does.
+
+      Answers
+        line 1  470 / 8 = 5       should be 58 r 6: not explained, though by itself it fits n-minus-zero-is-zero + skips-quotient-zeros or n-minus-zero-is-zero + drops-last-zero or n-minus-zero-is-zero + quotient-backwards or skips-quotient-zeros + forgets-leftover or drops-last-zero + forgets-leftover or 1 more
+        line 2  470 / 8 = 58 r 6  right
+
+      """
+  })
+}
+
 test "a fault that rests only on a right answer is laid out too" with scenarios {
   with_tool(() => {
     // Taking the 1 from the tens as well makes up for the forgotten borrow.
