@@ -71,6 +71,35 @@ test "each answer is printed as it was typed, with the verdict that its digits e
   expect Fault.all.filter(fault => report.contains("\n  {fault.label()}\n")) == found.method.list()
 }
 
+// Words the diagnosis and the rivals of a page that has only this wrong answer.
+fn verdict_alone(entry: Entry) -> Text {
+  found = diagnose([entry])
+  if not found.findings[0].is_explained { return "not explained" }
+
+  var names = ([found.method] + found.rivals).map(method => labels(method.list()))
+  if names.size > 5 { names = names[..5] + ["{names.size - 5} more"] }
+  "not explained, though by itself it fits {names.join(" or ")}"
+}
+
+test "what an answer fits by itself is what diagnose finds for that line alone" (seed: u32) {
+  set_time_limit(120s)
+  var rng = random.new(seed)
+  var entries = random_page(edit rng, Operation.all, 12)
+
+  // The right answers outvote every fault, so that no wrong one is explained by the diagnosis.
+  entries += entries.map(entry => Entry { ..entry, written: entry.problem.answer(no_faults) })
+  for report in [
+    of_diagnosis(diagnose(entries), false, :plain),
+    of_habits(habits.find(entries), false, 0, :plain),
+  ] {
+    for at, row in rows_under("Answers", report) {
+      if row[2].contains("not explained") {
+        expect row[2].cut_text(": ").1 == verdict_alone(entries[at])
+      }
+    }
+  }
+}
+
 test "the counts of a long page are all written in one way" {
   found = diagnose(page.parse("52 - 17 = 45\n".repeat(1000), 10))
   expect summary(found).lines()[0]
