@@ -12,6 +12,7 @@
 9. An answer is put down to habits only if together they reproduce every column of it.
 10. `--commas` changes nothing in a report but its commas and the spaces that line it up.
 11. A number that's printed with commas has the same digits in the same order, and exactly three after each comma.
+12. What an answer fits by itself is just what `diagnose` would find for that line alone, with its rivals.
 
 ## Other rules
 - Bases go from 2 to 1,000,000.
@@ -29,7 +30,7 @@
 - Of diagnoses that tie, the one whose faults come first in `misstep faults` is shown. Four rivals are named, and the rest are counted. Rivals that differ both in adding or multiplying and in subtracting or dividing come last.
 - In `diagnose`, a fault that rests on one answer is still reported, with a warning that it may be a slip.
 - A fault's example is the first wrong answer that needs it, or a right one if no wrong one does.
-- A wrong answer that the diagnosis doesn't explain is shown with the fewest faults that would fit it alone, if any would.
+- A wrong answer that the diagnosis or the habits don't explain is shown with every method that gives it with the fewest faults, with ` or ` between methods and ` + ` within one. They're in the order of that line's own diagnosis and rivals. Five are named, and the rest are counted.
 - Each fault gets two confirming problems of up to 8 digits, which aren't on the page. None has a subtraction, even within a division, in which the pupil would borrow from beyond the leftmost digit. Each has the operation and base of an answer on the page, except that a subtraction stands in where no division will do. If none is found for a fault or a named rival, the report says so.
 - A habit is a fault that's on or off for each whole problem. Two habits may replace the same step, but are never used on the same problem. A set of habits explains a wrong answer if some of them together reproduce it, and right answers need no explaining.
 - A set has at most three habits of adding and multiplying, and three of subtracting and dividing. Its score is the wrong answers that it explains, less its number of habits. The highest score wins, and then the fewest habits.

@@ -34,6 +34,8 @@ Finds the misunderstanding behind a pupil's wrong answers in column arithmetic. 
 
 With no file, it reads what you type, up to Ctrl-D. It lays out one example of each fault, and `--all` lays out every wrong answer. If other faults would explain as much, it names them as rivals, and looks for problems that tell them apart. Add the pupil's new answers to the page, and run it again.
 
+A wrong answer that's left unexplained is shown with what it would fit if it were the only line, as in `by itself it fits smaller-from-larger or forgets-borrow`. Five methods are named at most, and any others are counted.
+
 A page can mix operations and bases. Bases up to 36 use letters, and larger ones put colons between digits, as a clock does:
 
     27 x 5 = 255        # or * or ×
@@ -108,7 +110,7 @@ A method is any set of faults in which no two replace the same step.
 - No other method explains more of a page's answers, or as many with fewer faults.
 - The rivals are all the other methods that are just as good, each once.
 - Each diagnosed fault has an answer, right or wrong, that wouldn't be explained without it.
-- Where an answer is said to fit some faults by itself, they do give it, and no fewer would. Where none are found, no method gives it.
+- The methods that an answer fits by itself are all those that give it with the fewest faults, each once. They're the diagnosis and the rivals of a page with only that line. Where none are found, no method gives it.
 
 **The habits**
 - The set that's found has at most three habits of adding and multiplying, and three of subtracting and dividing. No other such set scores higher, or as high with fewer habits.
@@ -117,7 +119,7 @@ A method is any set of faults in which no two replace the same step.
 - Every wrong answer that the set explains is put down to the fewest of its habits that give it. No right answer is put down to any.
 - Each habit is used on at least two lines of the page, though one may repeat the other.
 - When `diagnose` suggests `habits`, its counts are those of a best set of habits.
-- The rules above on right answers, and on faults that fit an answer by itself, hold here too.
+- The rules above on right answers, and on the methods that an answer fits by itself, hold here too.
 
 **The confirming problems**
 - Each gives different results under the correct and the suspected method, and the suspected result is never the exact one.
@@ -143,6 +145,7 @@ Splitting a page into lines, comments, numbers and signs is only tested, and so 
 - That the columns are the working that gave the answer. A separate reader follows every printed carry, borrow mark, row and stage, for drawn problems and methods in small and large bases.
 - That each fault does what its description says, by that reader and on examples worked by hand.
 - That the report says what was found. Drawn reports are read back, with their counts, verdicts, rivals and problems, and each fault or habit has its example. So are the lines that a habit is used and passed up on, and the suggestion to try `habits`.
+- The order of the methods that an answer fits by itself, and which are named or counted. Both reports are compared with a diagnosis of that line alone.
 - That `--commas` puts commas in just the right places, and changes nothing else in a report but the spaces that line it up. Drawn reports are compared with plain ones that have had the commas put in afterward.
 - That confirming problems are found. On drawn pages, one is missing only if no problem in a list of short ones would do. That happens to a rival that gives the same answers on short problems, mostly in base 2 or in a base such as 37 or 101. It also happens to a fault that only shows once the pupil has run out of digits to borrow from.
 - Which of the methods or sets of habits that tie is shown, which rivals are named, and which habits an answer is put down to when as few others would give it. For habits, that's compared with a plain version that works every answer by every set.

@@ -6,14 +6,14 @@ import ./habits
 import ./page { Entry }
 import ./problems { Answer }
 import ./rulebook { gives }
-import ./search { Recipe, are_best, are_for, are_recipes_for, fits_any, is_simplest_for, score_of }
+import ./search { Recipe, are_best, are_for, are_recipes_for, fits_any, are_simplest_for, score_of }
 
 // A right answer is explained too, unless the suspected method would have got it wrong.
 pub data Finding {
   entry: Entry,
   is_right: Bool,
   is_explained: Bool,
-  alone: Faults?,  // the fewest faults that would explain this answer if it were the only one
+  alone: List<Faults>,  // the simplest methods that would explain this answer by itself
 }
 
 // `rivals` are all the other methods that are as good as `method`.
@@ -75,7 +75,15 @@ pub fn diagnose(entries: [Entry]) -> Diagnosis {
     }
   }
 
-  claim every finding in result.findings { is_simplest_for(finding.alone, finding.entry) }
+  claim every finding in result.findings { are_simplest_for(finding.alone, finding.entry) }
+
+  // What an answer fits by itself is what a page of that one line gets, with its rivals.
+  claim if result.findings is [finding] and finding.is_explained {
+    every other: Faults {
+      finding.alone.has(other) == (other == result.method or result.rivals.has(other))
+    }
+  }
+
   claim result.by_habits.is_best_for(entries)
 
   recipes = search.recipes_for(entries)
@@ -98,6 +106,14 @@ pub fn diagnose(entries: [Entry]) -> Diagnosis {
   }
 
   proof every_fault_is_needed(method, entries)
+  prove if entries.size == 1 and findings[0].is_explained {
+    every other: Faults {
+      findings[0].alone.has(other) == (other == method or rivals.has(other))
+    }
+  } by {
+    simplest_are_best(findings[0].alone, method, entries)
+  }
+
   Diagnosis { method, rivals, findings, by_habits: habits.best_tally(entries, recipes) }
 }
 

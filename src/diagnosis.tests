@@ -29,8 +29,8 @@ test "a right answer that the method would have got wrong isn't explained" {
 test "an answer that the diagnosis leaves out may have a cause of its own" {
   found = diagnosed("52 - 17 = 35\n61 - 18 = 43\n43 - 19 = 36\n43 - 19 = 777")
   expect found.method.is_empty()
-  expect found.findings[2].alone == some(Faults.of([:smaller_from_larger]))
-  expect found.findings[3].alone is none
+  expect found.findings[2].alone == [Faults.of([:smaller_from_larger])]
+  expect found.findings[3].alone.is_empty()
 }
 
 test "a rival keeps the other family's faults" {

@@ -11,15 +11,15 @@ import ./faults {
 import ./page { Entry }
 import ./problems { Answer, Problem }
 import ./rulebook { gives }
-import ./search { Recipe, are_recipes_for, is_simplest_for }
+import ./search { Recipe, are_recipes_for, are_simplest_for }
 
 const max_in_family = 3
 
 pub data Finding {
   entry: Entry,
   is_right: Bool,
-  used: Faults?,   // the habits that a wrong answer is put down to, if they explain it
-  alone: Faults?,  // the fewest faults that would explain this answer if it were the only one
+  used: Faults?,        // the habits that a wrong answer is put down to, if they explain it
+  alone: List<Faults>,  // the simplest methods that would explain this answer by itself
 }
 
 // `rivals` are all the other sets that are as good as `set`, in the order that they're shown.
@@ -106,7 +106,7 @@ pub fn find(entries: [Entry]) -> Habits {
     if result.set.has(habit) { result.findings.count(finding => finding.uses(habit)) >= 2 }
   }
 
-  claim every finding in result.findings { is_simplest_for(finding.alone, finding.entry) }
+  claim every finding in result.findings { are_simplest_for(finding.alone, finding.entry) }
 
   recipes = search.recipes_for(entries)
   ties = in_order_shown(best_sets(entries, recipes), entries)

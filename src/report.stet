@@ -13,6 +13,9 @@ import ./problems { Problem }
 // A page with few answers can have hundreds of rivals. The rest are only counted.
 const max_rivals_shown = 4
 
+// So are the rest of the methods that fit an answer by itself.
+const max_fits_shown = 5
+
 const all_right = "Every answer is right.\n"
 
 // Unless `shows_all`, each fault gets the workings of just one answer.
@@ -115,9 +118,12 @@ fn should_be(problem: Problem, cause: Str, style: Style) -> Text {
   "should be {answer_text(problem, no_faults, style)}: {cause}"
 }
 
-fn not_explained(alone: Faults?) -> Text {
-  method = alone else return "not explained"
-  "not explained, though by itself it fits {labels(method.list())}"
+fn not_explained(alone: [Faults]) -> Text {
+  if alone.is_empty() { return "not explained" }
+
+  var names = alone.first_items(max_fits_shown).map(method => labels(method.list()))
+  if alone.size > max_fits_shown { names.push("{alone.size - max_fits_shown} more") }
+  "not explained, though by itself it fits {names.join(" or ")}"
 }
 
 fn workings_section(found: Diagnosis, shows_all: Bool, style: Style) -> Text {

@@ -118,32 +118,57 @@ pub fn recipes_for(entries: [Entry]) -> List<List<Recipe>> {
   parallel.map(entries, entry => recipes(entry.problem, entry.written))
 }
 
-// Whether it's a method with the fewest faults that gives the answer, or none if no method does.
-pub spec fn is_simplest_for(alone: Faults?, entry: Entry) -> Bool {
-  (if alone is some(method) {
-    method.is_method() and gives(method, entry.problem, entry.written)
-  })
+// Whether `alone` has, once each, just the methods that give the answer with the fewest faults.
+pub spec fn are_simplest_for(alone: [Faults], entry: Entry) -> Bool {
+  faults.are_distinct(alone)
+    and (every method in alone {
+      method.is_method()
+        and gives(method, entry.problem, entry.written)
+        and method.count() == alone[0].count()
+    })
     and every other: Faults {
       if other.is_method() and gives(other, entry.problem, entry.written) {
-        alone is some(method) and method.count() <= other.count()
+        alone.has(other) or (alone.size > 0 and other.count() > alone[0].count())
       }
     }
 }
 
-pub fn simplest(options: [Recipe]) -> Faults? {
+// Returns all the methods that fit with the fewest faults, in the order of the table of faults.
+pub fn simplest(options: [Recipe]) -> List<Faults> {
   proved require every recipe in options { recipe.is_consistent() }
-  claim if result is some(method) { method.is_method() and fits_any(method, options) }
+  claim faults.are_distinct(result)
+  claim every method in result {
+    method.is_method() and fits_any(method, options) and method.count() == result[0].count()
+  }
+
   claim every other: Faults {
-    if fits_any(other, options) { result is some(method) and method.count() <= other.count() }
+    if fits_any(other, options) {
+      result.has(other) or (result.size > 0 and other.count() > result[0].count())
+    }
   }
 
   prove every recipe in options, other: Faults {
-    if recipe.admits(other) { recipe.needs.count() <= other.count() }
+    if recipe.admits(other) {
+      other == recipe.needs or other.count() > recipe.needs.count()
+    }
   } by {
     faults.a_part_is_smaller(recipe.needs, other)
   }
 
-  options.min_by(recipe => recipe.needs.count())?.needs
+  fewest = options.map(recipe => recipe.needs.count()).min() else return []
+  var methods = List<Faults>()
+  for at, recipe in options {
+    invariant faults.are_distinct(methods)
+    invariant every method in methods {
+      method.is_method() and fits_any(method, options) and method.count() == fewest
+    }
+
+    invariant every done in options[..at] { methods.has(done.needs) or done.needs.count() > fewest }
+
+    if recipe.needs.count() == fewest { methods.push_unique(recipe.needs) }
+  }
+
+  methods.sorted_by(method => method.table_order())
 }
 
 // The number of answers that the method reproduces, if `options` has the recipes of each.

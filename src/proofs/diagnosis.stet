@@ -124,3 +124,22 @@ proof fn every_fault_is_needed(method: Faults, entries: [Entry]) {
     prove explained_by(method.minus(fault), entries) < explained_by(method, entries)
   }
 }
+
+// On a page of one answer, the best methods are the simplest that give it.
+proof fn simplest_are_best(alone: [Faults], method: Faults, entries: [Entry]) {
+  require entries.size == 1, are_simplest_for(alone, entries[0])
+  require method.is_method(), gives(method, entries[0].problem, entries[0].written)
+  require every other: Faults {
+    if other.is_method() { not is_better(other, method, entries) }
+  }
+
+  claim every other: Faults {
+    alone.has(other) == (other.is_method() and not is_better(method, other, entries))
+  }
+
+  prove every other: Faults {
+    explained_by(other, entries) == Int(gives(other, entries[0].problem, entries[0].written))
+  }
+
+  prove alone.size > 0 and alone[0].count() == method.count()
+}
