@@ -674,6 +674,26 @@ test "each habit gets four problems, and an untested rival one more" with scenar
   })
 }
 
+test "no problem for a habit has an answer that the other habit gives too" with scenarios {
+  with_tool(() => {
+    shown = habits_of("81 - 38 = 57\n92 - 45 = 53\n530 - 257 = 287\n620 - 154 = 474")
+    rows = (shown.cut_text("tests\n").1 else "").lines()
+    (habit, other) = each(
+      (Fault.zero_minus_n_is_n, Fault.smaller_from_larger),
+      (Fault.smaller_from_larger, Fault.zero_minus_n_is_n),
+    )
+
+    own = rows.filter(row => row.ends_with(habit.label()))
+    expect (rows.size, own.size) == (8, 4)
+    for row in own {
+      [top, "-", bottom, _, suspected, _] = row.words().list() else panic("not a problem")
+      entry = page.parse("{top} - {bottom} = {suspected}", 10)[0]
+      expect entry.problem.answer(Faults.of([habit])) == entry.written
+      expect (row, entry.problem.answer(Faults.of([other])) == entry.written) == (row, false)
+    }
+  })
+}
+
 test "--confirm sets the number of problems, from 0 to 10" with scenarios {
   with_tool(() => {
     page_text = "81 - 38 = 57\n92 - 45 = 53"
