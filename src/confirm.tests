@@ -228,12 +228,14 @@ fn tests_rival(proposal: Proposal, rival: Faults) -> Bool {
   )
 }
 
-fn would_do(proposal: Proposal, entries: [Entry]) -> Bool {
+fn would_do(proposal: Proposal, found: Habits) -> Bool {
   Proposal { problem, habit, method } = proposal
+  others = found.set.list().filter(other => other != habit)
   problem.answer(method) != problem.answer(no_faults)
     and problem.answer(method) != problem.answer(method.minus(habit))
+    and not could_write(others, problem, problem.answer(method), no_faults)
     and not gets_stuck(problem, method)
-    and entries.all(entry => entry.problem != problem)
+    and found.findings.all(finding => finding.entry.problem != problem)
 }
 
 fn expect_proposals_for_habits(entries: [Entry], count: Size) {
@@ -244,7 +246,7 @@ fn expect_proposals_for_habits(entries: [Entry], count: Size) {
   set_problems = Set.of(proposals.map(proposal => proposal.problem))
   expect set_problems.size == proposals.size and proposals[..own.size] == own
   for at, proposal in proposals {
-    expect would_do(proposal, entries) and proposal.problem.top.size <= 8
+    expect would_do(proposal, found) and proposal.problem.top.size <= 8
     expect proposal.problem.base == entries[0].problem.base
     expect some(proposal.method) == found.uses_of(proposal.habit)[0].used
     for rival in rivals { expect proposal.tests(rival) == tests_rival(proposal, rival) }
@@ -261,9 +263,9 @@ fn expect_proposals_for_habits(entries: [Entry], count: Size) {
     for problem in short_problems(found.uses_of(habit).map(finding => finding.entry)) {
       spare = Proposal { problem, habit, method: found.example_method(habit) }
       if set_problems.has(problem) { continue }
-      if given < count { expect not would_do(spare, entries) }
+      if given < count { expect not would_do(spare, found) }
       for rival in rivals.filter(rival => not proposals.any(each => tests_rival(each, rival))) {
-        expect not (tests_rival(spare, rival) and would_do(spare, entries))
+        expect not (tests_rival(spare, rival) and would_do(spare, found))
       }
     }
   }
@@ -274,6 +276,35 @@ test "a habit or its rival goes without a problem only if no short one would do"
   var rng = random.new(seed)
   (size, count) = (rng.between(4, 24), rng.between(1, 10))
   expect_proposals_for_habits(random_habits_page(edit rng, Operation.all, size), count)
+}
+
+// Returns two answers that the habit gets wrong, and that the other fault doesn't give.
+fn own_answers(habit: Faults, other: Faults, problems: [Problem]) -> List<Entry> {
+  problems
+    .filter(problem => tells_apart(problem, habit, other))
+    .first_items(2)
+    .map(problem => Entry { line_number: 1, problem, written: problem.answer(habit) })
+}
+
+// Few drawn pages have two such habits.
+test "so it is for every two habits that sometimes give the same wrong answer" {
+  set_time_limit(120s)
+  operation = each(Operation.all)
+  var rng = random.new(1)
+  problems = List.filled_by(60, _ => random_problem(edit rng, operation, 4, 10))
+  singles = operation.family.faults().list().map(fault => Faults.of([fault]))
+  for at, first in singles {
+    for second in singles[at + 1..] {
+      are_alike = problems.any(problem => {
+        answer = problem.answer(first)
+        answer == problem.answer(second) and answer != problem.answer(no_faults)
+      })
+
+      if not are_alike { continue }
+      entries = own_answers(first, second, problems) + own_answers(second, first, problems)
+      expect_proposals_for_habits(entries, 4)
+    }
+  }
 }
 
 test "a rival that the habit's own problems don't test gets one more" {

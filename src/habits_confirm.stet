@@ -16,6 +16,11 @@ pub fn propose_for_habits(found: Habits, count: Size, rivals: [Faults]) -> List<
   // The suspected answer is never the correct one, or the one that it would be without the habit.
   claim every proposal in result { is_sound(proposal, found) }
 
+  // A pupil who has only the other habits never seems to confirm this one.
+  claim every proposal in result {
+    not can_match(found.set.minus(proposal.habit), proposal.problem, proposal.method)
+  }
+
   // None is on the page, and none is proposed twice.
   claim are_fresh(result, found)
 

@@ -301,6 +301,7 @@ test "each problem for a habit has two different answers, and tests what it says
       expect right.written == right.problem.answer(no_faults)
       expect wrong.written == wrong.problem.answer(method) and wrong.written != right.written
       expect wrong.written != wrong.problem.answer(method.minus(habit))
+      expect habits.fewest_giving(found.set.minus(habit), wrong.problem, wrong.written) is none
 
       var names: List<Text> = [habit.label()]
       for place, rival in rivals {
