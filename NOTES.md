@@ -13,6 +13,7 @@
 10. `--commas` changes nothing in a report but its commas and the spaces that line it up.
 11. A number that's printed with commas has the same digits in the same order, and exactly three after each comma.
 12. What an answer fits by itself is just what `diagnose` would find for that line alone, with its rivals.
+13. The other habits shown can never give the suspected answer of a habit's problem, alone or together.
 
 ## Other rules
 - Bases go from 2 to 1,000,000.
@@ -36,8 +37,8 @@
 - A set has at most three habits of adding and multiplying, and three of subtracting and dividing. Its score is the wrong answers that it explains, less its number of habits. The highest score wins, and then the fewest habits.
 - A habit is passed up on each right answer that it alone would have spoiled. Sets that tie are ordered by fewest times passed up, summed over their habits, and then by whose habits come first in `misstep faults`. The first is shown, the next four are named as rivals, and the rest are counted. That order holds even for a rival that differs in both kinds of habit.
 - An answer is put down to the fewest of the shown habits that give it, and then to those that come first in `misstep faults`. A habit's example is the first line that it's used on.
-- Each habit gets four confirming problems, or from 0 to 10 by `--confirm`, under the rules for a fault's. The suspected answer is worked with the habits of that habit's example, and differs from what those give without it. A problem tests its one habit, and each named rival whose habits can't give the suspected answer.
-- A named rival that no habit's problem tests gets one more, which is also for one habit: one that the rival lacks, if such a problem is found. With `--confirm 0` there are no problems for rivals either.
+- Each habit gets four confirming problems, or from 0 to 10 by `--confirm`, under the rules for a fault's. The suspected answer is worked with the habits of that habit's example. A problem tests its one habit, and each named rival whose habits can't give the suspected answer.
+- A named rival that no habit's problem tests gets one more, which is also for one habit, under rule 13: one that the rival lacks, if such a problem is found. With `--confirm 0` there are no problems for rivals either.
 - `diagnose` ends by suggesting `misstep habits` exactly when that would explain more of the wrong answers.
 - With `--commas`, `diagnose`, `habits` and `work` print each number of a problem, answer or remainder in base 10 in groups of three, counted from the right. The columns of a working get none, and nor do line numbers or the name of a base. `faults` doesn't take the option.
 - So that rule 7 holds, a number in base 10 may be typed with commas, in a problem or an answer, with or without `--commas`. They have to be just where that option would print them. So 12,50 and 1234,567 are refused, as is 0,125, and any comma in another base.

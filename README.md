@@ -66,7 +66,7 @@ A pupil who's still learning may borrow properly on one problem, and fall back o
       line 2  62 - 44 = 18  right
       line 3  92 - 45 = 53  should be 47: smaller-from-larger
 
-It goes on to lay out the first line that each habit is used on, and to propose problems. It reads a page as `diagnose` does, with the same options. A set of habits scores a point for each wrong answer that some of them give together, and loses one for each habit. The highest score wins, then the fewest habits, and then those that were passed up least, on right answers that they'd have spoiled. Each habit gets four confirming problems, or from 0 to 10 with `--confirm N`.
+It goes on to lay out the first line that each habit is used on, and to propose problems. It reads a page as `diagnose` does, with the same options. A set of habits scores a point for each wrong answer that some of them give together, and loses one for each habit. The highest score wins, then the fewest habits, and then those that were passed up least, on right answers that they'd have spoiled. Each habit gets four confirming problems, or from 0 to 10 with `--confirm N`, whose suspected answers the other habits can't give.
 
 To see the faults with an example of each, or to work one problem with some switched on:
 
@@ -126,7 +126,7 @@ A method is any set of faults in which no two replace the same step.
 - None is on the page, and none is proposed twice.
 - In a diagnosis, each fault gets two problems that test it, and each named rival one that rules it out, unless the search gives up. For habits and their rivals, getting enough problems is only tested.
 - That search gives up only after 2,800 tries in a row have failed, for each operation and base that it could use. Choosing good tries is only tested, and so is skipping those in which the pupil would run out of digits to borrow from.
-- A habit's problem is worked with all the habits that were used on that habit's first line. Its suspected answer would be different without that habit. But another of the pupil's habits may give the same answer, so the problem may not tell those two apart.
+- A habit's problem is worked with all the habits that were used on that habit's first line. The other habits that are shown can't give its suspected answer, alone or together. That goes for a rival's extra problem too.
 - A habit's problem counts as testing a rival exactly when the rival's habits can't give the suspected answer, alone or together.
 
 **Reading and printing**

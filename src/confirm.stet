@@ -77,7 +77,7 @@ spec fn separates(problem: Problem, method: Faults, other: Faults) -> Bool {
 spec fn has_tests(proposals: [Problem], count: Int, found: Diagnosis, fault: Fault) -> Bool {
   without = found.method.minus(fault)
   proposals.count(problem => separates(problem, found.method, without)) >= count
-    or problem_like(found.evidence(fault), found.method, without, _, none) returned none
+    or problem_like(found.evidence(fault), found.method, without, _, []) returned none
 }
 
 spec fn rules_out(proposals: [Problem], found: Diagnosis, rival: Faults) -> Bool {
@@ -87,7 +87,7 @@ spec fn rules_out(proposals: [Problem], found: Diagnosis, rival: Faults) -> Bool
       found.method,
       rival,
       _,
-      none,
+      [],
     ) returned none
 }
 
@@ -131,11 +131,11 @@ spec fn can_match(set: Faults, problem: Problem, method: Faults) -> Bool {
   }
 }
 
-// Whether there's a rival set of habits, and it can give the method's answer too.
-fn is_matched(problem: Problem, method: Faults, rival: Faults?) -> Bool {
-  claim result == (rival is some(set) and can_match(set, problem, method))
+// Whether some of the set's habits can give the method's answer too.
+fn is_matched(problem: Problem, method: Faults, set: Faults) -> Bool {
+  claim result == can_match(set, problem, method)
 
-  rival is some(set) and habits.fewest_giving(set, problem, problem.answer(method)) is not none
+  habits.fewest_giving(set, problem, problem.answer(method)) is not none
 }
 
 // Finds a new problem with the operation and base of one of the entries, and adds it to `seen`.
@@ -145,10 +145,13 @@ fn problem_like(
   method: Faults,
   other: Faults,
   edit seen: Set<Problem>,
-  rival: Faults? = none,
+  habit_sets: [Faults] = [],
 ) -> Problem? {
   claim if result is some(problem) { is_confirming(problem, method) }
-  claim if result is some(problem) and rival is some(set) { not can_match(set, problem, method) }
+  claim if result is some(problem) {
+    every set in habit_sets { not can_match(set, problem, method) }
+  }
+
   claim if result is some(problem) {
     separates(problem, method, other) and not (old seen).has(problem)
   }
@@ -160,7 +163,7 @@ fn problem_like(
   // It gives up only when it has tried each entry's kind of problem.
   claim if result is none {
     every entry in entries {
-      invent(entry.problem.operation, entry.problem.base, method, other, seen, rival) is none
+      invent(entry.problem.operation, entry.problem.base, method, other, seen, habit_sets) is none
     }
   }
 
@@ -170,7 +173,7 @@ fn problem_like(
   }
 
   for (operation, base) in kinds {
-    if invent(operation, base, method, other, seen, rival) is some(problem) {
+    if invent(operation, base, method, other, seen, habit_sets) is some(problem) {
       seen.add(problem)
       return problem
     }
@@ -179,17 +182,21 @@ fn problem_like(
   none
 }
 
-// Looks for a short problem that tells the methods apart. The same call always finds the same one.
+// Looks for a short problem that tells the methods apart, and whose suspected answer none of
+// `habit_sets` can give. The same call always finds the same one.
 fn invent(
   operation: Operation,
   base: Base,
   method: Faults,
   other: Faults,
   seen: Set<Problem>,
-  rival: Faults? = none,
+  habit_sets: [Faults] = [],
 ) -> Problem? {
   claim if result is some(problem) { is_confirming(problem, method) }
-  claim if result is some(problem) and rival is some(set) { not can_match(set, problem, method) }
+  claim if result is some(problem) {
+    every set in habit_sets { not can_match(set, problem, method) }
+  }
+
   claim if result is some(problem) { separates(problem, method, other) and not seen.has(problem) }
 
   // It gives up only after 2,800 tries, and only if none of those would do.
@@ -200,7 +207,7 @@ fn invent(
           or borrows_from_nothing(problem, method)
           or not separates(problem, method, no_faults)
           or not separates(problem, method, other)
-          or (rival is some(set) and can_match(set, problem, method))
+          or any set in habit_sets { can_match(set, problem, method) }
       }
     }
   }
@@ -211,7 +218,7 @@ fn invent(
       problem = draw(operation, length, base, edit rng) else continue
       if seen.has(problem) or borrows_from_nothing(problem, method) { continue }
       if not tells_apart(problem, method, other) { continue }
-      if not is_matched(problem, method, rival) { return problem }
+      if not habit_sets.any(set => is_matched(problem, method, set)) { return problem }
     }
   }
 

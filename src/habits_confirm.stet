@@ -68,6 +68,7 @@ spec fn is_sound(proposal: Proposal, found: Habits) -> Bool {
     and found.is_example_method(proposal.method, proposal.habit)
     and is_confirming(proposal.problem, proposal.method)
     and separates(proposal.problem, proposal.method, proposal.method.minus(proposal.habit))
+    and not can_match(found.set.minus(proposal.habit), proposal.problem, proposal.method)
 }
 
 spec fn are_fresh(proposals: [Proposal], found: Habits) -> Bool {
@@ -124,6 +125,8 @@ fn proposal_like(
   }
 
   method = found.example_method(habit)
-  problem = try problem_like(entries, method, method.minus(habit), edit seen, rival)
+  var habit_sets: List<Faults> = [found.set.minus(habit)]
+  if rival is some(set) { habit_sets.push(set) }
+  problem = try problem_like(entries, method, method.minus(habit), edit seen, habit_sets)
   Proposal { problem, habit, method }
 }
