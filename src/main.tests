@@ -306,6 +306,27 @@ test "diagnose refuses a page that it can't read" with scenarios {
   })
 }
 
+test "an answer that's numbered with # is pointed out, with any other bad lines" with scenarios {
+  with_tool(() => {
+    command = each("diagnose", "habits")
+    advice = "take the number off, or put a space after the # for a comment"
+    numbered = "an answer can't be numbered with #: {advice}"
+    expect run_command(command, input: "#1 503 - 127 = 476\n62 - 44 = 18\n")
+      == refused("line 1: {numbered}")
+    expect run_command(command, input: "81 - 38 = 57\n92 - 45 = 53\n  #73 - 26 = 53\n")
+      == refused("line 3: {numbered}")
+    expect run_command(command, input: "1 / 0 = 0\n#2 1 + 1 = 2\n")
+      == refused("line 1: nothing can be divided by zero\nmisstep: line 2: {numbered}")
+  })
+}
+
+test "every other comment stays a comment" with scenarios {
+  with_tool(() => {
+    expect diagnosis_of("#1 Ana, week 2\n# 503 - 127 = 476\n62 - 44 = 18 #2 = second try\n")
+      == "Every answer is right.\n\nAnswers\n  line 3  62 - 44 = 18  right\n"
+  })
+}
+
 test "each kind of bad line has its own message" with scenarios {
   with_tool(() => {
     expect run_command(
