@@ -157,6 +157,32 @@ test "every line of a page is accounted for, however it ends" (typed: List<Typed
   }
 }
 
+fn is_passed_over(line: Str) -> Bool {
+  entries = parse("1 + 1 = 2\n{line}", 10) catch _ { return false }
+  entries.size == 1
+}
+
+test "a short line is passed over exactly when it's blank or a comment" {
+  space = each(" ", "\t", "\u{a0}", "\u{2003}", "\u{3000}", "\u{200b}", "\u{feff}")
+  var lines: List<Text> = [""]
+  for _ in 0..5 {
+    lines = lines.flat_map(line => [" ", "#", "1", "=", "a"].map(next => line + next))
+    for line in lines {
+      start = line.trim_start()
+      is_comment = start.starts_with("#") and not (start.starts_with("#1") and line.has('='))
+      expect (line, is_passed_over(line.replace(" ", space)))
+        == (line, start.is_empty() or is_comment)
+    }
+  }
+}
+
+test "only a digit from 0 to 9 after the # makes a number of it" {
+  for digit in 0..=9 { expect not is_passed_over("#{digit}) 503 - 127 = 476") }
+  for other in ["/", ":", "a", "-", "٣", "１"] {
+    expect is_passed_over("#{other}1 503 - 127 = 476")
+  }
+}
+
 type Space = tight | one | wide | no_break
 type SmallBase = Int where 2 <= it <= 27  // Neither x nor r is a digit of these.
 
