@@ -44,5 +44,6 @@
 - So that rule 7 holds, a number in base 10 may be typed with commas, in a problem or an answer, with or without `--commas`. They have to be just where that option would print them. So 12,50 and 1234,567 are refused, as is 0,125, and any comma in another base.
 - The same page always gets the same report.
 - A line, and any comment on it, ends at a line feed, a carriage return, the two together, or any other line break in Unicode, such as a form feed.
+- The spaces before the `#` of a numbered answer may be any that a blank line can have, such as tabs, or Unicode's wide and zero-width spaces.
 - If any line can't be read, nothing is diagnosed. Every such line is listed, as far as a bad `base` line.
 - Where x or r is a digit of the base, it's a sign only if it has spaces around it and stands between two numbers.

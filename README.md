@@ -36,6 +36,8 @@ With no file, it reads what you type, up to Ctrl-D. It lays out one example of e
 
 A wrong answer that's left unexplained is shown with what it would fit if it were the only line, as in `by itself it fits smaller-from-larger or forgets-borrow`. Five methods are named at most, and any others are counted.
 
+A `#` starts a comment, but don't number your answers with it. A line can't be read if, after any spaces, it starts with `#` and then at once a digit from 0 to 9, and it has an `=` anywhere, as in `#1 503 - 127 = 476`. Take the number off, or put a space after the `#` for a comment. `# 503 - 127 = 476`, `#1 Ana` and any comment after an answer are still comments.
+
 A page can mix operations and bases. Bases up to 36 use letters, and larger ones put colons between digits, as a clock does:
 
     27 x 5 = 255        # or * or ×
@@ -131,8 +133,9 @@ A method is any set of faults in which no two replace the same step.
 
 **Reading and printing**
 
-Splitting a page into lines, comments, numbers and signs is only tested, and so is that a well-typed line is accepted. These rules start from that split.
+Splitting a page into lines, comments, numbers and signs is only tested. So is telling a comment from an answer that's numbered with `#`, and that a well-typed line is accepted. These rules start from that split.
 - If a page is accepted, every line that isn't blank, a comment or a `base` line becomes one answer, in order, in the base that was last set.
+- A page with an answer that's numbered with `#` is never accepted.
 - If it's refused, just the lines that can't be read are listed. The list stops at a bad `base` line.
 - Each number is read with just the digits that were typed, in their columns, apart from zeros in front. Each of +, -, x and / is read as its own operation. The other ways to type a sign are only tested.
 - A problem or an answer is printed with just its own digits, in order.

@@ -28,6 +28,7 @@ pub type Mistake =
   | not_an_answer
   | stray_remainder
   | bad_base
+  | numbered
 
 pub fn Mistake.message(self) -> Text {
   match self {
@@ -38,6 +39,9 @@ pub fn Mistake.message(self) -> Text {
     :not_an_answer => "expected an answer such as 376, or 3 r 2 for a division"
     :stray_remainder => "only a division can have a remainder"
     :bad_base => "expected a base from 2 to {numerals.max_base}, in decimal"
+    :numbered => {
+      "an answer can't be numbered with #: take the number off, or put a space after the # for a comment"
+    }
   }
 }
 
@@ -51,16 +55,23 @@ pub fn parse(text: Str, first_base: Base) -> List<Entry> { parse_lines(lines_of(
 // the answers after it would be lost.
 const line_ends: List<Text> = ["\r\n", "\u{b}", "\u{c}", "\u{85}", "\u{2028}", "\u{2029}", "\r"]
 
-// Returns each line without its comment.
 fn lines_of(text: Str) -> List<Text> {
   var plain: Text = text.trim_prefix("\u{feff}").replace("\u{a0}", " ")
   for end in line_ends { plain = plain.replace(end, "\n") }
-  plain.lines().map(line => copy line.cut('#').0)
+  plain.lines().map(line => copy line)
+}
+
+fn without_comment(line: Str) -> Str { line.cut('#').0 }
+
+// Whether it's a line such as `#1 503 - 127 = 476`, whose answer would be lost as a comment.
+fn is_numbered(line: Str) -> Bool {
+  (before, some(rest)) = line.cut('#') else return false
+  before.is_blank() and rest.get(0) is some(first) and first.is_digit() and rest.has('=')
 }
 
 // What follows the word in a line such as `base 8`.
 spec fn named_base(line: [u8]) -> [u8]? {
-  if line.word_list() is [word, number] and word.equals_no_case_ascii("base") {
+  if line.cut('#').0.word_list() is [word, number] and word.equals_no_case_ascii("base") {
     number
   } else {
     none
@@ -72,8 +83,10 @@ spec fn is_bad_base(line: [u8]) -> Bool {
     and not (number.parse_digits(10) is some(base) and 2 <= base <= numerals.max_base)
 }
 
-// Every line that has anything on it is taken for an answer, unless it sets the base.
-spec fn is_for_answer(line: Str) -> Bool { not line.is_blank() and named_base(line) is none }
+// Every line that has more than a comment is taken for an answer, unless it sets the base.
+spec fn is_for_answer(line: Str) -> Bool {
+  not without_comment(line).is_blank() and named_base(line) is none
+}
 
 // The base that holds for the line with this index.
 spec fn base_at(lines: [Text], index: Int, first_base: Base) -> Base {
@@ -90,7 +103,9 @@ spec fn base_at(lines: [Text], index: Int, first_base: Base) -> Base {
 spec fn is_mistyped(lines: [Text], index: Int, first_base: Base) -> Bool {
   line = lines.get(index) else return false
   is_bad_base(line)
-    or (is_for_answer(line) and parse_line(line, base_at(lines, index, first_base)) fails)
+    or is_numbered(line)
+    or (is_for_answer(line)
+      and parse_line(without_comment(line), base_at(lines, index, first_base)) fails)
 }
 
 fn parse_lines(lines: [Text], first_base: Base) -> List<Entry> {
@@ -105,14 +120,17 @@ fn parse_lines(lines: [Text], first_base: Base) -> List<Entry> {
     every entry in result {
       index = entry.line_number - 1
       0 <= index < lines.size
-        and parse_line(lines[index], base_at(lines, index, first_base)) returns (problem, written)
+        and parse_line(without_comment(lines[index]), base_at(lines, index, first_base)) returns (
+          problem,
+          written,
+        )
         and entry.problem == problem
         and entry.written == written
     }
   }
 
   claim if succeeds {
-    every line in lines { not is_bad_base(line) }
+    every line in lines { not is_bad_base(line) and not is_numbered(line) }
   }
 
   // A page is refused only for its bad lines.
@@ -135,7 +153,13 @@ fn parse_lines(lines: [Text], first_base: Base) -> List<Entry> {
         == range_list(0, index).filter(at => is_for_answer(lines[at]))
     }
 
-    if line.words().list() is [word, number] and word.equals_no_case_ascii("base") {
+    if is_numbered(line) {
+      mistakes.push((index + 1, :numbered))
+      continue
+    }
+
+    typed = without_comment(line)
+    if typed.words().list() is [word, number] and word.equals_no_case_ascii("base") {
       // Without their base, the lines below can't be judged.
       base = parse_base(number) else {
         mistakes.push((index + 1, :bad_base))
@@ -145,8 +169,8 @@ fn parse_lines(lines: [Text], first_base: Base) -> List<Entry> {
       continue
     }
 
-    if line.is_blank() { continue }
-    (problem, written) = parse_line(line, base) catch mistake {
+    if typed.is_blank() { continue }
+    (problem, written) = parse_line(typed, base) catch mistake {
       mistakes.push((index + 1, mistake))
       continue
     }

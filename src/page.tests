@@ -114,7 +114,7 @@ test "above base 36, an answer's columns hold up to 999,999, and a problem's onl
   }
 }
 
-type LineKind = blank | sum | octal | decimal | unanswered | bad_base
+type LineKind = blank | sum | octal | decimal | unanswered | numbered | bad_base
 type LineEnd = line_feed | both | carriage_return | separator
 data TypedLine { kind: LineKind, has_comment: Bool, end: LineEnd }
 
@@ -126,6 +126,7 @@ fn TypedLine.text(self) -> Text {
     :octal => "base 8"
     :decimal => "BASE\t10"
     :unanswered => "7 + 1"
+    :numbered => "#4 7 + 1 = 10"
     :bad_base => "base 0"
   }
 
@@ -142,6 +143,7 @@ test "every line of a page is accounted for, however it ends" (typed: List<Typed
       :octal => base = 8
       :decimal => base = 10
       :unanswered => mistakes.push((index + 1, :no_answer))
+      :numbered => mistakes.push((index + 1, :numbered))
       :bad_base => {
         mistakes.push((index + 1, :bad_base))
         break
