@@ -18,6 +18,7 @@
 ## Other rules
 - Bases go from 2 to 1,000,000.
 - A problem is two whole numbers, of any length. A subtraction that goes below zero is refused, and so is a division by zero.
+- The number that's typed first is on top, even in a sum or a product whose second number is longer. The other way round is never tried.
 - In `diagnose`, right answers count as evidence, even where they're all that a fault rests on. So a fault loses a point for each right answer that it would have spoiled, and gains one for undoing another fault.
 - Zeros in front of an answer aren't among its digits, and `3 r 0` is the answer 3.
 - In `diagnose`, a pupil follows one rule for each step, all through the page. Two faults that replace the same step can't be on together.

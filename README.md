@@ -36,6 +36,8 @@ With no file, it reads what you type, up to Ctrl-D. It lays out one example of e
 
 A wrong answer that's left unexplained is shown with what it would fit if it were the only line, as in `by itself it fits smaller-from-larger or forgets-borrow`. Five methods are named at most, and any others are counted.
 
+Type a sum or a product as the pupil set it out, since the number that you type first is on top. If you set 3 x 24 and they wrote 24 above 3, type `24 x 3 = 62`.
+
 A `#` starts a comment, but don't number your answers with it. A line can't be read if, after any spaces, it starts with `#` and then at once a digit from 0 to 9, and it has an `=` anywhere, as in `#1 503 - 127 = 476`. Take the number off, or put a space after the `#` for a comment. `# 503 - 127 = 476`, `#1 Ana` and any comment after an answer are still comments.
 
 A page can mix operations and bases. Bases up to 36 use letters, and larger ones put colons between digits, as a clock does:

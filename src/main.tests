@@ -863,6 +863,29 @@ test "work shows a faulty working beside it" with scenarios {
   })
 }
 
+test "the number that's typed first is on top" with scenarios {
+  with_tool(() => {
+    expect run_command("work 3 x 24 --fault times-drops-carry").stdout == """
+      3 x 24 = 72, and with times-drops-carry it's 72
+
+          Correct      With faults
+              3            3
+          x 2 4        x 2 4
+          -----        -----
+            1 2          1 2
+          + 6          + 6
+          -----        -----
+            7 2          7 2
+
+      """
+
+    expect diagnosis_of("3 x 24 = 62\n4 x 23 = 82").starts_with("No faults explain more")
+    expect diagnosis_of("24 x 3 = 62\n23 x 4 = 82").starts_with(
+      "1 fault explains 2 of 2 wrong answers, and 2 of 2 in all.\n\n  times-drops-carry\n"
+    )
+  })
+}
+
 test "above base 36, a whole sum stays in its column, unless the last is cut" with scenarios {
   with_tool(() => {
     expect run_command("work 1:50 + 2:55 --base 60 --fault writes-whole-sum").stdout == """
