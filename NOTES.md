@@ -22,7 +22,7 @@
 - In `diagnose`, right answers count as evidence, even where they're all that a fault rests on. So a fault loses a point for each right answer that it would have spoiled, and gains one for undoing another fault.
 - Zeros in front of an answer aren't among its digits, and `3 r 0` is the answer 3.
 - In `diagnose`, a pupil follows one rule for each step, all through the page. Two faults that replace the same step can't be on together.
-- A pupil adds a long multiplication's rows, and subtracts within a long division, in their own way. In a division they choose each digit and multiply by it correctly.
+- A pupil adds a long multiplication's rows, and subtracts within a long division, in their own way. But adds-left-aligned and subtracts-left-aligned don't act there, since the working places those numbers. In a division they choose each digit and multiply by it correctly.
 - Subtraction is by borrowing from the top number. A digit pays every borrow that's asked of it, unless a fault says otherwise. A borrow that a fault leaves unpaid is dropped.
 - All of the last amount of a sum or a row is written, unless drops-last-carry cuts a sum's. And discards-small-part spares the parts before the quotient's first digit, and the remainder.
 - An answer may have a decimal digit that's too large for its base, such as 29 in base 8. Above base 36, any column of an answer or its remainder may hold a number up to 999,999, and a line with a larger one is refused. A problem's digits have to be below the base.

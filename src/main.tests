@@ -886,6 +886,34 @@ test "the number that's typed first is on top" with scenarios {
   })
 }
 
+test "lining up on the left doesn't act within a division, or on a product's rows" with scenarios {
+  with_tool(() => {
+    expect run_command("work 12 - 9 --fault subtracts-left-aligned").stdout
+      .starts_with("12 - 9 = 3, and with subtracts-left-aligned it's 22\n")
+    expect run_command("work 124 / 9 --fault subtracts-left-aligned").stdout == """
+      124 / 9 = 13 r 7, and with subtracts-left-aligned it's 13 r 7
+
+          Correct                       With faults
+                    1  3  r  7                    1  3  r  7
+             -----------                   -----------
+                 0 12     borrowed             0 12     borrowed
+           9  )  1  2  4                 9  )  1  2  4
+              -     9                       -     9
+                -----                         -----
+                    2 14  borrowed                2 14  borrowed
+                    3  4                          3  4
+                 -  2  7                       -  2  7
+                   -----                         -----
+                       7                             7
+
+      """
+
+    // The rows are 45 and 135.
+    expect run_command("work 45 x 31 --fault adds-left-aligned").stdout
+      .starts_with("45 x 31 = 1395, and with adds-left-aligned it's 1395\n")
+  })
+}
+
 test "above base 36, a whole sum stays in its column, unless the last is cut" with scenarios {
   with_tool(() => {
     expect run_command("work 1:50 + 2:55 --base 60 --fault writes-whole-sum").stdout == """
