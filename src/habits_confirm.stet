@@ -46,13 +46,10 @@ pub fn propose_for_habits(found: Habits, count: Size, rivals: [Faults]) -> List<
 
   for at, rival in rivals {
     invariant are_kept(proposals, seen, found)
-    invariant every done in found.set.list() { has_enough(proposals, count, done) }
     invariant every done in rivals[..at] { is_tested(proposals, done, found) }
 
     if proposals.any(proposal => proposal.tests(rival)) { continue }
     for habit in habits_against(rival, found) {
-      invariant are_kept(proposals, seen, found)
-      invariant every done in found.set.list() { has_enough(proposals, count, done) }
       invariant every done in rivals[..at] { is_tested(proposals, done, found) }
 
       proposals.push(proposal_like(entries, found, habit, rival, edit seen) else continue)

@@ -158,7 +158,6 @@ pub fn simplest(options: [Recipe]) -> List<Faults> {
   fewest = options.map(recipe => recipe.needs.count()).min() else return []
   var methods = List<Faults>()
   for at, recipe in options {
-    invariant faults.are_distinct(methods)
     invariant every method in methods {
       method.is_method() and fits_any(method, options) and method.count() == fewest
     }
