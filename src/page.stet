@@ -120,12 +120,8 @@ fn parse_lines(lines: [Text], first_base: Base) -> List<Entry> {
     every entry in result {
       index = entry.line_number - 1
       0 <= index < lines.size
-        and parse_line(without_comment(lines[index]), base_at(lines, index, first_base)) returns (
-          problem,
-          written,
-        )
-        and entry.problem == problem
-        and entry.written == written
+        and parse_line(without_comment(lines[index]), base_at(lines, index, first_base)) returns got
+        and got == (entry.problem, entry.written)
     }
   }
 
