@@ -1,4 +1,5 @@
 # Reviews
+The owner has since decided gaps 1, 2, 6, 7 and 8. README.md and NOTES.md give the rules that now hold.
 
 ## 2027-01-07, after `--commas`
 **No bug was found.**
