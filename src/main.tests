@@ -44,6 +44,39 @@ test "diagnose names the fault, shows both workings and proposes problems" with 
   })
 }
 
+test "the problems that are proposed depend on the page" with scenarios {
+  with_tool(() => {
+    write_file("ana.txt", "62 - 44 = 18\n503 - 127 = 476\n800 - 253 = 647\n915 - 472 = 453\n")
+    expect run_command("diagnose ana.txt").stdout == """
+      1 fault explains 2 of 3 wrong answers, and 3 of 4 in all.
+
+        forgets-borrow-across-zero
+          The pupil turns a 0 into the highest digit to borrow, but takes nothing from beyond it.
+          This rests on lines 2, 3.
+
+      Answers
+        line 1  62 - 44 = 18     right
+        line 2  503 - 127 = 476  should be 376: explained
+        line 3  800 - 253 = 647  should be 547: explained
+        line 4  915 - 472 = 453  should be 443: not explained
+
+      Line 2: 503 - 127
+          Correct                    The pupil's way
+              4  9 13  borrowed             9 13  borrowed
+              5  0  3                    5  0  3
+           -  1  2  7                 -  1  2  7
+          -----------                -----------
+              3  7  6                    4  7  6
+
+      To confirm it, set these problems
+        problem   correct  suspected  tests
+        600 - 49  551      651        forgets-borrow-across-zero
+        100 - 78  22       122        forgets-borrow-across-zero
+
+      """
+  })
+}
+
 test "--all shows each wrong answer, but the pupil's way only if it's explained" with scenarios {
   with_tool(() => {
     write_file("ana.txt", sample)
@@ -72,16 +105,109 @@ test "a rival that no problem tells apart is owned up to" with scenarios {
     shown = diagnosis_of("base 2\n110 - 11 = 101")
     expect shown.contains("rival 2: zero-minus-n-is-n in place of smaller-from-larger")
     expect shown.contains("No short problem was found that tests rival 2.")
+
+    expect diagnosis_of("110 - 11 = 101\n", "--base 2") == """
+      1 fault explains 1 of 1 wrong answer, and 1 of 1 in all.
+
+        smaller-from-larger
+          The pupil takes the smaller digit from the larger, and never borrows.
+          This rests on line 1 alone, so it may just be a slip.
+
+      Rivals, which explain as many answers with as few faults
+        rival 1: forgets-borrow in place of smaller-from-larger
+        rival 2: zero-minus-n-is-n in place of smaller-from-larger
+
+      Answers
+        line 1  110 - 11 = 101 (base 2)  should be 11: explained
+
+      Line 1: 110 - 11 (base 2)
+          Correct                    The pupil's way
+              0 10 10  borrowed
+              1  1  0                  1 1 0
+           -     1  1                -   1 1
+          -----------                -------
+                 1  1                  1 0 1
+
+      To confirm it, set these problems
+        problem            correct  suspected  tests
+        101 - 10 (base 2)  11       111        smaller-from-larger
+        101 - 11 (base 2)  10       110        smaller-from-larger
+        No short problem was found that tests rival 1.
+        No short problem was found that tests rival 2.
+
+      """
   })
 }
 
 test "a long list of rivals is cut short" with scenarios {
   with_tool(() => {
-    shown = diagnosis_of("904 - 237 = 677\n23 x 10 = 23\n92 / 3 = 3 r 2")
-    expect shown.contains("rival 4:") and not shown.contains("rival 5")
-
     // There are two ways to get the subtraction, two for the product and three for the division.
-    expect shown.contains("and 7 more, which more answers would narrow down")
+    page_text = "904 - 237 = 677\n23 x 10 = 23\n92 / 3 = 3 r 2\n"
+    expect diagnosis_of(page_text) == """
+      3 faults explain 3 of 3 wrong answers, and 3 of 3 in all.
+
+        borrow-stops-at-zero
+          The pupil gives up on a borrow from a 0, and changes no digit.
+          This rests on line 1 alone, so it may just be a slip.
+
+        forgets-shift
+          The pupil doesn't move the rows to the left.
+          This rests on line 2 alone, so it may just be a slip.
+
+        skips-quotient-zeros
+          The pupil writes nothing in the quotient when the divisor doesn't go.
+          This rests on line 3 alone, so it may just be a slip.
+
+      Rivals, which explain as many answers with as few faults
+        rival 1: zero-row-not-shifted in place of forgets-shift
+        rival 2: drops-last-zero in place of skips-quotient-zeros
+        rival 3: quotient-backwards in place of skips-quotient-zeros
+        rival 4: zero-becomes-ten in place of borrow-stops-at-zero
+        and 7 more, which more answers would narrow down
+
+      Answers
+        line 1  904 - 237 = 677  should be 667: explained
+        line 2  23 x 10 = 23     should be 230: explained
+        line 3  92 / 3 = 3 r 2   should be 30 r 2: explained
+
+      Line 1: 904 - 237
+          Correct                    The pupil's way
+              8  9 14  borrowed          8 10 14  borrowed
+              9  0  4                    9  0  4
+           -  2  3  7                 -  2  3  7
+          -----------                -----------
+              6  6  7                    6  7  7
+
+      Line 2: 23 x 10
+          Correct      The pupil's way
+              2 3        2 3
+            x 1 0      x 1 0
+            -----      -----
+              0 0        0 0
+          + 2 3        + 2 3
+          -------      -----
+            2 3 0        2 3
+
+      Line 3: 92 / 3
+          Correct          The pupil's way
+              3 0 r 2          3 r 2
+            -----            -----
+          3 ) 9 2          3 ) 9 2
+            - 9              - 9
+              -                -
+                2                2
+
+      To confirm it, set these problems
+        problem   correct  suspected  tests
+        604 - 9   595      605        borrow-stops-at-zero, rival 4
+        600 - 49  551      561        borrow-stops-at-zero
+        56 x 94   5264     728        forgets-shift, rival 1
+        39 x 12   468      117        forgets-shift, rival 1
+        98 / 9    10 r 8   1 r 8      skips-quotient-zeros
+        95 / 9    10 r 5   1 r 5      skips-quotient-zeros
+        740 / 7   105 r 5  15 r 5     skips-quotient-zeros, rival 2, rival 3
+
+      """
   })
 }
 
@@ -91,6 +217,64 @@ test "answers that go against the diagnosis are pointed out" with scenarios {
     expect shown.starts_with("1 fault explains 3 of 4 wrong answers, and 3 of 5 in all.")
     expect shown.contains("43 - 19 = 24  right, but the faults would give 36\n")
     expect shown.contains("not explained, though by itself it fits zero-instead-of-borrow\n")
+  })
+}
+
+test "--all doesn't lay out a right answer that goes against the diagnosis" with scenarios {
+  with_tool(() => {
+    page_text = "52 - 17 = 45\n61 - 18 = 57\n72 - 19 = 67\n43 - 19 = 24\n43 - 19 = 30\n"
+    expect diagnosis_of(page_text, "--all") == """
+      1 fault explains 3 of 4 wrong answers, and 3 of 5 in all.
+
+        smaller-from-larger
+          The pupil takes the smaller digit from the larger, and never borrows.
+          This rests on lines 1, 2, 3.
+
+      Answers
+        line 1  52 - 17 = 45  should be 35: explained
+        line 2  61 - 18 = 57  should be 43: explained
+        line 3  72 - 19 = 67  should be 53: explained
+        line 4  43 - 19 = 24  right, but the faults would give 36
+        line 5  43 - 19 = 30  should be 24: not explained, though by itself it fits zero-instead-of-borrow
+
+      Line 1: 52 - 17
+          Correct                 The pupil's way
+              4 12  borrowed
+              5  2                  5 2
+           -  1  7                - 1 7
+          --------                -----
+              3  5                  4 5
+
+      Line 2: 61 - 18
+          Correct                 The pupil's way
+              5 11  borrowed
+              6  1                  6 1
+           -  1  8                - 1 8
+          --------                -----
+              4  3                  5 7
+
+      Line 3: 72 - 19
+          Correct                 The pupil's way
+              6 12  borrowed
+              7  2                  7 2
+           -  1  9                - 1 9
+          --------                -----
+              5  3                  6 7
+
+      Line 5: 43 - 19
+          Correct
+              3 13  borrowed
+              4  3
+           -  1  9
+          --------
+              2  4
+
+      To confirm it, set these problems
+        problem  correct  suspected  tests
+        51 - 19  32       48         smaller-from-larger
+        96 - 7   89       91         smaller-from-larger
+
+      """
   })
 }
 
@@ -293,6 +477,24 @@ test "without --commas there are none, even if they were typed" with scenarios {
       """
 
     expect diagnosis_of("12,000 - 3,456 = 8,544\n4,500 + 2,750 = 7,251") == diagnosis_of(page_text)
+  })
+}
+
+test "a comma before three digits marks thousands, and answers are printed in one way"
+    with scenarios {
+  with_tool(() => {
+    page_text = "25 / 8 = 3,125\n12,503 - 4,127 = 8,376\n6÷2=3R0\n7×8=056\nbase 16\nff+1=100\n"
+    expect diagnosis_of(page_text) == """
+      No faults explain more of the answers than the correct method does.
+
+      Answers
+        line 1  25 / 8 = 3125           should be 3 r 1: not explained
+        line 2  12503 - 4127 = 8376     right
+        line 3  6 / 2 = 3               right
+        line 4  7 x 8 = 56              right
+        line 6  FF + 1 = 100 (base 16)  right
+
+      """
   })
 }
 
@@ -695,6 +897,42 @@ test "each habit gets four problems, and an untested rival one more" with scenar
   })
 }
 
+test "a rival gets its problem even if each habit gets just one" with scenarios {
+  with_tool(() => {
+    page_text = "60 - 27 = 47\n52 - 17 = 35\n400 - 123 = 323\n"
+    expect habits_of(page_text, "--confirm 1") == """
+      1 habit explains 2 of 2 wrong answers.
+
+        zero-minus-n-is-n
+          The pupil writes the bottom digit where the top one is 0.
+          Used on lines 1, 3.
+          Never passed up.
+
+      Rivals, which explain as many answers with as few faults
+        rival 1: smaller-from-larger in place of zero-minus-n-is-n
+
+      Answers
+        line 1  60 - 27 = 47     should be 33: zero-minus-n-is-n
+        line 2  52 - 17 = 35     right
+        line 3  400 - 123 = 323  should be 277: zero-minus-n-is-n
+
+      Line 1: 60 - 27
+          Correct                 The pupil's way
+              5 10  borrowed
+              6  0                  6 0
+           -  2  7                - 2 7
+          --------                -----
+              3  3                  4 7
+
+      To confirm it, set these problems
+        problem   correct  suspected  tests
+        70 - 8    62       78         zero-minus-n-is-n
+        250 - 94  156      164        zero-minus-n-is-n, rival 1
+
+      """
+  })
+}
+
 test "no problem for a habit has an answer that the other habit gives too" with scenarios {
   with_tool(() => {
     shown = habits_of("81 - 38 = 57\n92 - 45 = 53\n530 - 257 = 287\n620 - 154 = 474")
@@ -712,6 +950,55 @@ test "no problem for a habit has an answer that the other habit gives too" with 
       expect entry.problem.answer(Faults.of([habit])) == entry.written
       expect (row, entry.problem.answer(Faults.of([other])) == entry.written) == (row, false)
     }
+  })
+}
+
+test "each of two habits gets its own problems, in turn" with scenarios {
+  with_tool(() => {
+    page_text = "81 - 38 = 57\n92 - 45 = 53\n530 - 257 = 287\n620 - 154 = 474\n"
+    expect habits_of(page_text, "--confirm 2") == """
+      2 habits explain 4 of 4 wrong answers.
+
+        smaller-from-larger
+          The pupil takes the smaller digit from the larger, and never borrows.
+          Used on lines 1, 2.
+          Never passed up.
+
+        zero-minus-n-is-n
+          The pupil writes the bottom digit where the top one is 0.
+          Used on lines 3, 4.
+          Never passed up.
+
+      Answers
+        line 1  81 - 38 = 57     should be 43: smaller-from-larger
+        line 2  92 - 45 = 53     should be 47: smaller-from-larger
+        line 3  530 - 257 = 287  should be 273: zero-minus-n-is-n
+        line 4  620 - 154 = 474  should be 466: zero-minus-n-is-n
+
+      Line 1: 81 - 38
+          Correct                 The pupil's way
+              7 11  borrowed
+              8  1                  8 1
+           -  3  8                - 3 8
+          --------                -----
+              4  3                  5 7
+
+      Line 3: 530 - 257
+          Correct                    The pupil's way
+              4 12 10  borrowed          4 13     borrowed
+              5  3  0                    5  3  0
+           -  2  5  7                 -  2  5  7
+          -----------                -----------
+              2  7  3                    2  8  7
+
+      To confirm it, set these problems
+        problem    correct  suspected  tests
+        51 - 19    32       48         smaller-from-larger
+        96 - 7     89       91         smaller-from-larger
+        911 - 545  366      446        zero-minus-n-is-n
+        714 - 247  467      547        zero-minus-n-is-n
+
+      """
   })
 }
 
@@ -1093,6 +1380,8 @@ test "work refuses what it can't do" with scenarios {
     expect run_command("work 1 + 2 -f oops")
       == refused("there's no fault named \"oops\": `misstep faults` lists them")
     expect run_command("work 1 + 2 -f drops-carry -f swaps-carry")
+      == refused("drops-carry and swaps-carry replace the same step, so choose one")
+    expect run_command("work '1 + 2' --fault drops-carry --fault swaps-carry")
       == refused("drops-carry and swaps-carry replace the same step, so choose one")
     expect run_command("work 1 + 1 --base 1").exit_code == 2
   })
