@@ -248,7 +248,7 @@ fn expect_proposals_for_habits(entries: [Entry], count: Size) {
   for at, proposal in proposals {
     expect would_do(proposal, found) and proposal.problem.top.size <= 8
     expect proposal.problem.base == entries[0].problem.base
-    expect some(proposal.method) == found.uses_of(proposal.habit)[0].used
+    expect some(proposal.method) == found.uses_of(proposal.habit)[0].explanation
     for rival in rivals { expect proposal.tests(rival) == tests_rival(proposal, rival) }
 
     // Each extra problem is the first to test some rival.

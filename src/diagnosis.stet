@@ -2,19 +2,12 @@
 part proofs/diagnosis
 
 import ./faults { Family, Fault, Faults, are_choices, are_distinct, is_pairing, pairings }
+import ./findings { Finding }
 import ./habits
 import ./page { Entry }
 import ./problems { Answer }
 import ./rulebook { gives }
 import ./search { Recipe, are_best, are_for, are_recipes_for, fits_any, are_simplest_for, score_of }
-
-// A right answer is explained too, unless the suspected method would have got it wrong.
-pub data Finding {
-  entry: Entry,
-  is_right: Bool,
-  is_explained: Bool,
-  alone: List<Faults>,  // the simplest methods that would explain this answer by itself
-}
 
 // `rivals` are all the other methods that are as good as `method`.
 pub data Diagnosis {
@@ -41,8 +34,13 @@ pub fn diagnose(entries: [Entry]) -> Diagnosis {
 
   // An answer is explained exactly when the diagnosis reproduces every digit of it.
   claim every finding in result.findings {
-    finding.is_explained
+    finding.is_explained()
       == has_same_digits(finding.entry.problem.answer(result.method), finding.entry.written)
+  }
+
+  // It's never put down to any other method.
+  claim every finding in result.findings {
+    if finding.explanation is some(method) { method == result.method }
   }
 
   // No right answer is marked wrong, and no wrong one is marked right.
@@ -56,7 +54,7 @@ pub fn diagnose(entries: [Entry]) -> Diagnosis {
     if other.is_method() { not is_better(other, result.method, entries) }
   }
 
-  claim result.findings.count(finding => finding.is_explained)
+  claim result.findings.count(finding => finding.is_explained())
     == explained_by(result.method, entries)
 
   // The rivals are all the other methods that are just as good, once each.
@@ -78,7 +76,7 @@ pub fn diagnose(entries: [Entry]) -> Diagnosis {
   claim every finding in result.findings { are_simplest_for(finding.alone, finding.entry) }
 
   // What an answer fits by itself is what a page of that one line gets, with its rivals.
-  claim if result.findings is [finding] and finding.is_explained {
+  claim if result.findings is [finding] and finding.is_explained() {
     every other: Faults {
       finding.alone.has(other) == (other == result.method or result.rivals.has(other))
     }
@@ -95,18 +93,18 @@ pub fn diagnose(entries: [Entry]) -> Diagnosis {
     findings.push(Finding {
       entry,
       is_right: entry.is_right(),
-      is_explained: explains(method, entry),
+      explanation: if explains(method, entry) { method } else { none },
       alone: search.simplest(recipes[at]),
     })
   }
 
   prove every at, entry in entries {
     findings[at].entry == entry
-      and findings[at].is_explained == gives(method, entry.problem, entry.written)
+      and findings[at].is_explained() == gives(method, entry.problem, entry.written)
   }
 
   proof every_fault_is_needed(method, entries)
-  prove if entries.size == 1 and findings[0].is_explained {
+  prove if entries.size == 1 and findings[0].is_explained() {
     every other: Faults {
       findings[0].alone.has(other) == (other == method or rivals.has(other))
     }
@@ -192,7 +190,7 @@ fn explains(method: Faults, entry: Entry) -> Bool {
 }
 
 pub spec fn Diagnosis.rests_on(self, fault: Fault, finding: Finding) -> Bool {
-  finding.is_explained
+  finding.is_explained()
     and not gives(@method.minus(fault), finding.entry.problem, finding.entry.written)
 }
 
@@ -208,6 +206,6 @@ pub fn Diagnosis.evidence(self, fault: Fault) -> List<Entry> {
 
   without = @method.minus(fault)
   @findings
-    .filter(finding => finding.is_explained and not explains(without, finding.entry))
+    .filter(finding => finding.is_explained() and not explains(without, finding.entry))
     .map(finding => finding.entry)
 }

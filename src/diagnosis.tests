@@ -8,7 +8,7 @@ fn diagnosed(text: Str) -> Diagnosis { diagnose(page.parse(text, 10)) }
 test "faults in both families are found together" {
   found = diagnosed("48 + 37 = 715\n52 - 17 = 45\n61 - 18 = 57\n27 x 5 = 255\n2 + 2 = 4")
   expect found.method.list() == [:writes_whole_sum, :smaller_from_larger, :adds_carry_first]
-  expect found.findings.all(finding => finding.is_explained)
+  expect found.findings.all(finding => finding.is_explained())
   expect found.findings.map(finding => finding.is_right) == [false, false, false, false, true]
   expect found.evidence(:smaller_from_larger).map(entry => entry.line_number) == [2, 3]
 }
@@ -18,12 +18,12 @@ test "an answer that's out by one digit, or only in its remainder, isn't explain
   last = each("9271 / 9 = 13 r 2", "9271 / 9 = 13", "9271 / 9 = 14 r 1", "9271 / 9 = 513 r 1")
   found = diagnosed("{page_start}9271 / 9 = 13 r 1\n{last}")
   expect found.method.list() == [:skips_quotient_zeros]
-  expect found.findings.map(finding => finding.is_explained) == [true, true, true, true, false]
+  expect found.findings.map(finding => finding.is_explained()) == [true, true, true, true, false]
 }
 
 test "a right answer that the method would have got wrong isn't explained" {
   finding = diagnosed("52 - 17 = 45\n61 - 18 = 57\n43 - 19 = 24").findings[2]
-  expect finding.is_right and not finding.is_explained
+  expect finding.is_right and not finding.is_explained()
 }
 
 test "an answer that the diagnosis leaves out may have a cause of its own" {

@@ -8,19 +8,13 @@ import parallel
 import ./faults {
   Family, Fault, Faults, Pupil, are_choices, are_distinct, is_pairing, no_faults, pairings,
 }
+import ./findings { Finding }
 import ./page { Entry }
 import ./problems { Answer, Problem }
 import ./rulebook { gives }
 import ./search { Recipe, are_recipes_for, are_simplest_for }
 
 const max_in_family = 3
-
-pub data Finding {
-  entry: Entry,
-  is_right: Bool,
-  used: Faults?,        // the habits that a wrong answer is put down to, if they explain it
-  alone: List<Faults>,  // the simplest methods that would explain this answer by itself
-}
 
 // `rivals` are all the other sets that are as good as `set`, in the order that they're shown.
 pub data Habits { set: Faults, rivals: List<Faults>, findings: List<Finding> }
@@ -85,20 +79,22 @@ pub fn find(entries: [Entry]) -> Habits {
 
   // An answer is put down to habits only if together they reproduce every column of it.
   claim every finding in result.findings {
-    if finding.used is some(method) { gives(method, finding.entry.problem, finding.entry.written) }
+    if finding.explanation is some(method) {
+      gives(method, finding.entry.problem, finding.entry.written)
+    }
   }
 
   // Each wrong answer that the set explains is put down to the fewest habits, and no right one is.
   claim every finding in result.findings {
     finding.is_right == finding.entry.problem.is_answered_by(finding.entry.written)
       and if finding.is_right {
-        finding.used is none
+        finding.explanation is none
       } else {
-        is_fewest(finding.used, result.set, finding.entry.problem, finding.entry.written)
+        is_fewest(finding.explanation, result.set, finding.entry.problem, finding.entry.written)
       }
   }
 
-  claim result.findings.count(finding => finding.used is not none)
+  claim result.findings.count(finding => finding.is_explained())
     == explained_by(result.set, entries)
 
   // No pupil is blamed for a habit on the strength of one answer.
@@ -120,7 +116,7 @@ pub fn find(entries: [Entry]) -> Habits {
     findings.push(Finding {
       entry,
       is_right,
-      used: if is_right { none } else { fewest_giving(set, entry.problem, entry.written) },
+      explanation: if is_right { none } else { fewest_giving(set, entry.problem, entry.written) },
       alone: search.simplest(recipes[at]),
     })
   }
@@ -135,8 +131,6 @@ pub fn find(entries: [Entry]) -> Habits {
   Habits { set, rivals: copy ties[1..], findings }
 }
 
-pub fn Finding.uses(self, habit: Fault) -> Bool { @used is some(method) and method.has(habit) }
-
 pub fn Habits.uses_of(self, habit: Fault) -> List<Finding> {
   @findings.filter(finding => finding.uses(habit))
 }
@@ -149,13 +143,13 @@ pub fn Habits.example(self, habit: Fault) -> read Finding {
 pub spec fn Habits.is_example_method(self, method: Faults, habit: Fault) -> Bool {
   opaque
   @findings.first_where(finding => finding.uses(habit)) is some(first)
-    and first.used == some(method)
+    and first.explanation == some(method)
 }
 
 pub fn Habits.example_method(self, habit: Fault) -> Faults {
   claim @is_example_method(result, habit)
 
-  @example(habit).used else panic("an example is explained")
+  @example(habit).explanation else panic("an example is explained")
 }
 
 // Whether the answer is right, and the habit alone would have spoiled it.

@@ -65,7 +65,7 @@ test "three habits are found in each family, and no more" {
     + "47 + 38 = 75\n47 + 38 = 715\n27 x 5 = 105\n21 x 13 = 84\n"
   found = found_in(text.repeat(2))
   expect found.set.count() == 6 and found.rivals.size == 15
-  expect found.findings.count(finding => finding.used is not none) == 12
+  expect found.findings.count(finding => finding.is_explained()) == 12
 }
 
 // The plain version, from the ticket's words. It has no recipes, and works each answer by each set.
@@ -144,6 +144,7 @@ test "sets are ordered, and answers put down to habits, as in the plain version"
   expect ([found.set] + found.rivals).map(set => set.list()) == ties
   for at, entry in entries {
     giving = sets_of_three(ties[0]).filter(used => is_wrong(entry) and would_write(used, entry))
-    expect found.findings[at].used?.list() == giving.min_by(used => (used.size, positions(used)))
+    expect found.findings[at].explanation?.list()
+      == giving.min_by(used => (used.size, positions(used)))
   }
 }

@@ -11,7 +11,7 @@ pub fn of_habits(found: Habits, shows_all: Bool, problems_for_each: Size, style:
         finding => answer_row(finding.entry, habits_verdict(finding, style), style)
       )
     ),
-    examples_section(found, shows_all, style),
+    workings_section(found.findings, habits_examples(found), shows_all, style),
     confirming_section(found, problems_for_each, style),
   ])
 }
@@ -21,7 +21,7 @@ fn habits_summary(found: Habits) -> Text {
   if wrong == 0 { return all_right }
   if found.set.is_empty() { return "No habit explains enough of the wrong answers.\n" }
 
-  explained = found.findings.count(finding => finding.used is not none)
+  explained = found.findings.count(finding => finding.is_explained())
   var text = habits_headline(found.set, explained, wrong)
   entries = found.findings.map(finding => finding.entry)
   for habit in found.set.list() {
@@ -45,10 +45,10 @@ fn habits_headline(set: Faults, explained: Int, wrong: Int) -> Text {
   "{subject} {explained.with_commas()} of {wrong.with_noun("wrong answer", "wrong answers")}.\n"
 }
 
-fn habits_verdict(finding: habits.Finding, style: Style) -> Text {
+fn habits_verdict(finding: Finding, style: Style) -> Text {
   if finding.is_right { return "right" }
 
-  cause = if finding.used is some(used) {
+  cause = if finding.explanation is some(used) {
     labels(used.list())
   } else {
     not_explained(finding.alone)
@@ -57,14 +57,8 @@ fn habits_verdict(finding: habits.Finding, style: Style) -> Text {
   should_be(finding.entry.problem, cause, style)
 }
 
-fn examples_section(found: Habits, shows_all: Bool, style: Style) -> Text {
-  examples = found.set.list().map(habit => found.example(habit).entry.line_number)
-  found.findings
-    .filter(
-      finding => examples.has(finding.entry.line_number) or (shows_all and not finding.is_right)
-    )
-    .map(finding => workings_of(finding.entry, finding.used, style))
-    .join("\n")
+fn habits_examples(found: Habits) -> List<Entry> {
+  found.set.list().map(habit => found.example(habit).entry)
 }
 
 fn confirming_section(found: Habits, problems_for_each: Size, style: Style) -> Text {

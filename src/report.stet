@@ -2,8 +2,9 @@
 part habits_report
 
 import ./confirm
-import ./diagnosis { Diagnosis, Finding }
+import ./diagnosis { Diagnosis }
 import ./faults { Fault, Faults, no_faults }
+import ./findings { Finding }
 import ./habits { Habits }
 import ./layout
 import ./numerals { Style }
@@ -24,7 +25,7 @@ pub fn of_diagnosis(found: Diagnosis, shows_all: Bool, style: Style) -> Text {
     summary(found),
     rivals_section(found.method, found.rivals),
     answers_section(found, style),
-    workings_section(found, shows_all, style),
+    workings_section(found.findings, fault_examples(found), shows_all, style),
     proposals_section(found, found.rivals.first_items(max_rivals_shown), style),
     habits_hint(found),
   ])
@@ -42,8 +43,8 @@ fn summary(found: Diagnosis) -> Text {
   }
 
   faults = found.method.count().with_noun("fault explains", "faults explain")
-  explained = found.findings.count(finding => finding.is_explained)
-  var text = "{faults} {wrong.count(finding => finding.is_explained).with_commas()}"
+  explained = found.findings.count(finding => finding.is_explained())
+  var text = "{faults} {wrong.count(finding => finding.is_explained()).with_commas()}"
   text.add(" of {wrong.size.with_noun("wrong answer", "wrong answers")}")
   text.add(", and {explained.with_commas()} of {found.findings.size.with_commas()} in all.\n")
   for fault in found.method.list() {
@@ -100,7 +101,7 @@ fn answer_row(entry: Entry, take said: Text, style: Style) -> List<Text> {
 fn verdict(finding: Finding, method: Faults, style: Style) -> Text {
   problem = finding.entry.problem
   if finding.is_right {
-    return if finding.is_explained {
+    return if finding.is_explained() {
       "right"
     } else {
       "right, but the faults would give {answer_text(problem, method, style)}"
@@ -109,7 +110,7 @@ fn verdict(finding: Finding, method: Faults, style: Style) -> Text {
 
   should_be(
     problem,
-    if finding.is_explained { "explained" } else { not_explained(finding.alone) },
+    if finding.is_explained() { "explained" } else { not_explained(finding.alone) },
     style,
   )
 }
@@ -126,36 +127,37 @@ fn not_explained(alone: [Faults]) -> Text {
   "not explained, though by itself it fits {names.join(" or ")}"
 }
 
-fn workings_section(found: Diagnosis, shows_all: Bool, style: Style) -> Text {
-  var examples = Set<Int>()
-  for fault in found.method.list() {
+// Returns an answer for each fault that couldn't be explained without it.
+fn fault_examples(found: Diagnosis) -> List<Entry> {
+  found.method.list().map(fault => {
     // A fault that undoes another may have only right answers to show for it.
     evidence = found.evidence(fault)
-    wrong = evidence.first_where(entry => entry.written != entry.problem.answer(no_faults))
-    examples.add((wrong else evidence[0]).line_number)
-  }
+    evidence.first_where(entry => not entry.is_right()) else evidence[0]
+  })
+}
 
+// Lays out the examples, and with `shows_all` every wrong answer too, in the order of the page.
+fn workings_section(findings: [Finding], examples: [Entry], shows_all: Bool, style: Style) -> Text {
+  lines = examples.map(entry => entry.line_number)
   var blocks = List<Text>()
-  for finding in found.findings {
-    entry = finding.entry
-    is_shown = examples.has(entry.line_number) or (shows_all and not finding.is_right)
-    if not is_shown { continue }
-
-    blocks.push(workings_of(entry, if finding.is_explained { found.method } else { none }, style))
+  for finding in findings {
+    is_shown = lines.has(finding.entry.line_number) or (shows_all and not finding.is_right)
+    if is_shown { blocks.push(laid_out(finding, style)) }
   }
 
   blocks.join("\n")
 }
 
-// No working is put down to the pupil unless it ends in what they wrote, as `explaining`'s does.
-fn workings_of(entry: Entry, explaining: Faults?, style: Style) -> Text {
-  columns = if explaining is some(method) {
-    layout.compare(entry.problem, method, "The pupil's way")
+// No working is put down to the pupil unless it ends in what they wrote.
+fn laid_out(finding: Finding, style: Style) -> Text {
+  problem = finding.entry.problem
+  columns = if finding.explanation is some(method) {
+    layout.compare(problem, method, "The pupil's way")
   } else {
-    layout.correct(entry.problem)
+    layout.correct(problem)
   }
 
-  heading = "Line {entry.line_number}: {entry.problem.text(style)}{base_note(entry.problem)}"
+  heading = "Line {finding.entry.line_number}: {problem.text(style)}{base_note(problem)}"
   "{heading}\n{indented(columns)}"
 }
 
@@ -208,7 +210,7 @@ fn alternatives_to(method: Faults, rivals: [Faults]) -> List<(Text, Faults)> {
 
 fn habits_hint(found: Diagnosis) -> Text {
   wrong = found.findings.filter(finding => not finding.is_right)
-  if found.by_habits.explained <= wrong.count(finding => finding.is_explained) { return "" }
+  if found.by_habits.explained <= wrong.count(finding => finding.is_explained()) { return "" }
 
   "Try `misstep habits`: {habits_headline(found.by_habits.set, found.by_habits.explained, wrong.size)}"
 }

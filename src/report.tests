@@ -74,7 +74,7 @@ test "each answer is printed as it was typed, with the verdict that its digits e
 // Words the diagnosis and the rivals of a page that has only this wrong answer.
 fn verdict_alone(entry: Entry) -> Text {
   found = diagnose([entry])
-  if not found.findings[0].is_explained { return "not explained" }
+  if not found.findings[0].is_explained() { return "not explained" }
 
   var names = ([found.method] + found.rivals).map(method => labels(method.list()))
   if names.size > 5 { names = names[..5] + ["{names.size - 5} more"] }
@@ -190,7 +190,7 @@ test "each fault is laid out in an answer that needs it, whichever other it's pa
         written: problems[at].answer(Faults.of([first, second])),
       }))
 
-      shown = workings_section(found, false, :plain)
+      shown = workings_section(found.findings, fault_examples(found), false, :plain)
       for fault in found.method.list() {
         expect found.evidence(fault).any(entry => shown.contains("Line {entry.line_number}:"))
       }
@@ -297,7 +297,7 @@ test "each problem for a habit has two different answers, and tests what it says
     if row is [printed, correct, suspected, tests] {
       (right, wrong) = (read_back(printed, "= {correct}"), read_back(printed, "= {suspected}"))
       habit = faults_in(tests.cut(',').0)[0]
-      method = found.uses_of(habit)[0].used else panic("an example is explained")
+      method = found.uses_of(habit)[0].explanation else panic("an example is explained")
       expect right.written == right.problem.answer(no_faults)
       expect wrong.written == wrong.problem.answer(method) and wrong.written != right.written
       expect wrong.written != wrong.problem.answer(method.minus(habit))
@@ -326,8 +326,8 @@ test "a diagnosis ends with the habits' first line exactly when they explain mor
   set_time_limit(120s)
   by_habits = drawn_habits(seed)
   found = diagnose(by_habits.findings.map(finding => finding.entry))
-  is_more = by_habits.findings.count(finding => finding.used is not none)
-    > found.findings.count(finding => finding.is_explained and not finding.is_right)
+  is_more = by_habits.findings.count(finding => finding.is_explained())
+    > found.findings.count(finding => finding.is_explained() and not finding.is_right)
   headline = "{of_habits(by_habits, false, 0, :plain).lines()[0]}\n"
   expect (of_diagnosis(found, false, :plain).cut_text("\n\nTry `misstep habits`: ").1 else "")
     == if is_more { headline } else { "" }

@@ -131,17 +131,17 @@ spec fn are_judged(findings: [Finding], set: Faults, entries: [Entry]) -> Bool {
 spec fn is_judged(finding: Finding, set: Faults) -> Bool {
   finding.is_right == finding.entry.problem.is_answered_by(finding.entry.written)
     and if finding.is_right {
-      finding.used is none
+      finding.explanation is none
     } else {
-      is_fewest(finding.used, set, finding.entry.problem, finding.entry.written)
+      is_fewest(finding.explanation, set, finding.entry.problem, finding.entry.written)
     }
 }
 
 proof fn counted(findings: [Finding], set: Faults, entries: [Entry]) {
   require are_judged(findings, set, entries)
-  claim findings.count(finding => finding.used is not none) == explained_by(set, entries)
+  claim findings.count(finding => finding.is_explained()) == explained_by(set, entries)
 
-  prove every at, finding in findings { (finding.used is not none) == explains(set, entries[at]) }
+  prove every at, finding in findings { finding.is_explained() == explains(set, entries[at]) }
 }
 
 // Without a habit, the set loses no answer that the habit isn't used on, and yet scores less.
@@ -158,7 +158,7 @@ proof fn used_twice(habit: Fault, findings: [Finding], set: Faults, entries: [En
   faults.a_part_is_smaller(without.in_family(:adding), set.in_family(:adding))
   faults.a_part_is_smaller(without.in_family(:subtracting), set.in_family(:subtracting))
   prove every at, finding in findings {
-    if finding.used is some(method) and not method.has(habit) {
+    if finding.explanation is some(method) and not method.has(habit) {
       method.is_within(without) and explains(without, entries[at])
     }
   }
