@@ -7,13 +7,19 @@ fn gets_stuck(problem: Problem, method: Faults) -> Bool {
   paper.runs_out(layout.lay_out(problem, method), problem, method)
 }
 
+// Whether the method's answer is neither the correct one nor the other method's.
+fn tells_apart(problem: Problem, method: Faults, other: Faults) -> Bool {
+  suspected = problem.answer(method)
+  suspected != problem.answer(no_faults) and suspected != problem.answer(other)
+}
+
 test "every fault has a problem that shows it, in a small base or a large one" {
   set_time_limit(120s)
   base: Base = each(2, 3, 8, 10, 16, 60, 999_999)
   for fault in Fault.all {
     is_decimal_habit = fault is :carries_at_ten | :borrows_ten | :times_carries_at_ten
     is_found = Operation.all.any(
-      operation => invent(operation, base, Faults.of([fault]), no_faults, Set()) is not none
+      operation => invent(operation, base, Goal { method: Faults.of([fault]) }, Set()) is not none
     )
 
     // In base 2, a product of digits never carries, and in base 10, the decimal habits are right.
@@ -202,8 +208,12 @@ test "a page that has all the short problems gets longer ones" {
 
 test "a fault that only shows under a leading 1 gets its problems in a large base" {
   method = Faults.of([:borrows_from_leftmost, :borrow_stops_at_zero])
-  expect invent(:subtract, 1_000_000, method, method.minus(:borrow_stops_at_zero), Set())
-    is not none
+  expect invent(
+    :subtract,
+    1_000_000,
+    Goal.between(method, method.minus(:borrow_stops_at_zero)),
+    Set(),
+  ) is not none
 }
 
 // Works the problem with every choice of the rival's habits, and doesn't ask the code under test.

@@ -8,7 +8,7 @@ pub data Proposal { problem: Problem, habit: Fault, method: Faults }
 pub fn Proposal.tests(self, rival: Faults) -> Bool {
   claim result == not can_match(rival, @problem, @method)
 
-  not is_matched(@problem, @method, rival)
+  Alternative.habits(rival).is_tested_by(@problem, @method)
 }
 
 // Returns `count` problems for each habit, and then one for each of `rivals` that they don't test.
@@ -25,22 +25,24 @@ pub fn propose_for_habits(found: Habits, count: Size, rivals: [Faults]) -> List<
   claim are_fresh(result, found)
 
   // Each habit gets its problems, and each rival one, unless a search for it gave up.
-  claim every habit in found.set.list() { has_enough(result, count, habit) }
+  claim every habit in found.set.list() { has_enough(result, count, habit, found) }
   claim every rival in rivals { is_tested(result, rival, found) }
 
   entries = found.findings.map(finding => finding.entry)
   var proposals = List<Proposal>(), seen = Set.of(entries.map(entry => entry.problem))
   for at, habit in found.set.list() {
     invariant are_kept(proposals, seen, found)
-    invariant every done in found.set.list()[..at] { has_enough(proposals, count, done) }
+    invariant every done in found.set.list()[..at] { has_enough(proposals, count, done, found) }
 
     evidence = found.uses_of(habit).map(finding => finding.entry)
+    goal = goal_for(habit, found)
     for round in 0..count {
       invariant are_kept(proposals, seen, found)
-      invariant every done in found.set.list()[..at] { has_enough(proposals, count, done) }
-      invariant has_enough(proposals, round, habit)
+      invariant every done in found.set.list()[..at] { has_enough(proposals, count, done, found) }
+      invariant has_enough(proposals, round, habit, found)
 
-      proposals.push(proposal_like(evidence, found, habit, none, edit seen) else break)
+      problem = problem_like(evidence, goal, edit seen) else break
+      proposals.push(Proposal { problem, habit, method: goal.method })
     }
   }
 
@@ -52,7 +54,10 @@ pub fn propose_for_habits(found: Habits, count: Size, rivals: [Faults]) -> List<
     for habit in habits_against(rival, found) {
       invariant every done in rivals[..at] { is_tested(proposals, done, found) }
 
-      proposals.push(proposal_like(entries, found, habit, rival, edit seen) else continue)
+      var goal = goal_for(habit, found)
+      goal.alternatives.push(:habits(rival))
+      problem = problem_like(entries, goal, edit seen) else continue
+      proposals.push(Proposal { problem, habit, method: goal.method })
       break
     }
   }
@@ -81,14 +86,18 @@ spec fn are_kept(proposals: [Proposal], seen: Set<Problem>, found: Habits) -> Bo
     and every finding in found.findings { seen.has(finding.entry.problem) }
 }
 
-spec fn has_enough(proposals: [Proposal], count: Int, wanted: Fault) -> Bool {
+spec fn has_enough(proposals: [Proposal], count: Int, wanted: Fault, found: Habits) -> Bool {
   proposals.count(proposal => proposal.habit == wanted) >= count
-    or proposal_like(habit: wanted, rival: none) returned none
+    or any problem_like(_, goal, _) returned none { is_goal_for(goal, wanted, found, []) }
 }
 
 spec fn is_tested(proposals: [Proposal], set: Faults, found: Habits) -> Bool {
   (any proposal in proposals { not can_match(set, proposal.problem, proposal.method) })
-    or proposal_like(rival: some(set)) returned none
+    or (any problem_like(_, goal, _) returned none {
+      any habit: Fault {
+        found.set.has(habit) and is_goal_for(goal, habit, found, [:habits(set)])
+      }
+    })
     or habits_against(set, found) returned []
 }
 
@@ -101,29 +110,15 @@ fn habits_against(rival: Faults, found: Habits) -> List<Fault> {
     .sorted_by(habit => rival.has(habit))
 }
 
-fn proposal_like(
-  entries: [Entry],
-  found: Habits,
-  habit: Fault,
-  rival: Faults?,
-  edit seen: Set<Problem>,
-) -> Proposal? {
-  proved require found.set.has(habit)
-  claim if result is some(proposal) {
-    proposal.habit == habit
-      and is_sound(proposal, found)
-      and not (old seen).has(proposal.problem)
-      and not (rival is some(set) and can_match(set, proposal.problem, proposal.method))
-  }
-
-  claim every problem: Problem {
-    seen.has(problem)
-      == ((old seen).has(problem) or (result is some(proposal) and proposal.problem == problem))
-  }
+// A habit's problem has to need that habit, and be one that the other habits can't match.
+fn goal_for(habit: Fault, found: Habits) -> Goal {
+  claim is_goal_for(result, habit, found, [])
 
   method = found.example_method(habit)
-  var habit_sets: List<Faults> = [found.set.minus(habit)]
-  if rival is some(set) { habit_sets.push(set) }
-  problem = try problem_like(entries, method, method.minus(habit), edit seen, habit_sets)
-  Proposal { problem, habit, method }
+  Goal { method, alternatives: [:method(method.minus(habit)), :habits(found.set.minus(habit))] }
+}
+
+spec fn is_goal_for(goal: Goal, habit: Fault, found: Habits, rivals: [Alternative]) -> Bool {
+  own: List<Alternative> = [:method(goal.method.minus(habit)), :habits(found.set.minus(habit))]
+  found.is_example_method(goal.method, habit) and goal.alternatives == own + rivals
 }
