@@ -4,6 +4,7 @@ part habits_confirm
 import random
 import ./diagnosis { Diagnosis }
 import ./faults { Fault, Faults, no_faults }
+import ./findings { Finding, entries_of }
 import ./goals {
   Alternative, Goal, borrows_from_nothing, can_match, is_confirming, meets, separates,
 }
@@ -27,21 +28,20 @@ pub fn propose(found: Diagnosis, rivals: [Faults]) -> List<Problem> {
   claim every problem in result { not problem.is_answered_by(problem.answer(found.method)) }
 
   // None is on the page, and none is proposed twice.
-  claim are_new(result, found)
+  claim are_new(result, found.findings)
 
   // Two test each fault, and one rules out each rival, unless the search for it gave up.
   claim every fault in found.method.list() { has_tests(result, 2, found, fault) }
   claim every rival in rivals { has_test_of_rival(result, found, rival) }
 
   method = found.method
-  var proposals = List<Problem>()
-  var seen = Set.of(found.findings.map(finding => finding.entry.problem))
+  var proposals = List<Problem>(), seen = problems_on(found.findings)
   for at, fault in method.list() {
-    invariant are_new(proposals, found) and are_in(seen, proposals, found)
+    invariant are_new(proposals, found.findings) and are_in(seen, proposals, found.findings)
 
     (evidence, goal) = (found.evidence(fault), Goal.between(method, method.minus(fault)))
     for round in 0..problems_for_each_fault {
-      invariant are_new(proposals, found) and are_in(seen, proposals, found)
+      invariant are_new(proposals, found.findings) and are_in(seen, proposals, found.findings)
       invariant every done in method.list()[..at] { has_tests(proposals, 2, found, done) }
       invariant has_tests(proposals, round, found, fault)
 
@@ -49,7 +49,7 @@ pub fn propose(found: Diagnosis, rivals: [Faults]) -> List<Problem> {
     }
   }
 
-  entries = found.findings.map(finding => finding.entry)
+  entries = entries_of(found.findings)
   for rival in rivals {
     if proposals.any(problem => Alternative.method(rival).is_tested_by(problem, method)) {
       continue
@@ -62,16 +62,22 @@ pub fn propose(found: Diagnosis, rivals: [Faults]) -> List<Problem> {
   proposals
 }
 
-spec fn are_new(proposals: [Problem], found: Diagnosis) -> Bool {
-  every at, problem in proposals {
-    (every earlier in 0..at { proposals[earlier] != problem })
-      and every finding in found.findings { finding.entry.problem != problem }
+fn problems_on(findings: [Finding]) -> Set<Problem> {
+  Set.of(findings.map(finding => finding.entry.problem))
+}
+
+// Whether no problem is proposed twice, and none is on the page.
+spec fn are_new(proposed: [Problem], findings: [Finding]) -> Bool {
+  every at, problem in proposed {
+    (every earlier in 0..at { proposed[earlier] != problem })
+      and every finding in findings { finding.entry.problem != problem }
   }
 }
 
-spec fn are_in(seen: Set<Problem>, proposals: [Problem], found: Diagnosis) -> Bool {
-  (every problem in proposals { seen.has(problem) })
-    and every finding in found.findings { seen.has(finding.entry.problem) }
+// Whether `seen` has all that the next problem has to differ from.
+spec fn are_in(seen: Set<Problem>, proposed: [Problem], findings: [Finding]) -> Bool {
+  (every problem in proposed { seen.has(problem) })
+    and every finding in findings { seen.has(finding.entry.problem) }
 }
 
 spec fn has_tests(proposals: [Problem], count: Int, found: Diagnosis, fault: Fault) -> Bool {
@@ -82,11 +88,7 @@ spec fn has_tests(proposals: [Problem], count: Int, found: Diagnosis, fault: Fau
 
 spec fn has_test_of_rival(proposals: [Problem], found: Diagnosis, rival: Faults) -> Bool {
   proposals.any(problem => separates(problem, found.method, rival))
-    or problem_like(
-      found.findings.map(finding => finding.entry),
-      Goal.between(found.method, rival),
-      _,
-    ) returned none
+    or problem_like(entries_of(found.findings), Goal.between(found.method, rival), _) returned none
 }
 
 // Returns a problem that the fault gets wrong. Those about decimal habits only show in another

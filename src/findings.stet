@@ -16,3 +16,5 @@ pub fn Finding.is_explained(self) -> Bool { @explanation is not none }
 pub fn Finding.uses(self, fault: Fault) -> Bool {
   @explanation is some(method) and method.has(fault)
 }
+
+pub fn entries_of(findings: [Finding]) -> List<Entry> { findings.map(finding => finding.entry) }

@@ -13,31 +13,25 @@ pub fn Proposal.tests(self, rival: Faults) -> Bool {
 
 // Returns `count` problems for each habit, and then one for each of `rivals` that they don't test.
 pub fn propose_for_habits(found: Habits, count: Size, rivals: [Faults]) -> List<Proposal> {
-  // The suspected answer is never the correct one, or the one that it would be without the habit.
+  // A pupil who answers correctly, or has only the other habits, never seems to confirm this one.
   claim every proposal in result { is_sound(proposal, found) }
 
-  // A pupil who has only the other habits never seems to confirm this one.
-  claim every proposal in result {
-    not can_match(found.set.minus(proposal.habit), proposal.problem, proposal.method)
-  }
-
   // None is on the page, and none is proposed twice.
-  claim are_fresh(result, found)
+  claim are_new(problems_of(result), found.findings)
 
   // Each habit gets its problems, and each rival one, unless a search for it gave up.
   claim every habit in found.set.list() { has_enough(result, count, habit, found) }
   claim every rival in rivals { is_tested(result, rival, found) }
 
-  entries = found.findings.map(finding => finding.entry)
-  var proposals = List<Proposal>(), seen = Set.of(entries.map(entry => entry.problem))
+  var proposals = List<Proposal>(), seen = problems_on(found.findings)
   for at, habit in found.set.list() {
-    invariant are_kept(proposals, seen, found)
+    invariant are_on_track(proposals, seen, found)
     invariant every done in found.set.list()[..at] { has_enough(proposals, count, done, found) }
 
-    evidence = found.uses_of(habit).map(finding => finding.entry)
+    evidence = entries_of(found.uses_of(habit))
     goal = goal_for(habit, found)
     for round in 0..count {
-      invariant are_kept(proposals, seen, found)
+      invariant are_on_track(proposals, seen, found)
       invariant every done in found.set.list()[..at] { has_enough(proposals, count, done, found) }
       invariant has_enough(proposals, round, habit, found)
 
@@ -46,8 +40,9 @@ pub fn propose_for_habits(found: Habits, count: Size, rivals: [Faults]) -> List<
     }
   }
 
+  entries = entries_of(found.findings)
   for at, rival in rivals {
-    invariant are_kept(proposals, seen, found)
+    invariant are_on_track(proposals, seen, found)
     invariant every done in rivals[..at] { is_tested(proposals, done, found) }
 
     if proposals.any(proposal => proposal.tests(rival)) { continue }
@@ -73,17 +68,14 @@ spec fn is_sound(proposal: Proposal, found: Habits) -> Bool {
     and not can_match(found.set.minus(proposal.habit), proposal.problem, proposal.method)
 }
 
-spec fn are_fresh(proposals: [Proposal], found: Habits) -> Bool {
-  every at, proposal in proposals {
-    (every earlier in 0..at { proposals[earlier].problem != proposal.problem })
-      and every finding in found.findings { finding.entry.problem != proposal.problem }
-  }
+spec fn problems_of(proposals: [Proposal]) -> [Problem] {
+  proposals.map(proposal => proposal.problem)
 }
 
-spec fn are_kept(proposals: [Proposal], seen: Set<Problem>, found: Habits) -> Bool {
-  are_fresh(proposals, found)
-    and (every proposal in proposals { is_sound(proposal, found) and seen.has(proposal.problem) })
-    and every finding in found.findings { seen.has(finding.entry.problem) }
+spec fn are_on_track(proposals: [Proposal], seen: Set<Problem>, found: Habits) -> Bool {
+  are_new(problems_of(proposals), found.findings)
+    and are_in(seen, problems_of(proposals), found.findings)
+    and every proposal in proposals { is_sound(proposal, found) }
 }
 
 spec fn has_enough(proposals: [Proposal], count: Int, wanted: Fault, found: Habits) -> Bool {
