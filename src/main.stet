@@ -3,11 +3,14 @@ import cli
 import io
 import system
 import ./diagnosis
+import ./diagnosis_report
 import ./faults { Fault, Faults, no_faults }
+import ./faults_report
 import ./habits
+import ./habits_report
 import ./numerals { Base, Style }
 import ./page { Entry }
-import ./report
+import ./work_report
 
 // Finds the misunderstanding behind a pupil's wrong answers in column arithmetic.
 data Options {
@@ -93,21 +96,21 @@ fn read_page(path: Path?, base: Base) -> List<Entry> {
 fn run(options: Options) -> Text {
   match options.command {
     :diagnose(file, diagnose) => {
-      entries = read_page(file?.path(), options.base)
-      report.of_diagnosis(diagnosis.diagnose(entries), diagnose.all, style_for(diagnose.commas))
+      found = diagnosis.diagnose(read_page(file?.path(), options.base))
+      diagnosis_report.render(found, diagnose.all, style_for(diagnose.commas))
     }
     :habits(file, wanted) => {
-      entries = read_page(file?.path(), options.base)
-      report.of_habits(habits.find(entries), wanted.all, wanted.confirm, style_for(wanted.commas))
+      found = habits.find(read_page(file?.path(), options.base))
+      habits_report.render(found, wanted.all, wanted.confirm, style_for(wanted.commas))
     }
     :work(words, work) => {
       problem = page.parse_problem(words.join(" "), options.base) catch mistake {
         fail refusal(mistake.message())
       }
 
-      report.workings(problem, method_named(work.fault), style_for(work.commas))
+      work_report.render(problem, method_named(work.fault), style_for(work.commas))
     }
-    :faults => report.catalog()
+    :faults => faults_report.render()
   }
 }
 
