@@ -4,7 +4,7 @@ import ./faults { Fault, no_faults }
 import ./helpers { random_page, random_problem }
 import ./layout
 import ./problems { Operation }
-import ./report { faults_in, indented, read_back, rows_under }
+import ./report { faults_in, indented, read_back, read_trials, rows_under }
 
 fn drawn_page(seed: u32) -> List<Entry> {
   var rng = random.new(seed)
@@ -76,25 +76,11 @@ test "each printed problem has two different answers, and tests what it says" (s
   var others = Map.of(found.method.list(), fault => (fault.label(), found.method.minus(fault)))
   for at, rival in found.rivals.first_items(4) { others["rival {at + 1}"] = rival }
 
-  var covered = Set<Text>()
-  for at, row in rows_under("To confirm", render(found, false, :plain)) {
-    if at == 0 { continue }  // These are the headings.
-
-    if row is [printed, correct, suspected, tests] {
-      (right, wrong) = (read_back(printed, "= {correct}"), read_back(printed, "= {suspected}"))
-      expect right.written == right.problem.answer(no_faults)
-      expect wrong.written == wrong.problem.answer(found.method) and wrong.written != right.written
-      ruled_out = others.keys().filter(name => wrong.problem.answer(others[name]) != wrong.written)
-      expect tests == ruled_out.join(", ")
-      covered.extend(ruled_out)
-    } else {
-      name = row[0].trim_prefix("No short problem was found that tests ").trim_suffix(".")
-      expect not covered.has(name)
-      covered.add(name)
-    }
+  for trial in read_trials(render(found, false, :plain), others.keys()) {
+    (problem, suspected) = (trial.problem, trial.suspected)
+    expect suspected == problem.answer(found.method)
+    expect trial.tests == others.keys().filter(name => problem.answer(others[name]) != suspected)
   }
-
-  expect covered == Set.of(others.keys())
 }
 
 test "each wrong answer stands above its own workings" (seed: u32) {

@@ -5,7 +5,7 @@ import ./faults { Fault, no_faults }
 import ./helpers { random_habits_page }
 import ./layout
 import ./problems { Operation }
-import ./report { base_note, faults_in, indented, read_back, rows_under }
+import ./report { base_note, faults_in, indented, read_back, read_trials, rows_under }
 
 fn drawn_habits(seed: u32) -> Habits {
   var rng = random.new(seed)
@@ -80,38 +80,22 @@ test "each problem for a habit has two different answers, and tests what it says
   set_time_limit(120s)
   found = drawn_habits(seed)
   rivals = found.rivals.first_items(4)
-  var untested = Set.of(found.set.list().map(habit => habit.label()))
-  for at in 1..=rivals.size { untested.add("rival {at}") }
+  var to_test = found.set.list().map(habit => habit.label())
+  for at in 1..=rivals.size { to_test.push("rival {at}") }
 
-  for at, row in rows_under("To confirm", render(found, false, 2, :plain)) {
-    if at == 0 { continue }  // These are the headings.
+  for trial in read_trials(render(found, false, 2, :plain), to_test) {
+    (problem, suspected, habit) = (trial.problem, trial.suspected, faults_in(trial.tests[0])[0])
+    method = found.uses_of(habit)[0].explanation else panic("an example is explained")
+    expect suspected == problem.answer(method) and suspected != problem.answer(method.minus(habit))
+    expect habits.fewest_giving(found.set.minus(habit), problem, suspected) is none
 
-    if row is [printed, correct, suspected, tests] {
-      (right, wrong) = (read_back(printed, "= {correct}"), read_back(printed, "= {suspected}"))
-      habit = faults_in(tests.cut(',').0)[0]
-      method = found.uses_of(habit)[0].explanation else panic("an example is explained")
-      expect right.written == right.problem.answer(no_faults)
-      expect wrong.written == wrong.problem.answer(method) and wrong.written != right.written
-      expect wrong.written != wrong.problem.answer(method.minus(habit))
-      expect habits.fewest_giving(found.set.minus(habit), wrong.problem, wrong.written) is none
-
-      var names: List<Text> = [habit.label()]
-      for place, rival in rivals {
-        if habits.fewest_giving(rival, wrong.problem, wrong.written) is none {
-          names.push("rival {place + 1}")
-        }
-      }
-
-      expect tests == names.join(", ")
-      untested.retain(name => not names.has(name))
-    } else {
-      name = row[0].trim_prefix("No short problem was found that tests ").trim_suffix(".")
-      expect untested.has(name)
-      untested.retain(other => other != name)
+    var names: List<Text> = [habit.label()]
+    for at, rival in rivals {
+      if habits.fewest_giving(rival, problem, suspected) is none { names.push("rival {at + 1}") }
     }
-  }
 
-  expect untested.is_empty()
+    expect trial.tests == names
+  }
 }
 
 test "a diagnosis ends with the habits' first line exactly when they explain more" (seed: u32) {

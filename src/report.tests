@@ -6,7 +6,7 @@ import ./diagnosis_report
 import ./habits
 import ./habits_report
 import ./helpers { random_habits_page, random_page }
-import ./problems { Operation }
+import ./problems { Answer, Operation }
 
 // Returns the cells of each indented line under a heading.
 pub fn rows_under(heading: Str, report: Str) -> List<List<Text>> {
@@ -34,6 +34,32 @@ pub fn read_back(printed: Str, answer: Str = "") -> Entry {
 
 pub fn faults_in(printed: Str) -> List<Fault> {
   printed.split_text(" + ").map(label => Fault.from_label(label) else panic("not a fault"))
+}
+
+pub data PrintedTrial { problem: Problem, suspected: Answer, tests: List<Text> }
+
+// Reads the table of confirming problems back. It expects each to have the correct answer and a
+// different one, and the report to own up to just those names in `to_test` that none tests.
+pub fn read_trials(report: Str, to_test: [Text]) -> List<PrintedTrial> {
+  var trials = List<PrintedTrial>(), owned_up = List<Text>()
+  for at, row in rows_under("To confirm", report) {
+    if at == 0 { continue }  // These are the headings.
+
+    if row is [printed, correct, suspected, tests] {
+      (right, wrong) = (read_back(printed, "= {correct}"), read_back(printed, "= {suspected}"))
+      expect right.written == right.problem.answer(no_faults) and wrong.written != right.written
+      trials.push(PrintedTrial {
+        problem: wrong.problem,
+        suspected: wrong.written,
+        tests: tests.split_text(", ").map(name => copy name),
+      })
+    } else {
+      owned_up.push(row[0].trim_prefix("No short problem was found that tests ").trim_suffix("."))
+    }
+  }
+
+  expect owned_up == to_test.filter(name => not trials.any(trial => trial.tests.has(name)))
+  trials
 }
 
 // Words the diagnosis and the rivals of a page that has only this wrong answer.
