@@ -159,7 +159,7 @@ test "a fault or a rival goes without a problem only if no short one would do" (
   expect_enough_proposals(random_page(edit rng, Operation.all, size))
 }
 
-test "so it is on a page of divisions, with any one fault" {
+test "on a page of divisions, a fault goes without a problem only if no short one would do" {
   set_time_limit(120s)
   base: Base = each(8, 10)
   var rng = random.new(base)
@@ -297,7 +297,7 @@ fn own_answers(habit: Faults, other: Faults, problems: [Problem]) -> List<Entry>
 }
 
 // Few drawn pages have two such habits.
-test "so it is for every two habits that sometimes give the same wrong answer" {
+test "two habits that can give the same wrong answer get problems if short ones would do" {
   set_time_limit(120s)
   operation = each(Operation.all)
   var rng = random.new(1)

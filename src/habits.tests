@@ -28,7 +28,7 @@ test "two habits may replace the same step" {
     == [[:smaller_from_larger, :zero_instead_of_borrow]]
 }
 
-test "but those two are never used on the same problem" {
+test "two habits that replace the same step are never used on the same problem" {
   // The units are 8 - 1, and the tens are 0 for want of a borrow.
   expect best_of(:subtracting, "931 - 168 = 807\n".repeat(5)) == [[]]
 }
@@ -68,7 +68,8 @@ test "three habits are found in each family, and no more" {
   expect found.findings.count(finding => finding.is_explained()) == 12
 }
 
-// The plain version, from the ticket's words. It has no recipes, and works each answer by each set.
+// From here on is a plain version of the search, written from the rules in README.md and NOTES.md.
+// It has no recipes, and works each answer by each set.
 fn sets_of_three(among: [Fault]) -> List<List<Fault>> {
   var sets: List<List<Fault>> = [[]]
   for i in 0..among.size {

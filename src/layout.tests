@@ -115,7 +115,7 @@ test "each mark, row and stage follows from those before it, and leads to the an
   }
 }
 
-test "so it is for each fault alone, in each kind of base" {
+test "the working of each fault alone can be followed to its answer, in each kind of base" {
   set_time_limit(120s)
   base: Base = each(2, 8, 10, 16, 60, 1_000_000)
   var rng = random.new(base)
@@ -129,7 +129,7 @@ test "so it is for each fault alone, in each kind of base" {
   }
 }
 
-test "so it is for each two faults of a subtraction, so that neither hides the other" {
+test "the working of any two faults of a subtraction can be followed, and neither hides the other" {
   set_time_limit(120s)
   base: Base = each(3, 10, 16)
   var rng = random.new(base)
@@ -146,7 +146,7 @@ test "so it is for each two faults of a subtraction, so that neither hides the o
 }
 
 // In the two largest of these bases, some amounts reach a million and others don't.
-test "so it is for whole sums and products with any other fault, and the answers read back" {
+test "whole sums and products can be followed with any other fault, and their answers read back" {
   set_time_limit(120s)
   base: Base = each(36, 37, 60, 2000, 600_000)
   var rng = random.new(base)
