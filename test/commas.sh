@@ -1,18 +1,15 @@
 #!/bin/sh
 # Prints far more than a page of work with --commas, and types the printed answers back in.
 set -eu
+pupil=$(cat "$(dirname "$0")/pupil.awk")
 
 # This pupil takes the smaller digit from the larger in half of the problems.
-awk 'BEGIN {
+awk "$pupil"'
+BEGIN {
   srand(5)
   for (line = 0; line < 10000; line++) {
     a = 5000000 + int(rand() * 5000000); b = 10 + int(rand() * 10 ^ (2 + line % 5))
-    difference = 0
-    for (place = 1; place <= 1000000; place *= 10) {
-      above = int(a / place) % 10; below = int(b / place) % 10
-      difference += place * (above > below ? above - below : below - above)
-    }
-    printf "%d - %d = %d\n", a, b, (line % 2 ? difference : a - b)
+    printf "%d - %d = %d\n", a, b, (line % 2 ? smaller_from_larger(a, b) : a - b)
   }
 }' > page
 

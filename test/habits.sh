@@ -2,20 +2,16 @@
 # Finds the habits in far more than a page of work, by a pupil whom awk plays without the program's
 # help.
 set -eu
+pupil=$(cat "$(dirname "$0")/pupil.awk")
 
 # Each habit is on for a third of the problems, so right answers outvote it.
-awk 'BEGIN {
+awk "$pupil"'
+BEGIN {
   srand(4)
   for (line = 0; line < 5000; line++) {
     a = 5000 + int(rand() * 5000); b = 10 + int(rand() * 4000)
-    difference = 0; product = 0
-    for (place = 1; place <= 1000; place *= 10) {
-      above = int(a / place) % 10; below = int(b / place) % 10
-      difference += place * (above > below ? above - below : below - above)
-      product += a * below
-    }
-    if (rand() * 3 >= 1) difference = a - b
-    if (rand() * 3 >= 1) product = a * b
+    difference = rand() * 3 < 1 ? smaller_from_larger(a, b) : a - b
+    product = rand() * 3 < 1 ? forgets_shift(a, b) : a * b
     wrong += (difference != a - b) + (product != a * b)
     printf "%d - %d = %d\n%d x %d = %d\n", a, b, difference, a, b, product
   }

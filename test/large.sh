@@ -1,19 +1,15 @@
 #!/bin/sh
 # Diagnoses far more than a page of work, by a pupil whom awk plays without the program's help.
 set -eu
+pupil=$(cat "$(dirname "$0")/pupil.awk")
 
 # This pupil takes the smaller digit from the larger, and forgets to shift the rows of a product.
-awk 'BEGIN {
+awk "$pupil"'
+BEGIN {
   srand(1)
   for (line = 0; line < 5000; line++) {
     a = 5000 + int(rand() * 5000); b = 10 + int(rand() * 4000)
-    difference = 0; product = 0
-    for (place = 1; place <= 1000; place *= 10) {
-      above = int(a / place) % 10; below = int(b / place) % 10
-      difference += place * (above > below ? above - below : below - above)
-      product += a * below
-    }
-    printf "%d - %d = %d\n%d x %d = %d\n", a, b, difference, a, b, product
+    printf "%d - %d = %d\n%d x %d = %d\n", a, b, smaller_from_larger(a, b), a, b, forgets_shift(a, b)
   }
 }' > page
 "$PROGRAM" diagnose page > out
