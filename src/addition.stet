@@ -1,7 +1,8 @@
 // Column addition, of two numbers or of a long multiplication's rows.
 import ./carrying { Carried, CarryFaults, put_down, put_down_all }
-import ./faults { Faults, Pupil }
+import ./faults { Faults }
 import ./numerals { Base, Digit, is_in_base, stands_for, value, value_below }
+import ./pupils { Pupil }
 import ./rulebook
 
 const carry_faults = CarryFaults {

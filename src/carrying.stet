@@ -1,6 +1,7 @@
 // Putting down a digit and carrying the rest, which adding and multiplying have in common.
-import ./faults { Fault, Faults, Pupil }
+import ./faults { Fault, Faults }
 import ./numerals { Base, Digits, is_in_base, max_base, uses_colons, value, write_amount }
+import ./pupils { Pupil }
 import ./rulebook
 
 // A line of digits that was worked from the right, and what was carried into each column.

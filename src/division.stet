@@ -1,8 +1,9 @@
 // Long division. The pupil chooses each digit and multiplies by it correctly, but subtracts in
 // their own way.
-import ./faults { Faults, Pupil, no_faults }
+import ./faults { Faults, no_faults }
 import ./multiplication { times_row }
 import ./numerals { Base, Digit, Digits, holds, is_in_base, is_zero, stands_for, trimmed, value }
+import ./pupils { Pupil }
 import ./rulebook { Outcome }
 import ./subtraction { Subtraction, take_away }
 

@@ -6,11 +6,12 @@ part proofs/habits
 
 import parallel
 import ./faults {
-  Family, Fault, Faults, Pupil, are_choices, are_distinct, is_pairing, no_faults, pairings,
+  Family, Fault, Faults, are_choices, are_distinct, is_pairing, no_faults, pairings,
 }
 import ./findings { Finding }
 import ./page { Entry }
 import ./problems { Answer, Problem }
+import ./pupils { Pupil }
 import ./rulebook { gives }
 import ./search { Recipe, are_recipes_for, are_simplest_for }
 

@@ -1,8 +1,9 @@
 // Long multiplication: a row for each digit of the bottom number, and then the rows are added.
 import ./addition { Columns }
 import ./carrying { Carried, CarryFaults, put_down, put_down_all }
-import ./faults { Faults, Pupil }
+import ./faults { Faults }
 import ./numerals { Base, Digit, Digits, stands_for, value, value_below }
+import ./pupils { Pupil }
 import ./rulebook
 
 const carry_faults = CarryFaults {

@@ -1,12 +1,13 @@
 // A problem in any of the four operations, and how a method works it.
 import ./addition { Addition }
 import ./division { Division }
-import ./faults { Family, Faults, Pupil }
+import ./faults { Family, Faults }
 import ./multiplication { Multiplication }
 import ./numerals {
   Base, Digits, Style, digit_at, holds, is_in_base, is_trimmed, is_zero, spell, spells, stands_for,
   trimmed, value, without_front_zeros,
 }
+import ./pupils { Pupil }
 import ./rulebook
 import ./subtraction { Subtraction }
 

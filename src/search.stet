@@ -6,9 +6,10 @@
 part proofs/search
 
 import parallel
-import ./faults { Family, Fault, Faults, Pupil, Step, no_faults }
+import ./faults { Family, Fault, Faults, Step, no_faults }
 import ./page { Entry }
 import ./problems { Answer, Problem }
+import ./pupils { Pupil }
 import ./rulebook { gives }
 
 // Stands for all the methods that have every fault of `needs` and none of `forbids`.

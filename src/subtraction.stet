@@ -1,6 +1,7 @@
 // Column subtraction by borrowing, alone or as a step of a long division.
-import ./faults { Fault, Faults, Pupil }
+import ./faults { Fault, Faults }
 import ./numerals { Base, Digit, Digits, digit_at, is_in_base, stands_for, value, value_below }
+import ./pupils { Pupil }
 import ./rulebook { Column }
 
 // What a top digit has become, as a pupil marks it. `has_ten` is the small 1 in front of it.
