@@ -1,10 +1,11 @@
 // Diagnoses a page, and judges each of its answers by the diagnosis.
 part proofs/diagnosis
 
-import ./faults { Family, Fault, Faults, are_choices, are_distinct, is_pairing, pairings }
+import ./faults { Family, Fault, Faults, are_distinct }
 import ./findings { Finding }
 import ./habits
 import ./page { Entry }
+import ./pairings { are_choices, is_pairing, pairings }
 import ./problems { Answer }
 import ./rulebook { gives }
 import ./search { Recipe, are_best, are_for, are_recipes_for, fits_any, are_simplest_for, score_of }
@@ -139,7 +140,7 @@ fn best_for(entries: [Entry], recipes: [List<Recipe>]) -> (Faults, List<Faults>)
   proof best_keep_to(:subtracting, subtracting, for_subtracting)
 
   method = adding[0].union(subtracting[0])
-  proof faults.joined(adding[0], subtracting[0])
+  proof pairings.joined(adding[0], subtracting[0])
   proof scores_add_up(entries, recipes, for_adding, for_subtracting)
   proof best_together(method, entries, adding, subtracting, for_adding, for_subtracting)
   (method, other_pairings(adding, subtracting))
@@ -168,13 +169,13 @@ fn other_pairings(adding: [Faults], subtracting: [Faults]) -> List<Faults> {
       == (is_pairing(method, adding, subtracting) and method != adding[0].union(subtracting[0]))
   }
 
-  proof faults.joined(adding[0], subtracting[0])
+  proof pairings.joined(adding[0], subtracting[0])
 
   // Every method is its two families' parts joined, so the pairings leave none out.
   prove every method: Faults {
     method == method.in_family(:adding).union(method.in_family(:subtracting))
   } by {
-    faults.split(method)
+    pairings.split(method)
   }
 
   pairings(adding[1..], subtracting[..1])

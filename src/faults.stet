@@ -275,52 +275,3 @@ pub fn Faults.in_family(self, family: Family) -> Faults {
 
   @common(family.faults())
 }
-
-pub proof fn split(whole: Faults) {
-  spec (adding, subtracting) = (whole.in_family(:adding), whole.in_family(:subtracting))
-  claim whole == adding.union(subtracting) and whole.count() == adding.count() + subtracting.count()
-  claim whole.is_method() == (adding.is_method() and subtracting.is_method())
-}
-
-pub proof fn joined(adding: Faults, subtracting: Faults) {
-  require adding.in_family(:adding) == adding, subtracting.in_family(:subtracting) == subtracting
-  claim every whole: Faults {
-    (whole == adding.union(subtracting))
-      == (whole.in_family(:adding) == adding and whole.in_family(:subtracting) == subtracting)
-  }
-}
-
-pub spec fn are_choices(methods: [Faults], family: Family) -> Bool {
-  are_distinct(methods) and every method in methods { method.in_family(family) == method }
-}
-
-pub spec fn is_pairing(method: Faults, adding: [Faults], subtracting: [Faults]) -> Bool {
-  adding.has(method.in_family(:adding)) and subtracting.has(method.in_family(:subtracting))
-}
-
-// Joins each set for one family with each for the other.
-pub fn pairings(adding: [Faults], subtracting: [Faults]) -> List<Faults> {
-  proved require are_choices(adding, :adding) and are_choices(subtracting, :subtracting)
-  claim are_distinct(result)
-  claim every method: Faults {
-    result.has(method) == is_pairing(method, adding, subtracting)
-  }
-
-  var methods = List<Faults>()
-  for row, first in adding {
-    for column, second in subtracting {
-      invariant are_distinct(methods)
-      invariant every method: Faults {
-        methods.has(method)
-          == (is_pairing(method, adding[..row], subtracting)
-            or (method.in_family(:adding) == first
-              and subtracting[..column].has(method.in_family(:subtracting))))
-      }
-
-      proof joined(first, second)
-      methods.push(first.union(second))
-    }
-  }
-
-  methods
-}

@@ -5,11 +5,10 @@
 part proofs/habits
 
 import parallel
-import ./faults {
-  Family, Fault, Faults, are_choices, are_distinct, is_pairing, no_faults, pairings,
-}
+import ./faults { Family, Fault, Faults, are_distinct, no_faults }
 import ./findings { Finding }
 import ./page { Entry }
+import ./pairings { are_choices, is_pairing, pairings }
 import ./problems { Answer, Problem }
 import ./pupils { Pupil }
 import ./rulebook { gives }
@@ -233,7 +232,7 @@ pub fn best_tally(entries: [Entry], recipes: [List<Recipe>]) -> Tally {
   (adding, explained_adding) = best_in(:adding, entries, recipes)
   (subtracting, explained_subtracting) = best_in(:subtracting, entries, recipes)
   set = adding[0].union(subtracting[0])
-  proof faults.joined(adding[0], subtracting[0])
+  proof pairings.joined(adding[0], subtracting[0])
   proof adds_up(set, entries, recipes)
   proof best_together(set, set, adding, subtracting, entries, recipes)
   prove every other: Faults {
@@ -254,7 +253,7 @@ fn best_sets(entries: [Entry], recipes: [List<Recipe>]) -> List<Faults> {
   adding = best_in(:adding, entries, recipes).0
   subtracting = best_in(:subtracting, entries, recipes).0
   best = pairings(adding, subtracting)
-  proof faults.joined(adding[0], subtracting[0])
+  proof pairings.joined(adding[0], subtracting[0])
   prove best.has(adding[0].union(subtracting[0]))
   prove every set in best, other: Faults {
     best.has(other) == (is_allowed(other) and not is_better(set, other, entries))

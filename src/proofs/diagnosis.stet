@@ -100,8 +100,8 @@ proof fn best_together(
         == (other.is_method() and not is_better(method, other, entries))
       and if other.is_method() { not is_better(other, method, entries) }
   } by {
-    faults.split(method)
-    faults.split(other)
+    pairings.split(method)
+    pairings.split(other)
   }
 }
 

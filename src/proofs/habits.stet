@@ -115,8 +115,8 @@ proof fn best_together(
 
   adds_up(set, entries, recipes)
   adds_up(other, entries, recipes)
-  faults.split(set)
-  faults.split(other)
+  pairings.split(set)
+  pairings.split(other)
   prove is_allowed(other)
     == (is_choice(other.in_family(:adding), :adding)
       and is_choice(other.in_family(:subtracting), :subtracting))
