@@ -1,6 +1,6 @@
 // Column addition, of two numbers or of a long multiplication's rows.
 import ./carrying { Carried, CarryFaults, put_down, put_down_all }
-import ./faults { Faults }
+import ./fault_sets { Faults }
 import ./numerals { Base, Digit, is_in_base, stands_for, value, value_below }
 import ./pupils { Pupil }
 import ./rulebook

@@ -1,4 +1,5 @@
-import ./faults { Fault, Faults, no_faults }
+import ./fault_sets { Faults, no_faults }
+import ./faults { Fault }
 import ./helpers { digits_of, number }
 
 fn sum(top: Str, bottom: Str, method: [Fault], base: Base = 10) -> Text {

@@ -1,5 +1,6 @@
 // Putting down a digit and carrying the rest, which adding and multiplying have in common.
-import ./faults { Fault, Faults }
+import ./fault_sets { Faults }
+import ./faults { Fault }
 import ./numerals { Base, Digits, is_in_base, max_base, uses_colons, value, write_amount }
 import ./pupils { Pupil }
 import ./rulebook

@@ -3,7 +3,8 @@ part habits_confirm
 
 import random
 import ./diagnosis { Diagnosis }
-import ./faults { Fault, Faults, no_faults }
+import ./fault_sets { Faults, no_faults }
+import ./faults { Fault }
 import ./findings { Finding, entries_of }
 import ./goals {
   Alternative, Goal, borrows_from_nothing, can_match, is_confirming, meets, separates,

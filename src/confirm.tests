@@ -302,7 +302,7 @@ test "two habits that can give the same wrong answer get problems if short ones 
   operation = each(Operation.all)
   var rng = random.new(1)
   problems = List.filled_by(60, _ => random_problem(edit rng, operation, 4, 10))
-  singles = operation.family.faults().list().map(fault => Faults.of([fault]))
+  singles = Faults.of_family(operation.family).list().map(fault => Faults.of([fault]))
   for at, first in singles {
     for second in singles[at + 1..] {
       are_alike = problems.any(problem => {

@@ -1,7 +1,8 @@
 // Diagnoses a page, and judges each of its answers by the diagnosis.
 part proofs/diagnosis
 
-import ./faults { Family, Fault, Faults, are_distinct }
+import ./fault_sets { Faults, are_distinct }
+import ./faults { Family, Fault }
 import ./findings { Finding }
 import ./habits
 import ./page { Entry }

@@ -1,7 +1,7 @@
 // Words what `misstep diagnose` prints.
 import ./confirm
 import ./diagnosis { Diagnosis }
-import ./faults { Faults }
+import ./fault_sets { Faults }
 import ./findings { Finding }
 import ./habits_report
 import ./numerals { Style }

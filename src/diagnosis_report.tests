@@ -1,6 +1,7 @@
 import random
 import ./diagnosis { diagnose }
-import ./faults { Fault, no_faults }
+import ./fault_sets { no_faults }
+import ./faults { Fault }
 import ./helpers { random_page, random_problem }
 import ./layout
 import ./problems { Operation }

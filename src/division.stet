@@ -1,6 +1,6 @@
 // Long division. The pupil chooses each digit and multiplies by it correctly, but subtracts in
 // their own way.
-import ./faults { Faults, no_faults }
+import ./fault_sets { Faults, no_faults }
 import ./multiplication { times_row }
 import ./numerals { Base, Digit, Digits, holds, is_in_base, is_zero, stands_for, trimmed, value }
 import ./pupils { Pupil }

@@ -1,4 +1,5 @@
-import ./faults { Fault, Faults }
+import ./fault_sets { Faults }
+import ./faults { Fault }
 import ./helpers { digits_of, number }
 import ./numerals { spell }
 

@@ -1,6 +1,7 @@
 // Words what `misstep faults` prints.
 import ./confirm
-import ./faults { Fault, Faults, no_faults }
+import ./fault_sets { Faults, no_faults }
+import ./faults { Fault }
 import ./report { answer_text, base_note }
 
 pub fn render() -> Text {

@@ -1,5 +1,6 @@
 // What a diagnosis, or a set of habits, makes of one answer.
-import ./faults { Fault, Faults }
+import ./fault_sets { Faults }
+import ./faults { Fault }
 import ./page { Entry }
 
 // A diagnosis explains a right answer too, unless its method would have got that wrong. Habits

@@ -1,5 +1,5 @@
 // What makes a problem good enough to confirm a method.
-import ./faults { Faults, no_faults }
+import ./fault_sets { Faults, no_faults }
 import ./habits
 import ./problems { Answer, Problem }
 import ./rulebook { answer_by }

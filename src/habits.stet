@@ -5,7 +5,8 @@
 part proofs/habits
 
 import parallel
-import ./faults { Family, Fault, Faults, are_distinct, no_faults }
+import ./fault_sets { Faults, are_distinct, no_faults }
+import ./faults { Family, Fault }
 import ./findings { Finding }
 import ./page { Entry }
 import ./pairings { are_choices, is_pairing, pairings }
@@ -185,8 +186,8 @@ pub fn fewest_giving(set: Faults, problem: Problem, answer: Answer) -> Faults? {
       giving.has(part) and part.count() <= other.count()
     }
   } by {
-    faults.a_part_is_smaller(other.in_family(problem.operation.family), other)
-    faults.a_part_is_smaller(other.in_family(problem.operation.family), acting)
+    fault_sets.a_part_is_smaller(other.in_family(problem.operation.family), other)
+    fault_sets.a_part_is_smaller(other.in_family(problem.operation.family), acting)
   }
 
   giving.sorted_by(method => method.table_order()).min_by(method => method.count())
@@ -286,7 +287,7 @@ fn best_in(family: Family, entries: [Entry], recipes: [List<Recipe>]) -> (List<F
     and result.1 == explained_in(family, result.0[0], entries)
 
   causes = causes_in(family, entries, recipes)
-  sets = family.faults().subsets(max_in_family)
+  sets = Faults.of_family(family).subsets(max_in_family)
   prove every set: Faults { sets.has(set) == is_choice(set, family) }
   tallies = parallel.map(sets, set => Tally {
     set,
@@ -343,7 +344,7 @@ fn causes_in(family: Family, entries: [Entry], recipes: [List<Recipe>]) -> List<
       prove every recipe in recipes[at] {
         if recipe.needs.is_within(set) { small.has(recipe.needs) }
       } by {
-        faults.a_part_is_smaller(recipe.needs, set)
+        fault_sets.a_part_is_smaller(recipe.needs, set)
       }
     }
 

@@ -1,6 +1,6 @@
 // Words what `misstep habits` prints.
 import ./confirm
-import ./faults { Faults }
+import ./fault_sets { Faults }
 import ./findings { Finding, entries_of }
 import ./habits { Habits }
 import ./numerals { Style }

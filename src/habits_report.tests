@@ -1,7 +1,8 @@
 import random
 import ./diagnosis { diagnose }
 import ./diagnosis_report
-import ./faults { Fault, no_faults }
+import ./fault_sets { no_faults }
+import ./faults { Fault }
 import ./helpers { random_habits_page }
 import ./layout
 import ./problems { Operation }

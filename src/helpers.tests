@@ -1,5 +1,6 @@
 import random
-import ./faults { Fault, Faults, Step, no_faults }
+import ./fault_sets { Faults, no_faults }
+import ./faults { Fault, Step }
 import ./numerals { Base, Digits }
 import ./page { Entry }
 import ./problems { Operation, Problem }
@@ -46,7 +47,7 @@ pub fn random_base(edit rng: random.Rng) -> Base {
 pub fn random_method(edit rng: random.Rng, odds: Int) -> Faults {
   var method = no_faults
   for step in Step.all {
-    if rng.below(odds) == 0 and rng.choice(step.faults().list()) is some(fault) {
+    if rng.below(odds) == 0 and rng.choice(Faults.of_step(step).list()) is some(fault) {
       method = method.plus(fault)
     }
   }
@@ -76,7 +77,7 @@ pub fn random_habits_page(edit rng: random.Rng, operations: [Operation], size: I
     rng.shuffle(edit habits)
     var method = no_faults
     for habit in habits {
-      if rng.below(2) == 0 and not method.overlaps(habit.step.faults()) {
+      if rng.below(2) == 0 and not method.overlaps(Faults.of_step(habit.step)) {
         method = method.plus(habit)
       }
     }

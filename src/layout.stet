@@ -2,7 +2,7 @@
 import ./addition { Addition }
 import ./carrying { Carried }
 import ./division { Division }
-import ./faults { Faults, no_faults }
+import ./fault_sets { Faults, no_faults }
 import ./multiplication { Multiplication }
 import ./numerals { Base, Digit, Digits, digit_at, digit_text, is_zero, spell, trimmed }
 import ./problems { Problem }

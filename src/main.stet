@@ -4,7 +4,8 @@ import io
 import system
 import ./diagnosis
 import ./diagnosis_report
-import ./faults { Fault, Faults, no_faults }
+import ./fault_sets { Faults, no_faults }
+import ./faults { Fault }
 import ./faults_report
 import ./habits
 import ./habits_report

@@ -1,7 +1,7 @@
 // Long multiplication: a row for each digit of the bottom number, and then the rows are added.
 import ./addition { Columns }
 import ./carrying { Carried, CarryFaults, put_down, put_down_all }
-import ./faults { Faults }
+import ./fault_sets { Faults }
 import ./numerals { Base, Digit, Digits, stands_for, value, value_below }
 import ./pupils { Pupil }
 import ./rulebook

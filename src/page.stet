@@ -3,7 +3,7 @@
 //     503 - 127 = 486   # a comment
 //     base 8
 //     17 / 5 = 2 r 5
-import ./faults { no_faults }
+import ./fault_sets { no_faults }
 import ./numerals { Base, Digits }
 import ./problems { Answer, Operation, Problem }
 

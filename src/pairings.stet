@@ -2,7 +2,8 @@
 // found.
 part proofs/pairings
 
-import ./faults { Family, Faults, are_distinct }
+import ./fault_sets { Faults, are_distinct }
+import ./faults { Family }
 
 pub spec fn are_choices(methods: [Faults], family: Family) -> Bool {
   are_distinct(methods) and every method in methods { method.in_family(family) == method }

@@ -2,7 +2,8 @@
 // method, but takes every digit, mark and position from the print, and calls none of the
 // arithmetic.
 import big { Nat }
-import ./faults { Fault, Faults }
+import ./fault_sets { Faults }
+import ./faults { Fault }
 import ./numerals { Base, apparent_base }
 import ./problems { Problem }
 

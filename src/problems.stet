@@ -1,7 +1,8 @@
 // A problem in any of the four operations, and how a method works it.
 import ./addition { Addition }
 import ./division { Division }
-import ./faults { Family, Faults }
+import ./fault_sets { Faults }
+import ./faults { Family }
 import ./multiplication { Multiplication }
 import ./numerals {
   Base, Digits, Style, digit_at, holds, is_in_base, is_trimmed, is_zero, spell, spells, stands_for,

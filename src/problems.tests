@@ -1,6 +1,7 @@
 import big
 import random
-import ./faults { Fault, no_faults }
+import ./fault_sets { no_faults }
+import ./faults { Fault }
 import ./helpers { number, random_base, random_method, random_problem }
 
 test "a problem that has no answer is refused" {

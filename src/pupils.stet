@@ -1,5 +1,6 @@
 // The pupil whom the arithmetic asks, at each step, whether to go wrong.
-import ./faults { Family, Fault, Faults, no_faults }
+import ./fault_sets { Faults, no_faults }
+import ./faults { Family, Fault }
 import ./numerals { Base }
 import ./rulebook
 

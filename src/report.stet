@@ -1,6 +1,7 @@
 // The sections and phrases that the commands' reports share. Each command's own wording is in a
 // module named for it, such as habits_report.
-import ./faults { Fault, Faults, no_faults }
+import ./fault_sets { Faults, no_faults }
+import ./faults { Fault }
 import ./findings { Finding }
 import ./layout
 import ./numerals { Style }

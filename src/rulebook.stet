@@ -4,7 +4,8 @@
 // faults that it asked about. That's why one working can stand for many methods in the search. So
 // a change to what a fault does has to be made here too.
 import ./carrying { CarryFaults }
-import ./faults { Fault, Faults, no_faults }
+import ./fault_sets { Faults, no_faults }
+import ./faults { Fault }
 import ./numerals { Base, in_digits, value, without_front_zeros }
 import ./problems { Answer, Problem }
 

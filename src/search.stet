@@ -6,7 +6,8 @@
 part proofs/search
 
 import parallel
-import ./faults { Family, Fault, Faults, Step, no_faults }
+import ./fault_sets { Faults, no_faults }
+import ./faults { Family, Fault, Step }
 import ./page { Entry }
 import ./problems { Answer, Problem }
 import ./pupils { Pupil }
@@ -84,7 +85,7 @@ pub fn recipes(problem: Problem, written: Answer) -> List<Recipe> {
       }
 
       if recipe.needs.has(fault) or forbids.has(fault) { continue }
-      same_step = fault.step.faults().minus(fault)
+      same_step = Faults.of_step(fault.step).minus(fault)
       untried.push(Recipe { needs: recipe.needs.plus(fault), forbids: forbids.union(same_step) })
       forbids = forbids.plus(fault)
     }
@@ -121,7 +122,7 @@ pub fn recipes_for(entries: [Entry]) -> List<List<Recipe>> {
 
 // Whether `alone` has, once each, just the methods that give the answer with the fewest faults.
 pub spec fn are_simplest_for(alone: [Faults], entry: Entry) -> Bool {
-  faults.are_distinct(alone)
+  fault_sets.are_distinct(alone)
     and (every method in alone {
       method.is_method()
         and gives(method, entry.problem, entry.written)
@@ -137,7 +138,7 @@ pub spec fn are_simplest_for(alone: [Faults], entry: Entry) -> Bool {
 // Returns all the methods that fit with the fewest faults, in the order of the table of faults.
 pub fn simplest(options: [Recipe]) -> List<Faults> {
   proved require every recipe in options { recipe.is_consistent() }
-  claim faults.are_distinct(result)
+  claim fault_sets.are_distinct(result)
   claim every method in result {
     method.is_method() and fits_any(method, options) and method.count() == result[0].count()
   }
@@ -153,7 +154,7 @@ pub fn simplest(options: [Recipe]) -> List<Faults> {
       other == recipe.needs or other.count() > recipe.needs.count()
     }
   } by {
-    faults.a_part_is_smaller(recipe.needs, other)
+    fault_sets.a_part_is_smaller(recipe.needs, other)
   }
 
   fewest = options.map(recipe => recipe.needs.count()).min() else return []
@@ -194,7 +195,7 @@ pub spec fn are_level(
   fault_count: Int,
   options: [List<Recipe>],
 ) -> Bool {
-  faults.are_distinct(methods) and every method in methods {
+  fault_sets.are_distinct(methods) and every method in methods {
     method.is_method() and score_of(method, options) == points and method.count() == fault_count
   }
 }
@@ -306,7 +307,7 @@ fn Leaders.search(edit self, method: Faults, first_open: Size, clues: [Clue]) {
     return
   }
 
-  (choices, next_open) = (step.faults(), Int(step) + 1)
+  (choices, next_open) = (Faults.of_step(step), Int(step) + 1)
   unaffected = clues.filter(clue => not clue.recipe.needs.overlaps(choices))
   proof with_the_right_rule(method, first_open, step, clues, unaffected, @options)
   @search(method, next_open, unaffected)
@@ -365,7 +366,7 @@ fn first_needed(first_open: Size, needed: Faults) -> Step? {
       if needed.has(fault) { not (first_open <= Int(fault.step) < at) }
     }
 
-    if Step.all[at].faults().overlaps(needed) { return Step.all[at] }
+    if Faults.of_step(Step.all[at]).overlaps(needed) { return Step.all[at] }
   }
 
   none

@@ -1,5 +1,6 @@
 // Column subtraction by borrowing, alone or as a step of a long division.
-import ./faults { Fault, Faults }
+import ./fault_sets { Faults }
+import ./faults { Fault }
 import ./numerals { Base, Digit, Digits, digit_at, is_in_base, stands_for, value, value_below }
 import ./pupils { Pupil }
 import ./rulebook { Column }

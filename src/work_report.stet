@@ -1,5 +1,5 @@
 // Words what `misstep work` prints.
-import ./faults { Faults, no_faults }
+import ./fault_sets { Faults, no_faults }
 import ./layout
 import ./numerals { Style }
 import ./problems { Problem }

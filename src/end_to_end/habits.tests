@@ -1,6 +1,7 @@
 // Tests `misstep habits`.
 import server/scenarios { run_command, write_file }
-import ../faults { Fault, Faults }
+import ../fault_sets { Faults }
+import ../faults { Fault }
 import ../main { habits_of, with_tool }
 import ../page
 

@@ -35,7 +35,7 @@ proof fn best_keep_to(family: Family, best: [Faults], options: [List<Recipe>]) {
   require are_for(options, family), are_best(best, options)
   claim every method in best { method.in_family(family) == method } by {
     other_family_is_idle(method, family, options)
-    faults.a_part_is_smaller(method.in_family(family), method)
+    fault_sets.a_part_is_smaller(method.in_family(family), method)
     prove method.in_family(family).is_method()
   }
 }
@@ -119,7 +119,7 @@ proof fn every_fault_is_needed(method: Faults, entries: [Entry]) {
       }
     }
   } by {
-    faults.a_part_is_smaller(method.minus(fault), method)
+    fault_sets.a_part_is_smaller(method.minus(fault), method)
     prove method.minus(fault).is_method()
     prove explained_by(method.minus(fault), entries) < explained_by(method, entries)
   }

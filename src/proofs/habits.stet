@@ -154,9 +154,9 @@ proof fn used_twice(habit: Fault, findings: [Finding], set: Faults, entries: [En
   claim findings.count(finding => finding.uses(habit)) >= 2
 
   without = set.minus(habit)
-  faults.one_fewer(set, habit)
-  faults.a_part_is_smaller(without.in_family(:adding), set.in_family(:adding))
-  faults.a_part_is_smaller(without.in_family(:subtracting), set.in_family(:subtracting))
+  fault_sets.one_fewer(set, habit)
+  fault_sets.a_part_is_smaller(without.in_family(:adding), set.in_family(:adding))
+  fault_sets.a_part_is_smaller(without.in_family(:subtracting), set.in_family(:subtracting))
   prove every at, finding in findings {
     if finding.explanation is some(method) and not method.has(habit) {
       method.is_within(without) and explains(without, entries[at])

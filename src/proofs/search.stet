@@ -87,7 +87,7 @@ proof fn at_best(
   claim score_of(other, options) <= answers_in(clues, options.size)
   claim other == method or other.count() > method.count()
 
-  faults.a_part_is_smaller(method, other)
+  fault_sets.a_part_is_smaller(method, other)
   prove every answer in 0..options.size {
     if fits_any(other, options[answer]) { has_clue(clues, answer) }
   }
@@ -120,7 +120,7 @@ proof fn with_the_right_rule(
   options: [List<Recipe>],
 ) {
   require is_branch(method, first_open, clues, options), is_next(step, first_open, clues)
-  require kept == clues.filter(clue => not clue.recipe.needs.overlaps(step.faults()))
+  require kept == clues.filter(clue => not clue.recipe.needs.overlaps(Faults.of_step(step)))
   claim is_branch(method, Int(step) + 1, kept, options)
   claim every other: Faults {
     if grows_from(other, method, Int(step) + 1) {
@@ -130,7 +130,8 @@ proof fn with_the_right_rule(
   }
 
   prove every clue in clues {
-    is_possible(clue.recipe, method, Int(step) + 1) == not clue.recipe.needs.overlaps(step.faults())
+    is_possible(clue.recipe, method, Int(step) + 1)
+      == not clue.recipe.needs.overlaps(Faults.of_step(step))
   }
 }
 
@@ -175,7 +176,7 @@ proof fn without_needless_faults(
   claim score_of(other, options) <= score_of(lean, options)
   claim lean == other or lean.count() < other.count()
 
-  faults.a_part_is_smaller(lean, other)
+  fault_sets.a_part_is_smaller(lean, other)
   prove every clue in clues {
     if clue.recipe.admits(other) { clue.recipe.admits(lean) }
   }
