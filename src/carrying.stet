@@ -6,7 +6,7 @@ import ./pupils { Pupil }
 import ./rulebook
 
 // A line of digits that was worked from the right, and what was carried into each column.
-// `base` is the one that the pupil carried at, which a decimal habit makes differ from the page's.
+// `base` is the one that the pupil carried at, which isn't the page's if they work in decimal.
 pub data Carried { base: Base, digits: Digits = [], carries: List<Int> = [] }
 
 // The faults that stand for each way to get the step wrong.

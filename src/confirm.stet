@@ -92,7 +92,7 @@ spec fn has_test_of_rival(proposals: [Problem], found: Diagnosis, rival: Faults)
     or problem_like(entries_of(found.findings), Goal.between(found.method, rival), _) returned none
 }
 
-// Returns a problem that the fault gets wrong. Those about decimal habits only show in another
+// Returns a problem that the fault gets wrong. A fault of working in decimal only shows in another
 // base.
 pub fn example(fault: Fault) -> Problem {
   goal = Goal { method: Faults.of([fault]) }

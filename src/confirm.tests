@@ -17,13 +17,13 @@ test "every fault has a problem that shows it, in a small base or a large one" {
   set_time_limit(120s)
   base: Base = each(2, 3, 8, 10, 16, 60, 999_999)
   for fault in Fault.all {
-    is_decimal_habit = fault is :carries_at_ten | :borrows_ten | :times_carries_at_ten
+    is_decimal_fault = fault is :carries_at_ten | :borrows_ten | :times_carries_at_ten
     is_found = Operation.all.any(
       operation => invent(operation, base, Goal { method: Faults.of([fault]) }, Set()) is not none
     )
 
-    // In base 2, a product of digits never carries, and in base 10, the decimal habits are right.
-    is_idle = (base == 10 and is_decimal_habit)
+    // In base 2, a product of digits never carries, and in base 10, working in decimal is right.
+    is_idle = (base == 10 and is_decimal_fault)
       or (base == 2 and (fault.step is :product_carry or fault is :zero_swallows_carry))
     expect (fault, is_found) == (fault, not is_idle)
   }

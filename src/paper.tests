@@ -139,8 +139,8 @@ fn Paper.carry(self, marks: Line, column: Int, ten: Int) -> Int {
   carry
 }
 
-fn Paper.regroups_at(self, decimal_habit: Fault) -> Int {
-  if @method.has(decimal_habit) { apparent_base(@problem.base) } else { @problem.base }
+fn Paper.regroups_at(self, decimal_fault: Fault) -> Int {
+  if @method.has(decimal_fault) { apparent_base(@problem.base) } else { @problem.base }
 }
 
 fn written(amount: Int, base: Int) -> List<Int> {

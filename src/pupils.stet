@@ -60,14 +60,14 @@ pub fn Pupil.does(edit self, fault: Fault) -> Bool {
 }
 
 // Returns the base that the pupil regroups in, given the fault that makes them use decimal.
-pub fn Pupil.working_base(edit self, base: Base, decimal_habit: Fault) -> Base {
+pub fn Pupil.working_base(edit self, base: Base, decimal_fault: Fault) -> Base {
   claim @is_faultless() == (old self).is_faultless()
   claim if @is_faultless() { result == base }
-  claim @went_on_from(old self, decimal_habit.step.family)
+  claim @went_on_from(old self, decimal_fault.step.family)
   claim every other: Faults {
-    if @is_like(other) { result == rulebook.working_base(base, decimal_habit, other) }
+    if @is_like(other) { result == rulebook.working_base(base, decimal_fault, other) }
   }
 
   apparent = numerals.apparent_base(base)
-  if apparent != base and @does(decimal_habit) { apparent } else { base }
+  if apparent != base and @does(decimal_fault) { apparent } else { base }
 }

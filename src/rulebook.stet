@@ -12,8 +12,8 @@ import ./problems { Answer, Problem }
 // The digits that have been written so far, and what's carried to the next column or owed by it.
 pub spec data Progress { digits: List<Int> = [], carry: Int = 0 }
 
-pub spec fn working_base(base: Base, decimal_habit: Fault, method: Faults) -> Base {
-  if method.has(decimal_habit) { numerals.apparent_base(base) } else { base }
+pub spec fn working_base(base: Base, decimal_fault: Fault, method: Faults) -> Base {
+  if method.has(decimal_fault) { numerals.apparent_base(base) } else { base }
 }
 
 // The columns that an amount takes up if none of it is carried.
