@@ -1,7 +1,7 @@
 // Column addition, of two numbers or of a long multiplication's rows.
 import ./carrying { Carried, CarryFaults, put_down, put_down_all }
 import ./fault_sets { Faults }
-import ./numerals { Base, Digit, is_in_base, stands_for, value, value_below }
+import ./place_value { Base, Digit, is_in_base, stands_for, value, value_below }
 import ./pupils { Pupil }
 import ./rulebook
 
@@ -28,7 +28,7 @@ pub fn Columns.add_row(edit self, digits: [Digit], shift: Size) {
 
   @totals.grow_to(shift + digits.size, 0)
   prove every base: Base { @total(base) == (old self).total(base) } by {
-    numerals.zeros_in_front(old @totals, @totals, base)
+    place_value.zeros_in_front(old @totals, @totals, base)
   }
 
   for column, digit in digits {
@@ -38,8 +38,8 @@ pub fn Columns.add_row(edit self, digits: [Digit], shift: Size) {
       @total(base)
         == (old self).total(base) + value_below(digits, column + 1, base) * base.power(shift)
     } by {
-      numerals.one_column_differs(before, @totals, shift + column, base)
-      numerals.next_column(digits, column, base)
+      place_value.one_column_differs(before, @totals, shift + column, base)
+      place_value.next_column(digits, column, base)
       power_of_sum(base, shift, column)
     }
   }
@@ -84,8 +84,8 @@ pub fn Columns.add_up(self, base: Base, edit pupil: Pupil) -> Carried {
       }
     }
 
-    proof numerals.next_column(@totals, column, base)
-    proof numerals.pushed(sum.digits, (total + carry) % base, base)
+    proof place_value.next_column(@totals, column, base)
+    proof place_value.pushed(sum.digits, (total + carry) % base, base)
     sum.carries.push(carry)
     amount = total + carry
     if column < @totals.size - 1 {

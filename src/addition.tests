@@ -1,6 +1,7 @@
 import ./fault_sets { Faults, no_faults }
 import ./faults { Fault }
 import ./helpers { digits_of, number }
+import ./numerals
 
 fn sum(top: Str, bottom: Str, method: [Fault], base: Base = 10) -> Text {
   var pupil = Pupil(Faults.of(method))

@@ -1,7 +1,8 @@
 // Putting down a digit and carrying the rest, which adding and multiplying have in common.
 import ./fault_sets { Faults }
 import ./faults { Fault }
-import ./numerals { Base, Digits, is_in_base, max_base, uses_colons, value, write_amount }
+import ./numerals { uses_colons }
+import ./place_value { Base, Digits, is_in_base, max_base, value, write_amount }
 import ./pupils { Pupil }
 import ./rulebook
 
@@ -98,7 +99,7 @@ pub fn put_down_all(
   }
 
   if uses_colons(base) and base <= amount < max_base and pupil.does(ways.writes_whole) {
-    proof numerals.pushed(digits, amount, base)
+    proof place_value.pushed(digits, amount, base)
     digits.push(amount)
   } else {
     write_amount(edit digits, amount, base)

@@ -10,8 +10,8 @@ import ./goals {
   Alternative, Goal, borrows_from_nothing, can_match, is_confirming, meets, separates,
 }
 import ./habits { Habits }
-import ./numerals { Base, Digits }
 import ./page { Entry }
+import ./place_value { Base, Digits }
 import ./problems { Operation, Problem }
 
 const problems_for_each_fault = 2

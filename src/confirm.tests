@@ -1,6 +1,7 @@
 import ./helpers { random_base, random_habits_page, random_method, random_page, random_problem }
 import ./layout
 import ./paper
+import ./place_value
 
 // This is read from the printed working, and doesn't ask the code that chooses the problems.
 fn gets_stuck(problem: Problem, method: Faults) -> Bool {
@@ -103,7 +104,7 @@ fn short_problems(entries: [Entry]) -> List<Problem> {
   var numbers = List<Digits>(), problems = List<Problem>()
   for units in digits {
     for tens in digits {
-      for hundreds in digits { numbers.push(numerals.trimmed([units, tens, hundreds])) }
+      for hundreds in digits { numbers.push(place_value.trimmed([units, tens, hundreds])) }
     }
   }
 

@@ -2,7 +2,7 @@
 // their own way.
 import ./fault_sets { Faults, no_faults }
 import ./multiplication { times_row }
-import ./numerals { Base, Digit, Digits, holds, is_in_base, is_zero, stands_for, trimmed, value }
+import ./place_value { Base, Digit, Digits, holds, is_in_base, is_zero, stands_for, trimmed, value }
 import ./pupils { Pupil }
 import ./rulebook { Outcome }
 import ./subtraction { Subtraction, take_away }
@@ -78,7 +78,7 @@ pub fn divide(dividend: [Digit], divisor: [Digit], base: Base, edit pupil: Pupil
   }
 
   prove if is_correct and is_zero(working.left) { value(working.left, base) == 0 } by {
-    numerals.zero_exactly_if_blank(working.left, base)
+    place_value.zero_exactly_if_blank(working.left, base)
   }
 
   if working.quotient.size > 1 and pupil.does(:quotient_backwards) { working.quotient.reverse() }
@@ -122,7 +122,7 @@ fn Division.bring_down(
     }
   }
 
-  proof numerals.brought_down(digit, @left, base)
+  proof place_value.brought_down(digit, @left, base)
   @left = trimmed([digit] + @left)
   times = times_into(divisor, @left, base)
   if times > 0 {
@@ -150,7 +150,7 @@ fn times_into(divisor: [Digit], part: [Digit], base: Base) -> Digit {
 
   claim if value(divisor, base) > 0 { result == rulebook.times_into(divisor, part, base) }
 
-  proof numerals.never_negative(part, base)
+  proof place_value.never_negative(part, base)
   var fits = 0, too_large: Int = base
   while too_large - fits > 1 {
     invariant too_large == base or value(part, base) < too_large * value(divisor, base)

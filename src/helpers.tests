@@ -1,8 +1,9 @@
 import random
 import ./fault_sets { Faults, no_faults }
 import ./faults { Fault, Step }
-import ./numerals { Base, Digits }
+import ./numerals
 import ./page { Entry }
+import ./place_value { Base, Digits }
 import ./problems { Operation, Problem }
 
 pub fn number(text: Str, base: Base = 10) -> Digits {
@@ -11,7 +12,7 @@ pub fn number(text: Str, base: Base = 10) -> Digits {
 
 pub fn digits_of(amount: Int, base: Base) -> Digits {
   var digits = Digits()
-  numerals.write_amount(edit digits, amount, base)
+  place_value.write_amount(edit digits, amount, base)
   digits
 }
 

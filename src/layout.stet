@@ -4,7 +4,8 @@ import ./carrying { Carried }
 import ./division { Division }
 import ./fault_sets { Faults, no_faults }
 import ./multiplication { Multiplication }
-import ./numerals { Base, Digit, Digits, digit_at, digit_text, is_zero, spell, trimmed }
+import ./numerals { digit_text, spell }
+import ./place_value { Base, Digit, Digits, digit_at, is_zero, trimmed }
 import ./problems { Problem }
 import ./subtraction { Regrouped, Subtraction }
 
@@ -143,7 +144,7 @@ fn Sheet.mark(edit self, take marks: Line?) {
 fn carry_marks(worked: Carried, column: Int, base: Base) -> Line? {
   cells = worked.carries.map(carry => {
     var digits = Digits()
-    if carry > 0 { numerals.write_amount(edit digits, carry, worked.base) }
+    if carry > 0 { place_value.write_amount(edit digits, carry, worked.base) }
     spell(digits, base)
   })
 

@@ -9,8 +9,9 @@ import ./faults { Fault }
 import ./faults_report
 import ./habits
 import ./habits_report
-import ./numerals { Base, Style }
+import ./numerals { Style }
 import ./page { Entry }
+import ./place_value { Base }
 import ./work_report
 
 // Finds the misunderstanding behind a pupil's wrong answers in column arithmetic.

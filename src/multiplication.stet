@@ -2,7 +2,7 @@
 import ./addition { Columns }
 import ./carrying { Carried, CarryFaults, put_down, put_down_all }
 import ./fault_sets { Faults }
-import ./numerals { Base, Digit, Digits, stands_for, value, value_below }
+import ./place_value { Base, Digit, Digits, stands_for, value, value_below }
 import ./pupils { Pupil }
 import ./rulebook
 
@@ -59,7 +59,7 @@ pub fn multiply(top: [Digit], bottom: [Digit], base: Base, edit pupil: Pupil) ->
       }
     }
 
-    proof numerals.next_column(bottom, at, base)
+    proof place_value.next_column(bottom, at, base)
     if digit == 0 and pupil.does(:zero_row_not_shifted) { continue }
     row = Row {
       product: times_row(top, bottom[at..at + 1], base, edit pupil),
@@ -146,10 +146,10 @@ pub fn times_row(top: [Digit], factors: [Digit], base: Base, edit pupil: Pupil) 
       value(row.digits, base) + amount * base.power(column)
         == value_below(top, column + 1, base) * factors[0]
     } by {
-      numerals.next_column(top, column, base)
+      place_value.next_column(top, column, base)
     }
 
-    proof numerals.pushed(row.digits, amount % base, base)
+    proof place_value.pushed(row.digits, amount % base, base)
     if column < top.size - 1 {
       carry = put_down(edit row.digits, amount, working_base, carry_faults, edit pupil)
     } else {

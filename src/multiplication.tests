@@ -1,6 +1,7 @@
 import ./fault_sets { Faults, no_faults }
 import ./faults { Fault }
 import ./helpers { digits_of, number }
+import ./numerals
 
 fn product(top: Str, bottom: Str, method: [Fault], base: Base = 10) -> Text {
   var pupil = Pupil(Faults.of(method))
@@ -13,7 +14,7 @@ fn product(top: Str, bottom: Str, method: [Fault], base: Base = 10) -> Text {
 test "with no faults, the product is exact" (top: u32, bottom: u16, base: Base) {
   var pupil = Pupil(no_faults)
   working = multiply(digits_of(top, base), digits_of(bottom, base), base, edit pupil)
-  expect numerals.trimmed(working.sum.digits) == digits_of(Int(top) * bottom, base)
+  expect place_value.trimmed(working.sum.digits) == digits_of(Int(top) * bottom, base)
 }
 
 test "each fault in a row gives the answer that a pupil would" {
@@ -60,8 +61,8 @@ test "each fault keeps only its own amounts whole" {
 // This is the largest amount that any fault makes in one column, and it sets `max_base`.
 test "a carry that's multiplied again and again fits in the largest base" {
   var pupil = Pupil(Faults.of([:adds_carry_first]))
-  highest: Digit = numerals.max_base - 1
+  highest: Digit = place_value.max_base - 1
   ceiling = highest * highest
-  next = column_product(highest, highest, ceiling, edit pupil) / numerals.max_base
+  next = column_product(highest, highest, ceiling, edit pupil) / place_value.max_base
   expect next <= ceiling
 }

@@ -1,3 +1,5 @@
+import ./place_value { write_amount }
+
 test "digits are read with the units first" {
   expect parse("503", 10) == some([3, 0, 5])
   expect parse("fF", 16) == some([15, 15])
@@ -74,13 +76,4 @@ test "an amount's spelling reads back" (amount: Size, base: Base) {
   if base <= 36 {
     expect spell(digits, base) == amount.to_radix(base).upper_ascii()
   }
-}
-
-test holds {
-  [1, 2], 3, [7], 10      => true
-  [0, 2], 3, [7], 10      => false
-  [9], 1, [0, 1], 10      => false
-  [9, 0, 0], 1, [9], 10   => true
-  [0], 0, [5], 10         => true
-  [9], 1, [0, 0, 0, 1], 2 => true
 }

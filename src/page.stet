@@ -4,7 +4,8 @@
 //     base 8
 //     17 / 5 = 2 r 5
 import ./fault_sets { no_faults }
-import ./numerals { Base, Digits }
+import ./numerals
+import ./place_value { Base, Digits }
 import ./problems { Answer, Operation, Problem }
 
 pub data Entry { line_number: Int, problem: Problem, written: Answer }
@@ -38,7 +39,7 @@ pub fn Mistake.message(self) -> Text {
     :no_answer => "expected = and the pupil's answer after the problem"
     :not_an_answer => "expected an answer such as 376, or 3 r 2 for a division"
     :stray_remainder => "only a division can have a remainder"
-    :bad_base => "expected a base from 2 to {numerals.max_base}, in decimal"
+    :bad_base => "expected a base from 2 to {place_value.max_base}, in decimal"
     :numbered => {
       "an answer can't be numbered with #: take the number off, or put a space after the # for a comment"
     }
@@ -80,7 +81,7 @@ spec fn named_base(line: [u8]) -> [u8]? {
 
 spec fn is_bad_base(line: [u8]) -> Bool {
   named_base(line) is some(number)
-    and not (number.parse_digits(10) is some(base) and 2 <= base <= numerals.max_base)
+    and not (number.parse_digits(10) is some(base) and 2 <= base <= place_value.max_base)
 }
 
 // Every line that has more than a comment is taken for an answer, unless it sets the base.
@@ -93,7 +94,7 @@ spec fn base_at(lines: [Text], index: Int, first_base: Base) -> Base {
   if index <= 0 or index > lines.size { return first_base }
   if named_base(lines[index - 1]) is some(number)
       and number.parse_digits(10) is some(base)
-      and 2 <= base <= numerals.max_base {
+      and 2 <= base <= place_value.max_base {
     return base
   }
 

@@ -4,7 +4,7 @@
 import big { Nat }
 import ./fault_sets { Faults }
 import ./faults { Fault }
-import ./numerals { Base, apparent_base }
+import ./numerals { apparent_base }
 import ./problems { Problem }
 
 type Kind = number | rule | carried | borrowed

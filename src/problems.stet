@@ -4,9 +4,10 @@ import ./division { Division }
 import ./fault_sets { Faults }
 import ./faults { Family }
 import ./multiplication { Multiplication }
-import ./numerals {
-  Base, Digits, Style, digit_at, holds, is_in_base, is_trimmed, is_zero, spell, spells, stands_for,
-  trimmed, value, without_front_zeros,
+import ./numerals { Style, spell, spells }
+import ./place_value {
+  Base, Digits, digit_at, holds, is_in_base, is_trimmed, is_zero, stands_for, trimmed, value,
+  without_front_zeros,
 }
 import ./pupils { Pupil }
 import ./rulebook
@@ -68,8 +69,8 @@ pub fn Problem.new(
     fail Impossible.digit_too_large
   }
 
-  proof numerals.zero_exactly_if_blank(bottom, base)
-  proof numerals.bounded(bottom, base)
+  proof place_value.zero_exactly_if_blank(bottom, base)
+  proof place_value.bounded(bottom, base)
   if operation is :subtract and not holds(top, 1, bottom, base) { fail Impossible.below_zero }
   if operation is :divide and is_zero(bottom) { fail Impossible.zero_divisor }
   Problem { top: trimmed(top), operation, bottom: trimmed(bottom), base }
@@ -184,6 +185,6 @@ pub proof fn one_exact_answer(problem: Problem, a: Answer, b: Answer) {
   require problem.is_answered_by(a), problem.is_answered_by(b)
   claim a == b
 
-  numerals.one_way_to_write(a.digits, b.digits, problem.base)
-  numerals.one_way_to_write(a.remainder, b.remainder, problem.base)
+  place_value.one_way_to_write(a.digits, b.digits, problem.base)
+  place_value.one_way_to_write(a.remainder, b.remainder, problem.base)
 }

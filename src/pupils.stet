@@ -1,7 +1,8 @@
 // The pupil whom the arithmetic asks, at each step, whether to go wrong.
 import ./fault_sets { Faults, no_faults }
 import ./faults { Family, Fault }
-import ./numerals { Base }
+import ./numerals
+import ./place_value { Base }
 import ./rulebook
 
 // Follows a method, and remembers which faults had a chance to act. The arithmetic can learn the

@@ -6,7 +6,8 @@
 import ./carrying { CarryFaults }
 import ./fault_sets { Faults, no_faults }
 import ./faults { Fault }
-import ./numerals { Base, in_digits, value, without_front_zeros }
+import ./numerals
+import ./place_value { Base, in_digits, value, without_front_zeros }
 import ./problems { Answer, Problem }
 
 // The digits that have been written so far, and what's carried to the next column or owed by it.

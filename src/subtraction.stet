@@ -1,7 +1,7 @@
 // Column subtraction by borrowing, alone or as a step of a long division.
 import ./fault_sets { Faults }
 import ./faults { Fault }
-import ./numerals { Base, Digit, Digits, digit_at, is_in_base, stands_for, value, value_below }
+import ./place_value { Base, Digit, Digits, digit_at, is_in_base, stands_for, value, value_below }
 import ./pupils { Pupil }
 import ./rulebook { Column }
 
@@ -101,7 +101,7 @@ pub fn take_away(
     if column == width - 1 { working.has_run_out = above.has_ten or owed > 0 }
   }
 
-  prove if is_correct { owed == 0 } by { numerals.bounded(working.digits, base) }
+  prove if is_correct { owed == 0 } by { place_value.bounded(working.digits, base) }
   working
 }
 
@@ -126,9 +126,9 @@ proof fn one_more_column(
     == (top.get(digits.size) else 0) - (bottom.get(digits.size) else 0) - was_owed
   claim is_on_track(top, bottom, digits + [digit], owed, base)
 
-  numerals.next_column(top, digits.size, base)
-  numerals.next_column(bottom, digits.size, base)
-  numerals.pushed(digits, digit, base)
+  place_value.next_column(top, digits.size, base)
+  place_value.next_column(bottom, digits.size, base)
+  place_value.pushed(digits, digit, base)
 }
 
 // Pays for the borrows to the right, and returns what becomes of the digit. What it can't pay stays

@@ -1,6 +1,8 @@
 import ./fault_sets { Faults, no_faults }
 import ./faults { Fault }
 import ./helpers { digits_of, number }
+import ./place_value
+import ./numerals
 
 fn difference(top: Str, bottom: Str, method: [Fault], base: Base = 10) -> Text {
   var pupil = Pupil(Faults.of(method))
@@ -10,7 +12,7 @@ fn difference(top: Str, bottom: Str, method: [Fault], base: Base = 10) -> Text {
 test "with no faults, the difference is exact" (a: u32, b: u32, base: Base) {
   var pupil = Pupil(no_faults)
   working = subtract(digits_of(max(a, b), base), digits_of(min(a, b), base), base, edit pupil)
-  expect numerals.trimmed(working.digits) == digits_of(max(a, b) - min(a, b), base)
+  expect place_value.trimmed(working.digits) == digits_of(max(a, b) - min(a, b), base)
 }
 
 test "each fault gives the answer that a pupil would" {

@@ -1,6 +1,6 @@
 import random
 import ./helpers { random_method, random_problem }
-import ./numerals { Base }
+import ./place_value { Base }
 import ./problems { Operation }
 import ./report { with_commas_put_in }
 
