@@ -46,7 +46,7 @@ pub fn lay_out(problem: Problem, method: Faults) -> List<Text> {
 
 fn Sheet.write_addition(edit self, problem: Problem, working: Addition) {
   width = max(problem.top.size, problem.bottom.size)
-  @lines.push(carry_marks(working.sum, 0, @base) else Line { column: 0, cells: [] })
+  @mark_or_leave_blank(carry_marks(working.sum, 0, @base))
   @write(problem.top, working.top_shift)
   @write_signed("+", problem.bottom, working.bottom_shift, width)
   @rule(0, width + 1)
@@ -54,7 +54,7 @@ fn Sheet.write_addition(edit self, problem: Problem, working: Addition) {
 }
 
 fn Sheet.write_subtraction(edit self, problem: Problem, working: Subtraction) {
-  @lines.push(borrow_marks(problem.top, working.tops, 0, @base) else Line { column: 0, cells: [] })
+  @mark_or_leave_blank(borrow_marks(problem.top, working.tops, 0, @base))
   @write(problem.top, 0)
   @write_signed("-", problem.bottom, working.bottom_shift, problem.top.size)
   @rule(0, problem.top.size + 1)
@@ -137,8 +137,16 @@ fn Sheet.rule(edit self, column: Int, end: Int) {
   @lines.push(Line { column, cells: List.filled(end - column, Text()), is_rule: true })
 }
 
+// Marks take a line only if there are any. That suits a product or a division, where any row or
+// stage may have them, and two workings needn't have the same rows to keep level.
 fn Sheet.mark(edit self, take marks: Line?) {
   if marks is some(line) { @lines.push(line) }
+}
+
+// The marks of a sum or a difference come first, and keep their line even if there are none. So its
+// numbers are level with those of the working beside it, which may have marks.
+fn Sheet.mark_or_leave_blank(edit self, take marks: Line?) {
+  @lines.push(marks else Line { column: 0, cells: [] })
 }
 
 fn carry_marks(worked: Carried, column: Int, base: Base) -> Line? {

@@ -50,14 +50,22 @@ pub fn Mistake.message(self) -> Text {
 pub data Unreadable { lines: List<(Int, Mistake)> }
 
 // `first_base` holds until a line sets another.
-pub fn parse(text: Str, first_base: Base) -> List<Entry> { parse_lines(lines_of(text), first_base) }
+pub fn parse(text: Str, first_base: Base) -> List<Entry> {
+  lines = lines_of(without_editor_marks(text))
+  parse_lines(lines, first_base)
+}
 
-// All that Unicode takes to end a line, besides a line feed. If one of these didn't end a comment,
-// the answers after it would be lost.
-const line_ends: List<Text> = ["\r\n", "\u{b}", "\u{c}", "\u{85}", "\u{2028}", "\u{2029}", "\r"]
+// An editor may start a file with a byte order mark, or put a no-break space for a plain one. The
+// teacher can't see either, so neither should make a line unreadable.
+fn without_editor_marks(text: Str) -> Text { text.trim_prefix("\u{feff}").replace("\u{a0}", " ") }
+
+// Each character that Unicode takes to end a line, besides a line feed. If one of these didn't end
+// a comment, the answers after it would be lost.
+const line_ends: List<Text> = ["\u{b}", "\u{c}", "\r", "\u{85}", "\u{2028}", "\u{2029}"]
 
 fn lines_of(text: Str) -> List<Text> {
-  var plain: Text = text.trim_prefix("\u{feff}").replace("\u{a0}", " ")
+  // This pair is one line end, so it has to go before the loop makes two of it.
+  var plain = text.replace("\r\n", "\n")
   for end in line_ends { plain = plain.replace(end, "\n") }
   plain.lines().map(line => copy line)
 }
