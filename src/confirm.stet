@@ -83,13 +83,15 @@ spec fn are_in(seen: Set<Problem>, proposed: [Problem], findings: [Finding]) -> 
 
 spec fn has_tests(proposals: [Problem], count: Int, found: Diagnosis, fault: Fault) -> Bool {
   without = found.method.minus(fault)
+  goal = Goal { method: found.method, alternatives: [:method(without)] }
   proposals.count(problem => separates(problem, found.method, without)) >= count
-    or problem_like(found.evidence(fault), Goal.between(found.method, without), _) returned none
+    or problem_like(found.evidence(fault), goal, _) returned none
 }
 
 spec fn has_test_of_rival(proposals: [Problem], found: Diagnosis, rival: Faults) -> Bool {
+  goal = Goal { method: found.method, alternatives: [:method(rival)] }
   proposals.any(problem => separates(problem, found.method, rival))
-    or problem_like(entries_of(found.findings), Goal.between(found.method, rival), _) returned none
+    or problem_like(found.findings.map(finding => finding.entry), goal, _) returned none
 }
 
 // Returns a problem that the fault gets wrong. A fault of working in decimal only shows in another
@@ -150,8 +152,8 @@ fn invent(operation: Operation, base: Base, goal: Goal, seen: Set<Problem>) -> P
     }
   }
 
-  // The seed comes from the page, so the same page always gets the same problems. `seen` grows with
-  // each one that's found, so the next search draws afresh and doesn't go over the same tries.
+  // The seed is just a count, so the same page always gets the same problems. It grows with each
+  // one that's found, so the next search draws afresh and doesn't go over the same tries.
   var rng = random.new(seen.size)
   for length in 2..=max_digits {
     for _ in 0..tries_for_each_length {
