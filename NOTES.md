@@ -35,13 +35,13 @@ These are the rules that neither SPEC.md nor README.md gives.
 - In `diagnose`, a fault that rests on one answer is still reported, with a warning that it may be a slip.
 - Two habits may replace the same step, but are never used on the same problem.
 - An answer is put down to the fewest of the shown habits that give it, and then to those that come first in `misstep faults`.
-- Of diagnoses that tie, the one whose faults come first in `misstep faults` is shown. Sets of habits that tie are ordered by the fewest times passed up, summed over their habits, and then by that list. A habit is passed up on each right answer that it alone would have spoiled.
+- Of diagnoses that tie, the one whose faults come first in `misstep faults` is shown. Sets of habits that tie are ordered by the fewest times passed up, summed over their habits, and then by that list.
 - Four rivals are named, and the rest are counted. In `diagnose` alone, those that differ both in adding or multiplying and in subtracting or dividing come last.
 - The methods that an answer fits by itself are in the order of that line's own diagnosis and rivals, with ` + ` between the faults of one method.
 - A fault's example is the first wrong answer that needs it, or a right one if no wrong one does. A habit's is the first line that it's used on.
 
 ### Confirming problems, for faults and habits alike
-- A problem has up to 8 digits in each number, isn't on the page, and isn't proposed twice. None has a subtraction, even within a division, in which the pupil would borrow from beyond the leftmost digit.
+- A problem has up to 8 digits in each number. None has a subtraction, even within a division, in which the pupil would borrow from beyond the leftmost digit.
 - Each has the operation and base of an answer on the page, except that a subtraction stands in where no division is found.
 - A fault of a diagnosis gets two problems. A habit's problem tests that one habit, and its suspected answer is worked with the habits of that habit's example.
 - A problem tests each named rival that can't give its suspected answer. A named rival that none tests gets one more, and the report says so if none is found. In `habits` that problem is also for one habit, which is one that the rival lacks if such a problem is found. With `--confirm 0`, rivals get none either.
